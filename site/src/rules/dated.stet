@@ -1,0 +1,60 @@
+// Things that hold for a span of days: addresses, instructions and named collectors.
+import json { Json }
+import time { Date }
+
+// Both ends are included, and a period with no `until` goes on for good.
+pub data Period is Json { from: Date, until: Date? = none } where from <= (until else from)
+
+pub data Dated<T> { period: Period, value: T }
+pub Dated<T: Json> is Json
+
+// Returns none for a period that would end before it begins.
+pub fn Period.between(from: Date, until: Date?) -> Period? {
+  if from <= (until else from) { Period { from, until } } else { none }
+}
+
+pub fn Period.covers(self, day: Date) -> Bool {
+  claim if day < @from { not result }
+  claim if @until is some(last) and last < day { not result }
+
+  @from <= day and day <= (@until else day)
+}
+
+// Finds the entry that applies on a day. Where several cover it, the one that began last wins, so a
+// fortnight away interrupts a standing arrangement. If two began together, the newer entry wins.
+pub fn position_in_force<T>(entries: [Dated<T>], day: Date) -> Size? {
+  claim (result is none) == (every entry in entries { not entry.period.covers(day) })
+  claim if result is some(at) {
+    at < entries.size and prevails(entries, at, entries.size, day)
+  }
+
+  var best: Size? = none
+  for at, entry in entries {
+    invariant (best is none) == (every i in 0..at { not entries[i].period.covers(day) })
+    invariant if best is some(found) { found < at and prevails(entries, found, at, day) }
+
+    if not entry.period.covers(day) { continue }
+    if best is some(found) and entry.period.from < entries[found].period.from { continue }
+    best = at
+  }
+
+  best
+}
+
+// Whether the entry `at` covers the day, and beats each of the first `count` that covers it too.
+pub spec fn prevails<T>(entries: [Dated<T>], at: Int, count: Int, day: Date) -> Bool {
+  require 0 <= at < count <= entries.size
+
+  start = entries[at].period.from
+  entries[at].period.covers(day) and every i in 0..count {
+    other = entries[i].period
+    if other.covers(day) { other.from < start or (other.from == start and i <= at) }
+  }
+}
+
+pub fn in_force<T: Copy + Owned>(entries: [Dated<T>], day: Date) -> Dated<T>? {
+  entries[try position_in_force(entries, day)]
+}
+
+// It's negative if `to` comes first.
+pub fn days_between(from: Date, to: Date) -> Int { to.day_number() - from.day_number() }
