@@ -1,6 +1,8 @@
 // What the tests of the rules have in common.
 import time { Date }
+import ./contacts { Alias, Contact, ContactId, Membership }
 import ./dated { Dated, Period }
+import ./directory { Directory }
 
 // Day 1 is March 1, 2027.
 pub fn day(number: Int) -> Date {
@@ -9,4 +11,44 @@ pub fn day(number: Int) -> Date {
 
 pub fn during<T>(from: Int, until: Int?, take value: T) -> Dated<T> {
   Dated { period: Period { from: day(from), until: until.map(day) }, value }
+}
+
+pub const fernwood: ContactId = 0
+pub const priya: ContactId = 1
+pub const sam: ContactId = 2
+pub const dana: ContactId = 3
+pub const leo: ContactId = 4
+
+// Priya and Sam work at Fernwood, Dana is a member by herself, and Leo is a visitor.
+pub fn everyone() -> List<Contact> {
+  [
+    Contact {
+      name: "Fernwood Studio Ltd",
+      role: :company(Membership { plan: :resident, shelf: "A1" }),
+      aliases: [Alias { name: "Okafor & Nair", kind: :past }],
+    },
+    Contact {
+      name: "Priya Nair",
+      role: :staff(fernwood),
+      aliases: [Alias { name: "Priya Raman", kind: :past }],
+    },
+    Contact {
+      name: "Samuel Okafor",
+      role: :staff(fernwood),
+      aliases: [Alias { name: "Sam", kind: :nickname }],
+    },
+    Contact {
+      name: "Dana Whitfield",
+      role: :individual(Membership { plan: :hot_desk, shelf: "A2" }),
+      aliases: [Alias { name: "Moth & Lamp", kind: :trading }],
+    },
+    Contact { name: "Leo Marsh", role: :visitor },
+  ]
+}
+
+pub fn directory_of(people: [Contact]) -> Directory {
+  var known = Directory()
+  for contact in people { _ = known.add(Contact { ..contact, collectors: [] }) }
+  for id, contact in people { known.update(id, contact) }
+  known
 }

@@ -1,0 +1,58 @@
+// A contact is any company or person that the desk knows.
+import json { Json }
+import time { Date }
+import ./dated { Dated }
+import ./plans { Plan }
+
+pub type ContactId = Size
+
+pub data Membership { plan: Plan, shelf: Text }
+
+// Companies and individuals are members. Staff share their employer's plan and shelf. A visitor
+// gets no mail here, and is only known because someone named them as a collector.
+pub type Role = company(Membership) | individual(Membership) | staff(employer: ContactId) | visitor
+
+pub table AliasKind | title: Str {
+  trading           | "Trading name"
+  nickname          | "Nickname"
+  past              | "Past name"
+}
+
+pub data Alias { name: Text, kind: AliasKind }
+
+pub table Instruction | title: Str {
+  hold                | "Hold"
+  forward             | "Forward"
+  send_back           | "Return to sender"
+}
+
+pub data Contact is Json {
+  name: Text,
+  role: Role,
+  last_day: Date? = none,
+  aliases: List<Alias> = [],
+  instructions: List<Dated<Instruction>> = [],
+  addresses: List<Dated<Text>> = [],
+  collectors: List<Dated<ContactId>> = [],
+}
+
+pub fn Contact.is_person(self) -> Bool { @role is not :company(_) }
+
+pub fn Contact.gets_mail(self) -> Bool { @role is not :visitor }
+
+pub fn Contact.employer(self) -> ContactId? {
+  if @role is :staff(employer) { employer } else { none }
+}
+
+pub fn Contact.own_membership(self) -> Membership? {
+  match @role {
+    :company(membership) | :individual(membership) => membership
+    :staff(_) | :visitor => none
+  }
+}
+
+pub fn Contact.has_left(self, day: Date) -> Bool { @last_day is some(last) and last < day }
+
+pub fn Contact.has_named(self, collector: ContactId, day: Date) -> Bool {
+  @collectors.any(named => named.value == collector and named.period.covers(day))
+}

@@ -1,0 +1,73 @@
+// Everyone that the desk knows, and who may collect whose mail.
+import json { Json }
+import time { Date }
+import ./contacts { Contact, ContactId, Membership }
+import ./refusals { Refusal }
+
+// A contact's id is its position. Nobody is ever removed, since mail goes on coming for them.
+pub type Directory { pub readonly contacts: List<Contact> = [] }
+  // allow(slow-guard): the inner loop is only over one contact's collectors.
+  claim every contact in @contacts { has_known_links(@contacts, contact) }
+
+pub Directory is Json
+
+pub fn Directory.new() -> Directory { Directory {} }
+
+// An employer is always a company, and a collector is always a person.
+fn has_known_links(known: [Contact], contact: Contact) -> Bool {
+  if contact.employer() is some(id) and (id >= known.size or known[id].is_person()) { return false }
+  contact.collectors.all(named => named.value < known.size and known[named.value].is_person())
+}
+
+pub fn Directory.add(edit self, take contact: Contact) -> ContactId {
+  claim if fails { identical(self, old self) } else { @contacts == old @contacts + [contact] }
+
+  if not has_known_links(@contacts, contact) { fail Refusal.unknown_contact }
+  @contacts.push(contact)
+  @contacts.size - 1
+}
+
+// A person can't be turned into a company, which would make their personal mail the company's.
+pub fn Directory.update(edit self, id: ContactId, take contact: Contact) {
+  claim @contacts.size == old @contacts.size
+  claim every at, was in old @contacts {
+    @contacts[at].is_person() == was.is_person() and @contacts[at].gets_mail() == was.gets_mail()
+  }
+
+  if id >= @contacts.size or not has_known_links(@contacts, contact) {
+    fail Refusal.unknown_contact
+  }
+
+  if contact.is_person() != @contacts[id].is_person() { fail Refusal.role_changed }
+  if contact.gets_mail() != @contacts[id].gets_mail() { fail Refusal.role_changed }
+  @contacts[id] = contact
+}
+
+pub fn Directory.ids(self) -> List<ContactId> { List.filled_by(@contacts.size, id => id) }
+
+pub fn Directory.is_recipient(self, id: ContactId) -> Bool {
+  id < @contacts.size and @contacts[id].gets_mail()
+}
+
+// The member whose plan and shelf a recipient uses: their employer, or else themselves.
+pub fn Directory.member_of(self, id: ContactId) -> ContactId { @contacts[id].employer() else id }
+
+pub fn Directory.membership(self, id: ContactId) -> Membership {
+  @contacts[@member_of(id)].own_membership() else panic("a visitor has no membership")
+}
+
+// When a company leaves, its staff leave with it.
+pub fn Directory.last_day(self, id: ContactId) -> Date? {
+  employers = @contacts[@member_of(id)].last_day
+  own = @contacts[id].last_day else return employers
+  if employers is some(earlier) and earlier < own { earlier } else { own }
+}
+
+// All mail for a person is personal. A company's mail may also go to anyone who still works there.
+pub fn Directory.may_collect(self, collector: ContactId, addressee: ContactId, day: Date) -> Bool {
+  person = @contacts.get(collector) else return false
+  owner = @contacts.get(addressee) else return false
+  if not person.is_person() { return false }
+  if collector == addressee or owner.has_named(collector, day) { return true }
+  person.employer() == addressee and not person.has_left(day)
+}
