@@ -1,0 +1,69 @@
+// Measures how well one name accounts for the words of a label.
+import ./labels { name_words }
+
+// How alike a label's word and a name's word are, from the most alike down.
+pub table Likeness | points: Size {
+  same             | 10
+  misspelled       | 7
+  shortened        | 6
+  initial          | 5
+}
+
+pub data Name { written: Text, words: List<Text>, is_personal: Bool }
+
+pub fn Name.new(written: Str, is_personal: Bool) -> Name {
+  Name { written, words: name_words(written), is_personal }
+}
+
+// `rest` has the label's words that the name didn't account for.
+pub data Fit { points: Size, is_whole: Bool, is_guess: Bool, rest: List<Text> }
+
+// Whether one letter was changed, dropped or added, or two neighbors were swapped.
+fn is_one_slip_apart(first: Str, second: Str) -> Bool {
+  (a, b) = (first.chars.list(), second.chars.list())
+  shortest = min(a.size, b.size)
+  var front = 0, back = 0
+  while front < shortest and a[front] == b[front] { front += 1 }
+  while front + back < shortest and a[a.size - 1 - back] == b[b.size - 1 - back] { back += 1 }
+  match (a.size - front - back, b.size - front - back) {
+    (1, 1) | (1, 0) | (0, 1) => true
+    (2, 2) => a[front] == b[front + 1] and a[front + 1] == b[front]
+    else => false
+  }
+}
+
+fn Name.likeness(self, at: Size, typed: Str) -> Likeness? {
+  word = @words[at]
+  length = typed.char_count()
+  is_given_name = @is_personal and at + 1 < @words.size
+  if typed == word { return :same }
+  if min(length, word.char_count()) >= 3 and is_one_slip_apart(typed, word) { return :misspelled }
+  if not word.starts_with(typed) { return none }
+  if length > 1 { :shortened } else if is_given_name { :initial } else { none }
+}
+
+// A label may leave out a person's middle names.
+fn Name.needs(self, at: Size) -> Bool { not @is_personal or at == 0 or at + 1 == @words.size }
+
+// Pairs the name's words with the label's, in any order, and uses each word only once. Returns none
+// if they have no more than initials in common.
+pub fn Name.fit(self, label_words: [Text]) -> Fit? {
+  var rest: List<Text> = copy label_words
+  var found: List<Likeness?> = List.filled(@words.size, none)
+  for likeness in Likeness.all {
+    for at in 0..@words.size {
+      if found[at] is not none { continue }
+      position = rest.find_where(typed => @likeness(at, typed) == likeness) else continue
+      _ = rest.remove(position)
+      found[at] = likeness
+    }
+  }
+
+  if found.all(likeness => likeness is none or likeness == :initial) { return none }
+  Fit {
+    points: found.sum(likeness => likeness?.points else 0),
+    is_whole: every at in 0..found.size { found[at] is not none or not @needs(at) },
+    is_guess: found.has(:misspelled) or found.has(:shortened),
+    rest,
+  }
+}
