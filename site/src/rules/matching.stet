@@ -1,0 +1,123 @@
+// Ranks the likely recipients of a label, and says when one is sure enough to assign unasked.
+import ./contacts { Alias, Contact, ContactId }
+import ./directory { Directory }
+import ./labels { Label, name_words }
+import ./names { Likeness, Name }
+
+// A match is only automatic if its score is at least this far ahead of every other.
+pub const clear_lead = 20
+
+// `score` is the percentage of the label that this contact accounts for. It ignores the rest of
+// their name, so "Northlight" fits Northlight Films and Northlight Capital Partners equally.
+// `is_exact` says that the label has a whole name of theirs, spelled right, and nothing else.
+pub data Candidate { key id: ContactId, score: Int, alias: Alias?, is_exact: Bool }
+
+data KnownName { name: Name, alias: Alias? }
+
+// A person's nickname is tried both by itself and with their surname.
+fn known_names(contact: Contact) -> List<KnownName> {
+  var known: List<KnownName> = [
+    KnownName { name: Name(contact.name, contact.is_person()), alias: none },
+  ]
+  for alias in contact.aliases {
+    is_personal = contact.is_person() and alias.kind != :trading
+    known.push(KnownName { name: Name(alias.name, is_personal), alias })
+    if is_personal
+        and alias.kind == :nickname
+        and name_words(contact.name).last() is some(surname) {
+      known.push(KnownName { name: Name("{alias.name} {surname}", true), alias })
+    }
+  }
+
+  known
+}
+
+// A label often has a second name, such as the employer's. Returns the points that the best of
+// these earns, which are halved if it's only partly there, and how many words are still left over.
+fn fit_second_name(others: [KnownName], words: [Text]) -> (Int, Int) {
+  outcomes = others.filter_map(other => {
+    fit = try other.name.fit(words)
+    points: Int = if fit.is_whole { fit.points } else { fit.points / 2 }
+    some((points, Int(fit.rest.size)))
+  })
+
+  outcomes.max_by(outcome => outcome.0) else (0, words.size)
+}
+
+fn best_fit(known: Directory, id: ContactId, label: Label) -> Candidate? {
+  contact = known.contacts[id]
+  own = known_names(contact)
+  employers = if contact.employer() is some(at) { known_names(known.contacts[at]) } else { [] }
+  all_names = own + employers
+  is_right_sort = contact.is_person() or not label.is_for_a_person
+  fits = own.filter_map(first => {
+    fit = try first.name.fit(label.words)
+
+    // Scraps of two of their own names don't add up to one.
+    others = if fit.is_whole { all_names[..] } else { employers[..] }
+    (extra_points, left_over) = fit_second_name(others, fit.rest)
+    some(Candidate {
+      id,
+      score: 100 * (fit.points + extra_points) / (Likeness.same.points * label.words.size),
+      alias: first.alias,
+      is_exact: fit.is_whole and not fit.is_guess and left_over == 0 and is_right_sort,
+    })
+  })
+
+  fits.max_by(fit => (fit.score, fit.is_exact, fit.alias is none))
+}
+
+// Returns none if the label has nothing of this contact's.
+pub fn candidate(known: Directory, id: ContactId, label: Label) -> Candidate? {
+  claim if result is some(found) { found.id == id and known.is_recipient(id) }
+
+  if not known.is_recipient(id) { return none }
+  Candidate { ..try best_fit(known, id, label), id }
+}
+
+// Lists everyone that the label might be for, with the likeliest first.
+pub fn rank(known: Directory, label: Label) -> List<Candidate> {
+  claim every i in 1..result.size { result[i - 1].score >= result[i].score }
+  claim every found in result { candidate(known, found.id, label) == found }
+  claim every id in 0..known.contacts.size {
+    if candidate(known, id, label) is some(found) { result.has(found) }
+  }
+
+  var ranked = List<Candidate>()
+  for id in 0..known.contacts.size {
+    invariant every seen in 0..id {
+      if candidate(known, seen, label) is some(found) { ranked.has(found) }
+    }
+
+    if candidate(known, id, label) is some(found) { ranked.push(found) }
+  }
+
+  ranked.sort_by(found => (-found.score, not found.is_exact))
+  ranked
+}
+
+// Whether this one comes too close to the best for the desk to choose between them.
+pub fn Candidate.rivals(self, best: Candidate) -> Bool {
+  @id != best.id and @score + clear_lead > best.score
+}
+
+// The label fits this contact better than it fits anyone else in the directory.
+pub spec fn is_sole_best_fit(known: Directory, id: ContactId, label: Label) -> Bool {
+  candidate(known, id, label) is some(best) and every other in 0..known.contacts.size {
+    if other != id and candidate(known, other, label) is some(rival) { rival.score < best.score }
+  }
+}
+
+pub fn automatic_match(known: Directory, label: Label) -> ContactId? {
+  // A label that fits two contacts equally is never assigned automatically.
+  claim if result is some(id) {
+    is_sole_best_fit(known, id, label) and known.is_recipient(id)
+  }
+
+  // Nor is a guess, or a label with a stranger's name on it.
+  claim if result is some(id) { candidate(known, id, label)?.is_exact == true }
+
+  ranked = rank(known, label)
+  best = try ranked.first()
+  if best.is_exact and not ranked.any(other => other.rivals(best)) { best.id } else { none }
+}

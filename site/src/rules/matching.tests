@@ -1,0 +1,66 @@
+import ./contacts { Membership }
+import ./fixtures { dana, directory_of, everyone, fernwood, priya, sam }
+
+const membership = Membership { plan: :office, shelf: "B1" }
+
+fn company(name: Str) -> Contact { Contact { name, role: :company(membership) } }
+fn individual(name: Str) -> Contact { Contact { name, role: :individual(membership) } }
+
+fn match_for(text: Str, others: [Contact] = []) -> ContactId? {
+  automatic_match(directory_of(everyone() + others), Label.read(text, "12 Canal Street"))
+}
+
+fn scores(text: Str, others: [Contact] = []) -> List<Text> {
+  known = directory_of(everyone() + others)
+  rank(known, Label.read(text, "")).map(found => "{known.contacts[found.id].name} {found.score}")
+}
+
+expect match_for(each("Priya Nair", "Ms P. Nair", "NAIR, Priya", "Priya Raman")) == priya
+expect match_for(each("Priya Nair c/o Fernwood", "Priya Nair, 12 Canal Street")) == priya
+expect match_for(each("Sam Okafor", "Sam", "Fernwood Studio, attn Sam")) == sam
+expect match_for(each("Fernwood Studio", "Okafor and Nair LLP")) == fernwood
+expect match_for(each("Moth and Lamp", "Dana Whitfield t/a Moth & Lamp")) == dana
+
+test "a guess, a part of a name, or a label for two people waits for a person to choose" {
+  expect match_for(each("Priya Niar", "Pri Nair", "Priya", "Fernwood", "", "Ltd")) is none
+  expect match_for("Priya Nair and Dana Whitfield") is none
+}
+
+test "mail that may be somebody's own never goes to their company automatically" {
+  expect match_for(each("Jo Bloggs, Fernwood Studio", "Private, Fernwood Studio")) is none
+}
+
+test "the ranking says how much of the label each one accounts for" {
+  expect scores("Sam, Fernwood Studio") == ["Samuel Okafor 100", "Fernwood Studio Ltd 66"]
+  expect scores("Priya Niar") == ["Priya Nair 85", "Fernwood Studio Ltd 35"]
+  expect scores("Fernwood Studio") == ["Fernwood Studio Ltd 100"]
+  expect scores("Leo Marsh").is_empty()
+}
+
+test "a middle name doesn't break a tie, but an employer does" {
+  others = [individual("Pavan Kumar Nair")]
+  expect scores("P Nair", others: others)[..2] == ["Priya Nair 75", "Pavan Kumar Nair 75"]
+  expect match_for("P Nair", others: others) is none
+  expect match_for("P Nair, Fernwood Studio", others: others) == priya
+}
+
+test "a name that's all of one member's and part of another's is a tie" {
+  expect match_for("Acme", others: [company("Acme"), company("Acme Labs")]) is none
+}
+
+test "a name that's one slip from another member's isn't automatic" {
+  expect match_for("Jon Smith", others: [individual("Jon Smith"), individual("John Smith")]) is none
+}
+
+type Word = ash | ashe | birch | a | ltd
+
+test "a name that two members share is never assigned" (words: List<Word>, is_alias: Bool) {
+  name = words.map(word => Text(word.name)).join(" ")
+  twin = if is_alias {
+    Contact { ..company("Zed"), aliases: [Alias { name, kind: :past }] }
+  } else {
+    individual(name)
+  }
+
+  expect match_for(name, others: [individual(name), twin]) is none
+}
