@@ -1,0 +1,68 @@
+import ./fixtures { dana, day, directory_of, during, everyone, fernwood, priya, sam }
+
+// Each item arrives on day 1.
+fn handling(people: [Contact], id: ContactId, number: Int, kind: Kind = :letter) -> Handling {
+  decide(directory_of(people), id, kind, day(1), day(number))
+}
+
+fn forwarding(id: ContactId) -> List<Contact> {
+  var people = everyone()
+  people[id].instructions.push(during(1, none, :forward))
+  people[id].addresses.push(during(1, none, "1 Old Road"))
+  people
+}
+
+test "with no instruction, mail is held for as long as the plan says" {
+  expect handling(everyone(), dana, 1) == :hold(day(15), :no_instruction)
+  expect handling(everyone(), priya, 99) == :hold(day(31), :no_instruction)
+}
+
+test "forwarding follows the address of the day" {
+  var people = forwarding(priya)
+  people[priya].addresses.push(during(10, 19, "2 New Road"))
+  expect handling(people, priya, each(9, 20)) == :forward("1 Old Road")
+  expect handling(people, priya, each(10, 19)) == :forward("2 New Road")
+}
+
+test "what the plan doesn't forward is held" {
+  expect handling(forwarding(dana), dana, 1) == :hold(day(15), :not_on_plan)
+  expect handling(forwarding(priya), priya, 1, kind: :parcel) == :hold(day(31), :not_on_plan)
+  expect handling(forwarding(priya), priya, 1, kind: :packet) == :forward("1 Old Road")
+}
+
+test "personal mail never goes to the employer's address" {
+  expect handling(forwarding(fernwood), fernwood, 1) == :forward("1 Old Road")
+  expect handling(forwarding(fernwood), priya, 1) == :hold(day(31), :no_address)
+}
+
+test "a company's instruction gives way to a person's own, and ends when they leave" {
+  var people = everyone()
+  people[fernwood].instructions.push(during(3, none, :send_back))
+  people[priya].instructions.push(during(1, none, :hold))
+  people[sam].last_day = day(5)
+  expect handling(people, priya, 5) == :hold(day(31), :instructed)
+  expect handling(people, sam, 5) == :send_back(:instructed)
+  expect handling(people, sam, 6) == :hold(day(31), :no_instruction)
+}
+
+test "a hold stretches the limit once it has begun, and never shortens it" {
+  var people = everyone()
+  people[dana].instructions = [during(2, 3, :hold), during(10, 40, :hold)]
+  expect handling(people, dana, 2) == :hold(day(15), :instructed)
+  expect handling(people, dana, 10) == :hold(day(40), :instructed)
+  expect handling(people, dana, 41) == :hold(day(40), :no_instruction)
+}
+
+test "mail goes back once the grace after leaving has run out, whatever was asked" {
+  var people = forwarding(priya)
+  people[fernwood].last_day = day(-80)
+  expect handling(people, priya, 10) == :forward("1 Old Road")
+  expect handling(people, sam, 10) == :hold(day(10), :no_instruction)
+  expect handling(people, each(priya, sam, fernwood), 11) == :send_back(:long_gone)
+}
+
+test "a last day at the end of the calendar changes nothing" {
+  var people = everyone()
+  people[dana].last_day = end_of_calendar
+  expect handling(people, dana, 1) == :hold(day(15), :no_instruction)
+}
