@@ -3,6 +3,7 @@ import time { Date }
 import ./contacts { Alias, Contact, ContactId, Membership }
 import ./dated { Dated, Period }
 import ./directory { Directory }
+import ./register { Register }
 
 // Day 1 is March 1, 2027.
 pub fn day(number: Int) -> Date {
@@ -46,9 +47,11 @@ pub fn everyone() -> List<Contact> {
   ]
 }
 
-pub fn directory_of(people: [Contact]) -> Directory {
-  var known = Directory()
-  for contact in people { _ = known.add(Contact { ..contact, collectors: [] }) }
-  for id, contact in people { known.update(id, contact) }
-  known
+pub fn register_of(people: [Contact]) -> Register {
+  var book = Register()
+  for contact in people { _ = book.add_contact(Contact { ..contact, collectors: [] }) }
+  for id, contact in people { book.update_contact(id, contact) }
+  book
 }
+
+pub fn directory_of(people: [Contact]) -> Directory { register_of(people).directory }

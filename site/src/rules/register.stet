@@ -1,0 +1,131 @@
+// The register is the one value that's saved. Other files can change it only through the methods
+// here, and each of those has to keep the claims below, including any that's added later.
+import json { Json }
+import time { Date }
+import ./contacts { Contact, ContactId }
+import ./directory { Directory }
+import ./handling { Handling, decide }
+import ./items { Item, ItemId, settle }
+import ./labels { Label }
+import ./matching { automatic_match, is_sole_best_fit }
+import ./plans { Kind }
+import ./refusals { Refusal }
+
+// An item's id is its position.
+pub type Register {
+  pub house_address: Text,
+  pub readonly directory: Directory,
+  pub readonly items: List<Item>,
+}
+  claim every item in @items {
+    if item.recipient is some(id) { @directory.is_recipient(id) }
+  }
+  // No item is lost, and the record of one that has left never changes.
+  claim every pub method {
+    @items.size >= old @items.size
+      and every id, was in old @items { was.is_waiting() or @items[id] == was }
+  }
+  // Personal mail is released only to its addressee, or to a collector they named for that day.
+  claim every pub method {
+    every id, item in @items {
+      had_left = id < old @items.size and not (old @items)[id].is_waiting()
+      had_left or is_properly_released(old @directory, item)
+    }
+  }
+
+pub Register is Json
+
+spec fn is_properly_released(known: Directory, item: Item) -> Bool {
+  :collected(collector, day) = item.fate else return true
+  addressee = item.recipient else return false
+  owner = known.contacts.get(addressee) else return false
+  is_named = any named in owner.collectors {
+    named.value == collector and named.period.from <= day <= (named.period.until else day)
+  }
+
+  is_staff = known.contacts.get(collector) is some(person)
+    and person.role == :staff(addressee)
+    and day <= (person.last_day else day)
+
+  if owner.role is :company(_) { is_named or is_staff } else { is_named or collector == addressee }
+}
+
+pub fn Register.new() -> Register {
+  Register { house_address: "", directory: Directory(), items: [] }
+}
+
+pub fn Register.add_contact(edit self, take contact: Contact) -> ContactId {
+  @directory.add(contact)
+}
+
+pub fn Register.update_contact(edit self, id: ContactId, take contact: Contact) {
+  @directory.update(id, contact)
+}
+
+// Logs an item, with its recipient if the label leaves no doubt.
+pub fn Register.receive(edit self, label: Str, sender: Str, kind: Kind, day: Date) -> ItemId {
+  claim result == old @items.size and @items.size == result + 1
+
+  // A label that fits two members equally is never assigned automatically.
+  claim if @items[result].recipient is some(id) {
+    is_sole_best_fit(@directory, id, Label.read(label, @house_address))
+  }
+
+  recipient = automatic_match(@directory, Label.read(label, @house_address))
+  @items.push(Item { label, sender, kind, received: day, recipient })
+  @items.size - 1
+}
+
+fn Register.is_waiting(self, id: ItemId) -> Bool { id < @items.size and @items[id].is_waiting() }
+
+// Records the manager's own choice. With none, the item goes back to the unsorted tray.
+pub fn Register.assign(edit self, id: ItemId, recipient: ContactId?) {
+  if not @is_waiting(id) { fail Refusal.already_gone }
+  if recipient is some(chosen) and not @directory.is_recipient(chosen) {
+    fail Refusal.unknown_contact
+  }
+
+  @items[id].recipient = recipient
+  @items[id].was_chosen_by_hand = true
+}
+
+// Returns none for an item that has left, or that has no recipient yet.
+pub fn Register.handling(self, id: ItemId, day: Date) -> Handling? {
+  if not @is_waiting(id) { return none }
+  item = @items[id]
+  decide(@directory, try item.recipient, item.kind, item.received, day)
+}
+
+pub fn Register.item_ids(self) -> List<ItemId> { List.filled_by(@items.size, id => id) }
+
+fn Register.may_release(self, id: ItemId, collector: ContactId, day: Date) -> Bool {
+  @is_waiting(id)
+    and @items[id].recipient is some(addressee)
+    and @directory.may_collect(collector, addressee, day)
+}
+
+// Everything that one person may take away.
+pub fn Register.collectable(self, collector: ContactId, day: Date) -> List<ItemId> {
+  claim every id in 0..@items.size { result.has(id) == @may_release(id, collector, day) }
+
+  @item_ids().filter(id => @may_release(id, collector, day))
+}
+
+// Hands over all of the items, or none.
+pub fn Register.hand_over(edit self, ids: [ItemId], collector: ContactId, day: Date) {
+  claim succeeds == (every id in ids { (old self).may_release(id, collector, day) })
+  claim if fails { identical(self, old self) }
+  claim if succeeds {
+    every id in ids { @items[id].fate == :collected(collector, day) }
+  }
+
+  if not ids.all(id => @is_waiting(id)) { fail Refusal.already_gone }
+  if not ids.all(id => @may_release(id, collector, day)) { fail Refusal.not_theirs }
+  settle(edit @items, ids, :collected(collector, day))
+}
+
+// Anything that's still here may be returned, since it's the manager who gives up on overdue mail.
+pub fn Register.send_back(edit self, ids: [ItemId], day: Date) {
+  if not ids.all(id => @is_waiting(id)) { fail Refusal.already_gone }
+  settle(edit @items, ids, :returned(day))
+}

@@ -1,0 +1,50 @@
+import ./fixtures { dana, day, during, everyone, fernwood, leo, priya, register_of, sam }
+
+// Items 0 to 3 are Priya's, Sam's, Fernwood's and nobody's. Leo collects for Priya on days 5 to 7.
+fn morning_post() -> Register {
+  var people = everyone()
+  people[priya].collectors.push(during(5, 7, leo))
+  var book = register_of(people)
+  for label in ["Priya Nair", "Sam Okafor", "Fernwood Studio", "The Occupier"] {
+    _ = book.receive(label, "", :letter, day(1))
+  }
+
+  book
+}
+
+expect morning_post().items.map(item => item.recipient) == [some(priya), sam, fernwood, none]
+
+test "a pickup gathers one's own mail, the company's, and that of whoever named them" {
+  book = morning_post()
+  expect book.collectable(priya, day(5)) == [0, 2]
+  expect book.collectable(leo, day(5)) == [0]
+  expect book.collectable(leo, day(8)).is_empty()
+  expect book.collectable(each(dana, fernwood), day(5)).is_empty()
+}
+
+test "one item that isn't theirs stops the whole handover" {
+  var book = morning_post()
+  expect book.hand_over([2, each(1, 3)], priya, day(5)) fails Refusal.not_theirs
+  expect book == morning_post()
+}
+
+test "an item leaves only once" {
+  var book = morning_post()
+  book.hand_over([2], sam, day(5))
+  book.send_back([0], day(5))
+  expect book.items.map(item => item.fate)
+    == [:returned(day(5)), :waiting, :collected(sam, day(5)), :waiting]
+  gone: ItemId = each(0, 2)
+  expect book.hand_over([gone], priya, day(5)) fails Refusal.already_gone
+  expect book.send_back([gone], day(5)) fails Refusal.already_gone
+  expect book.assign(gone, dana) fails Refusal.already_gone
+}
+
+test "the manager can assign an item to anyone but a visitor" {
+  var book = morning_post()
+  expect book.assign(3, leo) fails Refusal.unknown_contact
+  book.assign(3, dana)
+  expect book.collectable(dana, day(1)) == [3]
+}
+
+expect json.try_decode<Register>(json.encode(morning_post())) == morning_post()
