@@ -4,8 +4,13 @@ import ./contacts { ContactId }
 import ./plans { Kind }
 
 pub type ItemId = Size
+pub type BundleId = Size
 
-pub type Fate = waiting | collected(by: ContactId, day: Date) | returned(day: Date)
+pub type Fate =
+  | waiting
+  | collected(by: ContactId, day: Date)
+  | forwarded(bundle: BundleId)
+  | returned(day: Date)
 
 pub data Item {
   label: Text,
@@ -16,6 +21,10 @@ pub data Item {
   was_chosen_by_hand: Bool = false,
   fate: Fate = :waiting,
 }
+
+// One recipient's mail, packed to go to one address.
+pub data Bundle { recipient: ContactId, address: Text, items: List<ItemId> }
+pub data SentBundle { bundle: Bundle, day: Date }
 
 pub fn Item.is_waiting(self) -> Bool { @fate is :waiting }
 

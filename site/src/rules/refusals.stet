@@ -4,4 +4,5 @@ pub table Refusal | message: Str {
   role_changed    | "A company, a recipient or a visitor can't become one of the others."
   already_gone    | "Some of that mail has already left the desk."
   not_theirs      | "That person may not collect all of this mail today."
+  bundle_changed  | "That bundle's address or instruction has changed. Check it again."
 }

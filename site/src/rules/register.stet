@@ -4,21 +4,37 @@ import json { Json }
 import time { Date }
 import ./contacts { Contact, ContactId }
 import ./directory { Directory }
-import ./handling { Handling, decide }
-import ./items { Item, ItemId, settle }
+import ./handling { Handling, decide, is_address_on }
+import ./items { Bundle, BundleId, Item, ItemId, SentBundle, settle }
 import ./labels { Label }
 import ./matching { automatic_match, is_sole_best_fit }
 import ./plans { Kind }
 import ./refusals { Refusal }
 
-// An item's id is its position.
+// An item's id is its position, and so is a bundle's.
 pub type Register {
   pub house_address: Text,
   pub readonly directory: Directory,
   pub readonly items: List<Item>,
+  pub readonly sent: List<SentBundle>,
 }
   claim every item in @items {
     if item.recipient is some(id) { @directory.is_recipient(id) }
+  }
+  // Each item goes into at most one bundle, since its fate can only name one.
+  // allow(slow-guard): for the same reason, the inner loops visit each item once.
+  claim every number, record in @sent {
+    every id in record.bundle.items { id < @items.size and @items[id].fate == :forwarded(number) }
+  }
+  // A bundle that has gone never changes, and a new one goes to the address that's valid that day.
+  claim every pub method {
+    @sent.size >= old @sent.size and every number, record in @sent {
+      if number < old @sent.size {
+        record == (old @sent)[number]
+      } else {
+        is_properly_addressed(@directory, @items, record)
+      }
+    }
   }
   // No item is lost, and the record of one that has left never changes.
   claim every pub method {
@@ -50,8 +66,18 @@ spec fn is_properly_released(known: Directory, item: Item) -> Bool {
   if owner.role is :company(_) { is_named or is_staff } else { is_named or collector == addressee }
 }
 
+spec fn is_properly_addressed(known: Directory, mail: [Item], record: SentBundle) -> Bool {
+  bundle = record.bundle
+  owner = known.contacts.get(bundle.recipient) else return false
+  is_all_theirs = every id in bundle.items {
+    id < mail.size and mail[id].recipient == bundle.recipient
+  }
+
+  is_all_theirs and is_address_on(owner, record.day, bundle.address)
+}
+
 pub fn Register.new() -> Register {
-  Register { house_address: "", directory: Directory(), items: [] }
+  Register { house_address: "", directory: Directory(), items: [], sent: [] }
 }
 
 pub fn Register.add_contact(edit self, take contact: Contact) -> ContactId {
@@ -128,4 +154,40 @@ pub fn Register.hand_over(edit self, ids: [ItemId], collector: ContactId, day: D
 pub fn Register.send_back(edit self, ids: [ItemId], day: Date) {
   if not ids.all(id => @is_waiting(id)) { fail Refusal.already_gone }
   settle(edit @items, ids, :returned(day))
+}
+
+// Packs all that's to be forwarded on a day, in one bundle for each recipient.
+pub fn Register.bundles_due(self, day: Date) -> List<Bundle> {
+  var due = Map<ContactId, Bundle>()
+  for id, item in @items {
+    recipient = item.recipient else continue
+    if @handling(id, day) is some(:forward(address)) {
+      due.get_or_insert(recipient, Bundle { recipient, address, items: [] }).items.push(id)
+    }
+  }
+
+  due.values()
+}
+
+fn Register.belongs_in(self, id: ItemId, bundle: Bundle, day: Date) -> Bool {
+  @handling(id, day) == some(:forward(bundle.address)) and @items[id].recipient == bundle.recipient
+}
+
+// The bundle is checked again here, since it may have been packed yesterday, or in another tab.
+pub fn Register.send_bundle(edit self, bundle: Bundle, day: Date) -> BundleId {
+  claim if fails { identical(self, old self) } else { @sent[result] == SentBundle { bundle, day } }
+
+  if bundle.items.is_empty() or not bundle.items.all(id => @is_waiting(id)) {
+    fail Refusal.already_gone
+  }
+
+  if not bundle.items.all(id => @belongs_in(id, bundle, day)) { fail Refusal.bundle_changed }
+  settle(edit @items, bundle.items, :forwarded(@sent.size))
+  @sent.push(SentBundle { bundle, day })
+  @sent.size - 1
+}
+
+pub proof fn no_item_is_in_two_bundles(book: Register, id: ItemId, a: BundleId, b: BundleId) {
+  require a < book.sent.size and b < book.sent.size
+  claim if book.sent[a].bundle.items.has(id) and book.sent[b].bundle.items.has(id) { a == b }
 }

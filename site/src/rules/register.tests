@@ -48,3 +48,45 @@ test "the manager can assign an item to anyone but a visitor" {
 }
 
 expect json.try_decode<Register>(json.encode(morning_post())) == morning_post()
+
+// Fernwood and Priya both have their mail forwarded, and Priya moves on day 10. Item 4 is hers too.
+fn outgoing_post() -> Register {
+  var book = morning_post(), people: List<Contact> = everyone()
+  people[fernwood].instructions = [during(1, 20, :forward)]
+  people[fernwood].addresses = [during(1, none, "9 Mill Lane")]
+  people[priya].addresses = [during(1, none, "1 Old Road"), during(10, none, "2 New Road")]
+  for id, contact in people { book.update_contact(id, contact) }
+  _ = book.receive("P Nair", "", :packet, day(2))
+  book
+}
+
+test "each recipient gets one bundle of their own" {
+  expect outgoing_post().bundles_due(day(9)) == [
+    Bundle { recipient: priya, address: "1 Old Road", items: [0, 4] },
+    Bundle { recipient: fernwood, address: "9 Mill Lane", items: [2] },
+  ]
+  expect outgoing_post().bundles_due(day(21)).is_empty()
+}
+
+test "a bundle can't be sent twice" {
+  var book = outgoing_post()
+  bundle = book.bundles_due(day(9))[0]
+  expect book.send_bundle(bundle, day(9)) == 0
+  expect book.send_bundle(bundle, day(9)) fails Refusal.already_gone
+  expect book.bundles_due(day(9)).map(due => due.recipient) == [fernwood]
+}
+
+test "a bundle that was packed before a move, or with a colleague's mail in it, is refused" {
+  var book = outgoing_post()
+  bundle = book.bundles_due(day(9))[0]
+  expect book.send_bundle(bundle, day(10)) fails Refusal.bundle_changed
+  expect book.send_bundle(Bundle { ..bundle, items: [0, 1] }, day(9)) fails Refusal.bundle_changed
+}
+
+test "a saved register with one item in two bundles can't be read" {
+  var book = outgoing_post()
+  for bundle in book.bundles_due(day(9)) { _ = book.send_bundle(bundle, day(9)) }
+  saved = json.encode(book)
+  expect json.try_decode<Register>(saved) == book
+  expect json.try_decode<Register>(saved.replace(`"items":[2]`, `"items":[2,4]`)) is none
+}
