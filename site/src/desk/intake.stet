@@ -1,0 +1,139 @@
+// The envelope on which a new item's label is typed.
+import locale
+import ../parts { KindIcon }
+import ../rules/contacts { ContactId }
+import ../rules/items { ItemId }
+import ../rules/matching { automatic_match }
+import ../rules/plans { Kind }
+import ../rules/register { Register }
+import ../sample
+import ../store
+import ./ranking { Ranking, read_label, shortlist }
+import ./verdict { Verdict }
+
+type Choice = automatic | by_hand(ContactId?)
+
+// These outlast the screen, so that a half-typed label survives a trip to add its addressee.
+var label = ""
+var sender = ""
+var kind = Kind.letter
+var choice = Choice.automatic
+
+live ranked = shortlist(@label)
+
+live recipient = match @choice {
+  :automatic => automatic_match(store.directory, read_label(@label))
+  :by_hand(chosen) => chosen
+}
+
+// A choice was made for the old words, and mustn't carry over to the new ones.
+fn set_label(text: Str) {
+  @label = text
+  @choice = :automatic
+}
+
+fn move_choice(step: Int) {
+  at = @ranked.find_where(found => found.id == @recipient) else -1
+  if @ranked.get(at + step) is some(next) { @choice = :by_hand(next.id) }
+}
+
+pub fn whereabouts(book: Register, id: ItemId) -> Text {
+  owner = book.items[id].recipient else return "No. {id + 1} is in the unsorted tray."
+  shelf = book.directory.membership(owner).shelf
+  "No. {id + 1} is on shelf {shelf}, for {book.directory.contacts[owner].name}."
+}
+
+fn log_item() {
+  if @label.is_blank() { return }
+  (written, from, sort, chosen) = copy (@label, @sender, @kind, @choice)
+  is_logged = store.change((edit book, day) => {
+    id = book.receive(written.trim(), from.trim(), sort, day)
+    if chosen is :by_hand(owner) { book.assign(id, owner) }
+    whereabouts(book, id)
+  })
+
+  if not is_logged { return }
+  set_label("")
+  (@sender, @kind) = ("", Kind.letter)
+  Window.focus("label")
+}
+
+pub view Intake() {
+  <form class="intake" aria-label="Log an item" on.submit={log_item()}>
+    <Envelope/>
+    if @label.is_blank() {
+      <Hints/>
+    } else {
+      <div class="decision">
+        <Verdict recipient={@recipient} kind={@kind} received={store.today}/>
+        <button class="primary">"Log it"</button>
+      </div>
+      <Ranking
+        ranked={@ranked}
+        selected={@recipient}
+        group="recipient"
+        on.pick={@choice = :by_hand(value)}
+      />
+    }
+  </form>
+}
+
+view Envelope() {
+  <div class="envelope">
+    <div class="postage" aria-hidden="true">
+      <span class="postmark">"Received" <b>{locale.date(store.today, :month_and_day)}</b></span>
+      <span class="postage-stamp"><KindIcon kind={@kind}/>"No. {store.book.items.size + 1}"</span>
+    </div>
+    <label class="addressee">
+      "What's on the label?"
+      <input
+        id="label"
+        autofocus
+        autocomplete="off"
+        spellcheck="false"
+        placeholder="A name, a company, or both"
+        value={@label}
+        on.input={set_label(value)}
+        on.keydown.down.prevent={move_choice(1)}
+        on.keydown.up.prevent={move_choice(-1)}
+      />
+    </label>
+    <label class="sender">
+      "From"
+      <input autocomplete="off" placeholder="Sender, if it says" value={edit @sender}/>
+    </label>
+    <div class="segmented" role="group" aria-label="Kind">
+      for option in Kind.all {
+        <button type="button" aria-pressed={@kind == option} on.click={@kind = option}>
+          <KindIcon kind={option}/>{option.title}
+        </button>
+      }
+    </div>
+  </div>
+}
+
+view Hints() {
+  <div class="hints">
+    <p class="muted">
+      "Type it as it's written. " <kbd>"↓"</kbd> " and " <kbd>"↑"</kbd> " pick a recipient, and "
+      <kbd>"Enter"</kbd> " logs it."
+    </p>
+    if store.saved.is_sample {
+      <div class="row">
+        <span class="muted">"Try"</span>
+        for example in sample.labels_to_try {
+          <button
+            type="button"
+            class="small"
+            on.click={
+              set_label(example)
+              Window.focus("label")
+            }
+          >
+            {example}
+          </button>
+        }
+      </div>
+    }
+  </div>
+}

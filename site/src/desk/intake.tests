@@ -1,0 +1,69 @@
+import test_tabs { BrowserTab, css, open_tab, role }
+
+with test_tabs
+
+fn desk_with(label: Str) -> BrowserTab {
+  tab = open_tab("/")
+  tab.type("What's on the label?", label)
+  tab
+}
+
+fn verdict(tab: BrowserTab) -> Text { tab.texts(css(".verdict b")).join("") }
+
+test "a clear match is logged with Enter, and the envelope is ready for the next" {
+  tab = desk_with("Peggy Doyle, Northlight Films")
+  expect tab.texts(css(".candidate b"))
+    == ["Margaret Doyle", "Northlight Films", "Northlight Capital"]
+  expect tab.texts(css(".fit")) == ["100%", "50%", "25%"]
+  expect tab.texts(css(".candidate .badge")) == ["Nickname: Peggy"]
+  expect tab.is_visible("One clear match.")
+  expect verdict(tab) == "Shelf A2 · Hold until Apr 15, 2027"
+  tab.press("enter")
+  tab.press("enter")
+  expect tab.is_visible("No. 22 is on shelf A2, for Margaret Doyle.")
+  expect tab.value("What's on the label?") == "" and tab.is_focused("What's on the label?")
+}
+
+test "Enter leaves a tie unassigned" {
+  tab = desk_with("Alex Chen")
+  expect tab.is_visible("2 names fit equally, so the choice is yours.")
+  expect tab.is_checked("Decide later")
+  tab.press("enter")
+  expect tab.is_visible("No. 22 is in the unsorted tray.")
+}
+
+test "the arrows settle a tie" {
+  tab = desk_with("Alex Chen")
+  for _ in 0..3 { tab.press("down") }
+  tab.press("enter")
+  expect tab.is_visible("No. 22 is on shelf A4, for Alexandra Chen.")
+}
+
+test "a choice is dropped when the label changes" {
+  tab = desk_with("Alex Chen")
+  tab.press("down")
+  expect verdict(tab).starts_with("Shelf A2")
+  tab.type("What's on the label?", "Northlight")
+  expect verdict(tab) == "Unsorted tray"
+}
+
+test "the manager can overrule a match" {
+  tab = desk_with("Peggy Doyle")
+  tab.type("Someone else", "nobody at all")
+  tab.press("enter")
+  tab.type("Someone else", "moth")
+  tab.click(role(:option))
+  expect verdict(tab) == "Shelf B1 · Hold until Mar 15, 2027"
+  tab.click("Decide later")
+  tab.click("Log it")
+  expect tab.is_visible("No. 22 is in the unsorted tray.")
+}
+
+test "the verdict follows the recipient and the kind of item" {
+  tab = desk_with("Paper Crane Press")
+  expect verdict(tab) == "Shelf B2 · Forward to The Old Chapel, St Ives TR26 1HT"
+  tab.click("Parcel")
+  expect tab.is_visible("Personal mail. The Resident desk plan doesn't forward parcels.")
+  tab.type("What's on the label?", "Tomas Reyes")
+  expect verdict(tab) == "Shelf A1 · Return to sender"
+}

@@ -1,0 +1,28 @@
+// Says where an item goes, and why.
+import time { Date }
+import ../rules/contacts { ContactId }
+import ../rules/handling { decide }
+import ../rules/plans { Kind }
+import ../store
+import ../wording
+
+pub view Verdict(recipient: ContactId?, kind: Kind, received: Date) {
+  <div class="verdict">
+    if recipient is some(id) and store.directory.is_recipient(id) {
+      handling = decide(store.directory, id, kind, received, store.today)
+      sort = if store.directory.contacts[id].is_person() { "Personal" } else { "Company" }
+      match handling {
+        :hold(_, _) => <span class="stamp hold">"Hold"</span>
+        :forward(_) => <span class="stamp forward">"Forward"</span>
+        :send_back(_) => <span class="stamp return">"Return"</span>
+      }
+      <p>
+        <b>"Shelf {store.directory.membership(id).shelf} · {wording.order(handling)}"</b>
+        <small>"{sort} mail. {wording.reason(store.directory, id, kind, handling)}"</small>
+      </p>
+    } else {
+      <span class="stamp">"Unsorted"</span>
+      <p><b>"Unsorted tray"</b><small>"Nobody can collect it until it has a recipient."</small></p>
+    }
+  </div>
+}

@@ -1,0 +1,68 @@
+// Small views that several screens share.
+import avatar { Avatar }
+import icons { Icon }
+import text_search
+import widgets/combobox { Combobox }
+import ./rules/contacts { ContactId }
+import ./rules/plans { Kind }
+import ./store
+import ./wording
+
+const most_options = 50
+
+pub view KindIcon(kind: Kind) {
+  match kind {
+    :letter => <Icon name={icons.mail}/>
+    :packet => <Icon name={icons.mails}/>
+    :parcel => <Icon name={icons.package}/>
+  }
+}
+
+// A contact's name, with enough beside it to tell them from a namesake.
+pub view Who(id: ContactId) {
+  contact = store.directory.contacts.get(id) else return
+
+  <span class="who">
+    <Avatar name={contact.name} class.company={not contact.is_person()}/>
+    <span>
+      <b>{contact.name}</b>
+      <small>{wording.affiliation(store.directory, id, store.today)}</small>
+    </span>
+  </span>
+}
+
+// Finds one of `among` by any of their names.
+pub view ContactSearch(
+  label: Str,
+  among: List<ContactId>,
+  has_focus: Bool = false,
+  on.pick: ContactId,
+) {
+  var typed = ""
+  live found = among.filter(id => answers_to(id, @typed.trim()))
+
+  // Enter here only picks a name, and never sends the form around it.
+  <div class="search" on.keydown.enter={event.prevent_default()}>
+    <Combobox
+      aria-label={label}
+      placeholder="{label}…"
+      autofocus={has_focus}
+      mode={:auto_highlight}
+      text={@typed}
+      options={@found[..min(@found.size, most_options)]}
+      on.input={@typed = value}
+      on.pick={
+        @typed = ""
+        on.pick(value)
+      }
+    >
+      view row(id) { <Who id={id}/> }
+    </Combobox>
+  </div>
+}
+
+fn answers_to(id: ContactId, typed: Str) -> Bool {
+  contact = store.directory.contacts.get(id) else return false
+  text_search.contains(contact.name, typed)
+    or contact.aliases.any(alias => text_search.contains(alias.name, typed))
+}

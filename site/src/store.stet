@@ -1,0 +1,65 @@
+// What's saved in the browser, today's date, and the one path by which anything changes.
+import json { Json }
+import locale
+import storage
+import time { Date }
+import widgets/toasts
+import ./rules/refusals { Refusal }
+import ./rules/register { Register }
+import ./sample
+
+pub data Saved is Json { register: Register, is_sample: Bool = false }
+
+pub var today = read_clock()
+var first_visit = Saved { register: sample.register(read_clock()), is_sample: true }
+
+live slot = storage.slot("mailroom", @first_visit, area: :unsent)
+
+pub live saved = @slot.value
+pub live book = @saved.register
+pub live directory = @book.directory
+
+fn read_clock() -> Date { locale.local_date(Clock.now()) else time.date(Clock.now()) }
+
+// A front desk leaves the page open overnight.
+task follow_the_date {
+  loop {
+    await sleep(1m)
+    @today = read_clock()
+  }
+}
+
+// Makes a change to the register, and announces the sentence that it returns, with an Undo. If the
+// change is refused, this says why, saves nothing and returns false.
+pub fn change(make: pure fn(edit Register, Date) -> Text fails Refusal) -> ignorable Bool {
+  // The clock is read again, since a computer that has just woken may still show yesterday.
+  day = read_clock()
+  @today = day
+  change_saved((edit it) => make(edit it.register, day))
+}
+
+pub fn change_saved(make: pure fn(edit Saved) -> Text fails Refusal) -> ignorable Bool {
+  (before, news) = @slot.change(it => (copy it, make(edit it))) catch refusal {
+    toasts.show(refusal.message, kind: :error)
+    return false
+  }
+
+  offer_undo(news, before, @saved)
+  true
+}
+
+// Undo does nothing once another tab has saved, since it would erase that tab's work.
+action offer_undo(news: Text, before: Saved, after: Saved) {
+  restart if running
+
+  if not await toasts.show_with_button(news, "Undo", kind: :success) { return }
+  is_undone = @slot.change(it => {
+    is_unchanged = it == after
+    if is_unchanged { it = copy before }
+    is_unchanged
+  })
+
+  if not is_undone {
+    toasts.show("The register has changed since, so that can't be undone.", kind: :error)
+  }
+}
