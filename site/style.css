@@ -32,3 +32,8 @@ h1 { font-size: 1.9rem }
   border-radius: var(--radius);
   background: var(--paper);
 }
+
+dialog.roomy { width: 42rem }
+
+/* A footer's button that stands away from the rest. */
+.apart { margin-inline-end: auto }

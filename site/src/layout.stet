@@ -3,6 +3,7 @@ import icons { Icon }
 import router
 import widgets/toasts
 import widgets/tooltips
+import ./desk/item_dialog { ItemDialog }
 
 live section = router.segments().first() else ""
 
@@ -17,6 +18,7 @@ pub view Layout(children: view()) {
       </nav>
     </header>
     <main class="flow">children()</main>
+    <ItemDialog/>
     <toasts.ToastList/>
     <tooltips.Tooltips/>
   </div>

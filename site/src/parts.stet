@@ -4,7 +4,9 @@ import icons { Icon }
 import text_search
 import widgets/combobox { Combobox }
 import ./rules/contacts { ContactId }
+import ./rules/items { ItemId }
 import ./rules/plans { Kind }
+import ./rules/status { Status }
 import ./store
 import ./wording
 
@@ -65,4 +67,28 @@ fn answers_to(id: ContactId, typed: Str) -> Bool {
   contact = store.directory.contacts.get(id) else return false
   text_search.contains(contact.name, typed)
     or contact.aliases.any(alias => text_search.contains(alias.name, typed))
+}
+
+table tone(status: Status) -> Literal {
+  :overdue                  => "danger"
+  :due_soon                 => "warning"
+  :held                     => "success"
+  :to_forward or :to_return => "primary"
+  :unsorted or :collected or :forwarded or :returned => ""
+}
+
+pub view StatusBadge(status: Status) { <span class="badge {tone(status)}">{status.title}</span> }
+
+// An item, as someone would recognize it on the shelf.
+pub view ItemLine(id: ItemId) {
+  item = store.book.items.get(id) else return
+  from = if item.sender.is_empty() { "" } else { " from {item.sender}" }
+
+  <span class="item">
+    <KindIcon kind={item.kind}/>
+    <span>
+      <b>{item.label}</b>
+      <small>"No. {id + 1} · {item.kind.title}{from}"</small>
+    </span>
+  </span>
 }

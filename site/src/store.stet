@@ -4,6 +4,7 @@ import locale
 import storage
 import time { Date }
 import widgets/toasts
+import ./rules/items { ItemId }
 import ./rules/refusals { Refusal }
 import ./rules/register { Register }
 import ./sample
@@ -46,6 +47,13 @@ pub fn change_saved(make: pure fn(edit Saved) -> Text fails Refusal) -> ignorabl
 
   offer_undo(news, before, @saved)
   true
+}
+
+pub fn send_back(ids: [ItemId]) -> ignorable Bool {
+  change((edit register, day) => {
+    register.send_back(ids, day)
+    "Returned {ids.size.with_noun("item", "items")}."
+  })
 }
 
 // Undo does nothing once another tab has saved, since it would erase that tab's work.

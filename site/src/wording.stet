@@ -4,7 +4,9 @@ import time { Date }
 import ./rules/contacts { ContactId }
 import ./rules/directory { Directory }
 import ./rules/handling { Handling }
+import ./rules/items { Item, ItemId }
 import ./rules/plans { Kind }
+import ./rules/register { Register }
 
 // Tells two people of one name apart.
 pub fn affiliation(known: Directory, id: ContactId, today: Date) -> Text {
@@ -39,4 +41,30 @@ pub fn reason(known: Directory, id: ContactId, kind: Kind, handling: Handling) -
     :send_back(:instructed) => "There's an instruction to return their mail."
     :send_back(:long_gone) => "They left more than {plan.grace_days} days ago."
   }
+}
+
+pub fn whereabouts(book: Register, id: ItemId) -> Text {
+  owner = book.items[id].recipient else return "No. {id + 1} is in the unsorted tray."
+  shelf = book.directory.membership(owner).shelf
+  "No. {id + 1} is on shelf {shelf}, for {book.directory.name(owner)}."
+}
+
+pub fn history(book: Register, item: Item) -> List<Text> {
+  var lines: List<Text> = ["Received on {locale.date(item.received)}."]
+  if item.recipient is some(owner) {
+    how = if item.was_chosen_by_hand { "Assigned by hand" } else { "Matched automatically" }
+    lines.push("{how} to {book.directory.name(owner)}.")
+  }
+
+  lines.push(match item.fate {
+    :waiting => return lines
+    :collected(by, day) => "Collected by {book.directory.name(by)} on {locale.date(day)}."
+    :returned(day) => "Returned to its sender on {locale.date(day)}."
+    :forwarded(number) => {
+      sent = book.sent[number]
+      "Sent in bundle {number + 1} on {locale.date(sent.day)}, to {sent.bundle.address}."
+    }
+  })
+
+  lines
 }

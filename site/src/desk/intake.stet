@@ -2,12 +2,11 @@
 import locale
 import ../parts { KindIcon }
 import ../rules/contacts { ContactId }
-import ../rules/items { ItemId }
 import ../rules/matching { automatic_match }
 import ../rules/plans { Kind }
-import ../rules/register { Register }
 import ../sample
 import ../store
+import ../wording
 import ./ranking { Ranking, read_label, shortlist }
 import ./verdict { Verdict }
 
@@ -37,19 +36,13 @@ fn move_choice(step: Int) {
   if @ranked.get(at + step) is some(next) { @choice = :by_hand(next.id) }
 }
 
-pub fn whereabouts(book: Register, id: ItemId) -> Text {
-  owner = book.items[id].recipient else return "No. {id + 1} is in the unsorted tray."
-  shelf = book.directory.membership(owner).shelf
-  "No. {id + 1} is on shelf {shelf}, for {book.directory.contacts[owner].name}."
-}
-
 fn log_item() {
   if @label.is_blank() { return }
   (written, from, sort, chosen) = copy (@label, @sender, @kind, @choice)
   is_logged = store.change((edit book, day) => {
     id = book.receive(written.trim(), from.trim(), sort, day)
     if chosen is :by_hand(owner) { book.assign(id, owner) }
-    whereabouts(book, id)
+    wording.whereabouts(book, id)
   })
 
   if not is_logged { return }

@@ -1,0 +1,38 @@
+// Where each item stands on a day, as the desk's lists and counts show it.
+import time { Date }
+import ./dated { days_between }
+import ./items { ItemId }
+import ./register { Register }
+
+const warning_days = 3
+
+pub table Status | title: Str {
+  overdue        | "Overdue"
+  due_soon       | "Due soon"
+  held           | "Held"
+  unsorted       | "Unsorted"
+  to_forward     | "To forward"
+  to_return      | "To return"
+  collected      | "Collected"
+  forwarded      | "Forwarded"
+  returned       | "Returned"
+}
+
+pub fn status_of(book: Register, id: ItemId, day: Date) -> Status {
+  match book.items[id].fate {
+    :collected(_, _) => :collected
+    :forwarded(_) => :forwarded
+    :returned(_) => :returned
+    :waiting => match (book.handling(id, day) else return :unsorted) {
+      :forward(_) => :to_forward
+      :send_back(_) => :to_return
+      :hold(until, _) if until < day => :overdue
+      :hold(until, _) if days_between(day, until) <= warning_days => :due_soon
+      :hold(_, _) => :held
+    }
+  }
+}
+
+pub fn with_status(book: Register, wanted: Status, day: Date) -> List<ItemId> {
+  book.item_ids().filter(id => status_of(book, id, day) == wanted)
+}
