@@ -4,6 +4,7 @@ import router
 import widgets/toasts
 import widgets/tooltips
 import ./desk/item_dialog { ItemDialog }
+import ./pickup/pickup { PickupDialog }
 
 live section = router.segments().first() else ""
 
@@ -16,9 +17,13 @@ pub view Layout(children: view()) {
           <Icon name={icons.inbox}/>"Desk"
         </a>
       </nav>
+      <div class="row">
+        <button on.click={pickup.open()}><Icon name={icons.hand_helping}/>"Pickup"</button>
+      </div>
     </header>
     <main class="flow">children()</main>
     <ItemDialog/>
+    <PickupDialog/>
     <toasts.ToastList/>
     <tooltips.Tooltips/>
   </div>
