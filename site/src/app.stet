@@ -2,6 +2,7 @@
 import calls { CallError }
 import ./desk/desk
 import ./layout { Layout }
+import ./outgoing/outgoing
 
 view NotFound(error: CallError) at else in Layout {
   <title>"Not found · Mailroom"</title>

@@ -8,13 +8,18 @@ import ./pickup/pickup { PickupDialog }
 
 live section = router.segments().first() else ""
 
+fn current(name: Str) -> Literal? {
+  if @section == name { "page" } else { none }
+}
+
 pub view Layout(children: view()) {
   <div class="shell">
     <header>
       <a class="brand" href="/"><Icon name={icons.mailbox}/>"Mailroom"</a>
       <nav>
-        <a href="/" aria-current={if @section == "" { "page" }}>
-          <Icon name={icons.inbox}/>"Desk"
+        <a href="/" aria-current={current("")}><Icon name={icons.inbox}/>"Desk"</a>
+        <a href="/outgoing" aria-current={current("outgoing")}>
+          <Icon name={icons.send}/>"Outgoing"
         </a>
       </nav>
       <div class="row">

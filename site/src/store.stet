@@ -25,7 +25,21 @@ fn read_clock() -> Date { locale.local_date(Clock.now()) else time.date(Clock.no
 // A front desk leaves the page open overnight.
 task follow_the_date {
   loop {
-    await sleep(1m)
+    await sleep(time_to_next_check())
+    @today = read_clock()
+  }
+}
+
+// Timers stop while a computer sleeps, so this doesn't rely on one long wait for midnight.
+fn time_to_next_check() -> Duration {
+  tomorrow = read_clock().plus_days(1) else return 1h
+  midnight = tomorrow.start_of_day() - (locale.utc_offset(Clock.now()) else 0s)
+  min(1h, midnight - Clock.now())
+}
+
+task check_the_date_on_return {
+  loop {
+    await Window.wait_for(["focus", "visibilitychange"])
     @today = read_clock()
   }
 }

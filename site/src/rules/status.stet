@@ -36,3 +36,8 @@ pub fn status_of(book: Register, id: ItemId, day: Date) -> Status {
 pub fn with_status(book: Register, wanted: Status, day: Date) -> List<ItemId> {
   book.item_ids().filter(id => status_of(book, id, day) == wanted)
 }
+
+// The items that are held although there's an instruction to forward them.
+pub fn stuck(book: Register, day: Date) -> List<ItemId> {
+  book.item_ids().filter(id => book.handling(id, day) is some(:hold(_, :not_on_plan | :no_address)))
+}

@@ -1,0 +1,55 @@
+import test_tabs { css, open_tab, wait }
+
+with test_tabs
+
+test "a bundle is sent once, and its slip lists what was in it" {
+  tab = open_tab("/outgoing")
+  expect tab.texts(css(".bundle strong")) == ["Northlight Capital", "Yuki Tanaka", "Rosa Lindqvist"]
+  tab.click("Send bundle to Northlight Capital")
+  expect tab.texts(css(".bundle strong")) == ["Yuki Tanaka", "Rosa Lindqvist"]
+  expect tab.texts(css("tbody td"))[..5]
+    == ["Northlight Capital", "4 Exchange Square, Manchester M3 1BD", "Mar 1, 2027", "2", "Slip 2"]
+  tab.click("Slip 2")
+  expect tab.texts(css("dialog small"))
+    == ["No. 13 · Letter from HMRC", "No. 17 · Packet from Hart & Vane Solicitors"]
+}
+
+test "a bundle that waits until moving day goes to the new address, and an old one keeps its own" {
+  tab = open_tab("/outgoing")
+  wait(4 * 24h)
+  expect tab.texts(css(".bundle address span"))[0] == "4 Exchange Square"
+  wait(24h)
+  tab.click("Send bundle to Northlight Capital")
+  (slip, street) = each(("Slip 1", "4 Exchange Square"), ("Slip 2", "88 Queen Street"))
+  tab.click(slip)
+  expect tab.texts(css("dialog address span"))[0] == street
+}
+
+test "a double click doesn't send the bundle that slides under the pointer" {
+  tab = open_tab("/outgoing")
+  tab.click("Send bundle to Northlight Capital")
+  tab.click("Send bundle to Yuki Tanaka")
+  expect tab.count(css(".bundle")) == 2
+  wait(1s)
+  tab.click("Send bundle to Yuki Tanaka")
+  expect tab.count(css(".bundle")) == 1
+}
+
+test "an item that's collected in person leaves its bundle" {
+  tab = open_tab("/outgoing")
+  tab.click("Pickup")
+  tab.click(css(".expected b", text: "Yuki Tanaka"))
+  tab.click("Hand over 2 items")
+  expect tab.texts(css(".bundle strong")) == ["Northlight Capital", "Rosa Lindqvist"]
+  expect tab.is_visible("Nothing is held back.")
+}
+
+test "what's returned or held back comes with its reason" {
+  tab = open_tab("/outgoing")
+  expect tab.texts(css("#returns b, #returns .reason"))
+    == ["Mr T Reyes, Fernwood Studio", "They left more than 90 days ago."]
+  expect tab.texts(css("#stuck b, #stuck .reason"))
+    == ["Paper Crane Press", "The Resident desk plan doesn't forward parcels."]
+  tab.click("Return No. 16")
+  expect tab.is_visible("Nothing has to go back.")
+}
