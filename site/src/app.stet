@@ -3,6 +3,7 @@ import calls { CallError }
 import ./desk/desk
 import ./layout { Layout }
 import ./outgoing/outgoing
+import ./shelves/shelves
 
 view NotFound(error: CallError) at else in Layout {
   <title>"Not found · Mailroom"</title>

@@ -18,6 +18,7 @@ pub view Layout(children: view()) {
       <a class="brand" href="/"><Icon name={icons.mailbox}/>"Mailroom"</a>
       <nav>
         <a href="/" aria-current={current("")}><Icon name={icons.inbox}/>"Desk"</a>
+        <a href="/shelves" aria-current={current("shelves")}><Icon name={icons.layout_grid}/>"Shelves"</a>
         <a href="/outgoing" aria-current={current("outgoing")}>
           <Icon name={icons.send}/>"Outgoing"
         </a>

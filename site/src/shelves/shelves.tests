@@ -1,0 +1,33 @@
+import test_tabs { css, open_tab }
+
+with test_tabs
+
+test "each pigeonhole shows its own mail, and flags what's overdue" {
+  tab = open_tab("/shelves")
+  expect tab.texts(css(".plate b")).join(" ") == "A1 A2 A3 A4 B1 B2 B3 B4"
+  expect tab.texts(css(".plate small")).join(", ")
+    == "4 items, 2 items, 2 items, 3 items, 2 items, 2 items, 1 item, 0 items"
+  expect tab.texts(css(".flag, .pigeonhole:has(.flag) b")) == ["1 overdue", "A1", "2 overdue", "B1"]
+  expect tab.count(css(".piece")) == 16 and tab.count(css(".piece.parcel")) == 3
+  expect tab.count(css("tbody tr")) == 18
+}
+
+test "a click on a pigeonhole lists what's in it, even if that's nothing" {
+  tab = open_tab("/shelves")
+  tab.click(css(".plate b", text: "B1"))
+  expect tab.texts(css("tbody b")) == ["Moth and Lamp", "Ms D Whitfield"]
+  expect tab.texts(css("tbody td"))[1..6]
+    == ["Dana Whitfield", "B1", "Feb 3, 2027", "Feb 17, 2027 · 12 days over", "Overdue"]
+  tab.click(css(".plate b", text: "B1"))
+  tab.click(css(".plate b", text: "B4"))
+  expect tab.count(css("tbody b")) == 0
+}
+
+test "an overdue item that's returned moves into the history" {
+  tab = open_tab("/shelves?search=moth")
+  tab.click(css("tbody button"))
+  tab.click("Return to sender")
+  expect tab.count(css("tbody b")) == 0
+  tab.click("Include mail that has left")
+  expect tab.texts(css("tbody b, tbody .badge")) == ["Moth and Lamp", "Returned"]
+}
