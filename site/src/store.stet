@@ -9,7 +9,8 @@ import ./rules/refusals { Refusal }
 import ./rules/register { Register }
 import ./sample
 
-pub data Saved is Json { register: Register, is_sample: Bool = false }
+pub data SavedView { name: Text, search: Text = "", filter: Text = "", sort: Text = "" }
+pub data Saved is Json { register: Register, views: List<SavedView> = [], is_sample: Bool = false }
 
 pub var today = read_clock()
 var first_visit = Saved { register: sample.register(read_clock()), is_sample: true }

@@ -16,6 +16,7 @@ pub view Desk() at "/" in Layout {
   <title>"Front desk · Mailroom"</title>
   <header>
     <hgroup><h1>"Front desk"</h1><p>{locale.date(store.today, :full)}</p></hgroup>
+    <Totals/>
   </header>
   <div class="desk">
     <Intake/>
@@ -42,4 +43,20 @@ view Tray(title: Str, ids: List<ItemId>, empty: Str, ...section) {
       </button>
     }
   </section>
+}
+
+view Totals() {
+  live waiting = store.book.items.count(item => item.is_waiting())
+  live overdue = with_status(store.book, :overdue, store.today).size
+  live to_forward = with_status(store.book, :to_forward, store.today).size
+  live to_return = with_status(store.book, :to_return, store.today).size
+
+  <div class="totals">
+    <a href="/shelves"><b>"{@waiting}"</b>" waiting"</a>
+    <a href="/shelves?filter=status:overdue&sort=shelf">
+      <b class.danger={@overdue > 0}>"{@overdue}"</b>" overdue"
+    </a>
+    <a href="/outgoing"><b>"{@to_forward}"</b>" to forward"</a>
+    <a href="/outgoing"><b>"{@to_return}"</b>" to return"</a>
+  </div>
 }

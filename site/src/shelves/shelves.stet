@@ -9,6 +9,7 @@ import ../rules/plans { Kind }
 import ../rules/status { Status }
 import ../store
 import ./listing { MailRow, mail_rows, shelf_codes }
+import ./views { SavedViews, has_history }
 import ./wall { Wall }
 
 fn mail_columns() -> List<Column> {
@@ -43,7 +44,7 @@ pub view Shelves(
     page_size: @page_size,
   }
 
-  live with_history = @query.filter_value("history") == "yes"
+  live with_history = has_history(@query)
   live rows = mail_rows(store.book, store.today, with_history: @with_history)
   live columns = mail_columns()
   live table = data_table.table(
@@ -68,7 +69,10 @@ pub view Shelves(
   }
 
   <title>"Shelves · Mailroom"</title>
-  <header><h1>"Shelves"</h1></header>
+  <header>
+    <h1>"Shelves"</h1>
+    <SavedViews query={@query} columns={@columns} on.show={show(value)}/>
+  </header>
   <Wall lit={@lit} chosen={@query.filter_values("shelf")} on.toggle={toggle_shelf(value)}/>
   <div class="paper">
     <DataTable table={@table} label="Mail" empty="The shelves are clear.">
