@@ -31,9 +31,12 @@ h1 { font-size: 1.9rem }
   border: 1px solid var(--border);
   border-radius: var(--radius);
   background: var(--paper);
+  --background: var(--paper);
 }
+.paper > * { margin-block: 0 }
 
 dialog.roomy { width: 42rem }
+dialog.roomy > * + * { margin-top: 1.1rem }
 
 /* A footer's button that stands away from the rest. */
 .apart { margin-inline-end: auto }

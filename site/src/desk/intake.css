@@ -29,6 +29,7 @@
   color: var(--foreground);
   font-family: var(--font-typed);
 }
+.envelope input::placeholder { opacity: 0.6 }
 .envelope input:focus { outline: 0; border-color: var(--blue-ink); box-shadow: 0 1px var(--blue-ink) }
 
 .addressee { grid-area: 1 / 1 / 2 / 3; margin-top: 3.25rem }
@@ -68,7 +69,12 @@
 .postage-stamp :global(svg) { width: 1.7rem; height: 1.7rem }
 
 .hints { display: grid; gap: 0.75rem }
-.hints button { font-family: var(--font-typed); font-weight: 400 }
+.hints button {
+  border: 1px dashed var(--input);
+  background: var(--paper);
+  font-family: var(--font-typed);
+  font-weight: 400;
+}
 .decision { display: flex; align-items: center; justify-content: space-between; gap: 1rem }
 .decision button { flex: none; padding-inline: 1.75rem }
 

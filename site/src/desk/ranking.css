@@ -1,5 +1,5 @@
 .ranking { display: grid; grid-template-columns: minmax(0, 1fr); gap: 0.4rem }
-.finding { font-weight: 600 }
+.finding { margin: 0; font-weight: 600 }
 
 .candidate {
   display: flex;

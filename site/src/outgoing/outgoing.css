@@ -10,6 +10,7 @@
   box-shadow: var(--lift);
   --muted-foreground: light-dark(#5b4f3d, #d6c9b2);
 }
+.bundle > :global(span) { margin: 0 }
 .bundle footer { display: flex; align-items: center; justify-content: space-between; margin-top: auto }
 
 .explained { display: grid; grid-template-columns: minmax(0, 1fr) auto; align-items: center; gap: 0.1rem 0.5rem }

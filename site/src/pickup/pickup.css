@@ -12,4 +12,11 @@
 .expected button:hover, .collector { background: var(--desk) }
 
 fieldset { display: grid; gap: 0.4rem }
+legend {
+  width: 100%;
+  padding-bottom: 0.25rem;
+  border-bottom: 1px solid var(--border);
+  color: var(--blue-ink);
+  font-weight: 600;
+}
 fieldset label { display: flex; align-items: center; gap: 0.75rem }
