@@ -35,6 +35,29 @@ h1 { font-size: 1.9rem }
 }
 .paper > * { margin-block: 0 }
 
+.paper > header { display: flex; align-items: center; justify-content: space-between; gap: 0.5rem }
+
+/* A row of a sheet that can be clicked. */
+.paper > .line {
+  display: flex;
+  align-items: center;
+  justify-content: space-between;
+  gap: 0.5rem;
+  margin: -0.25rem -0.5rem;
+  padding: 0.35rem 0.5rem;
+  border-radius: var(--radius);
+  color: inherit;
+  text-decoration: none;
+}
+.paper > .line:hover { background: var(--desk) }
+
+.with-aside { display: grid; grid-template-columns: minmax(0, 1fr); gap: 2rem; align-items: start }
+.with-aside > aside { display: grid; gap: 1rem }
+
+@media (width >= 60rem) {
+  .with-aside { grid-template-columns: minmax(0, 1fr) 22rem }
+}
+
 dialog.roomy { width: 42rem }
 dialog.roomy > * + * { margin-top: 1.1rem }
 

@@ -2,6 +2,8 @@
 import calls { CallError }
 import ./desk/desk
 import ./layout { Layout }
+import ./members/members
+import ./members/profile
 import ./outgoing/outgoing
 import ./shelves/shelves
 

@@ -18,10 +18,13 @@ pub view Layout(children: view()) {
       <a class="brand" href="/"><Icon name={icons.mailbox}/>"Mailroom"</a>
       <nav>
         <a href="/" aria-current={current("")}><Icon name={icons.inbox}/>"Desk"</a>
-        <a href="/shelves" aria-current={current("shelves")}><Icon name={icons.layout_grid}/>"Shelves"</a>
+        <a href="/shelves" aria-current={current("shelves")}>
+          <Icon name={icons.layout_grid}/>"Shelves"
+        </a>
         <a href="/outgoing" aria-current={current("outgoing")}>
           <Icon name={icons.send}/>"Outgoing"
         </a>
+        <a href="/members" aria-current={current("members")}><Icon name={icons.users}/>"Members"</a>
       </nav>
       <div class="row">
         <button on.click={pickup.open()}><Icon name={icons.hand_helping}/>"Pickup"</button>

@@ -4,6 +4,7 @@ import locale
 import storage
 import time { Date }
 import widgets/toasts
+import ./rules/contacts { Contact, ContactId }
 import ./rules/items { ItemId }
 import ./rules/refusals { Refusal }
 import ./rules/register { Register }
@@ -62,6 +63,15 @@ pub fn change_saved(make: pure fn(edit Saved) -> Text fails Refusal) -> ignorabl
 
   offer_undo(news, before, @saved)
   true
+}
+
+pub fn change_contact(id: ContactId, news: Str, make: pure fn(edit Contact)) -> ignorable Bool {
+  change((edit register, _) => {
+    var contact: Contact = register.directory.contacts.get(id) else fail Refusal.unknown_contact
+    make(edit contact)
+    register.update_contact(id, contact)
+    news
+  })
 }
 
 pub fn send_back(ids: [ItemId]) -> ignorable Bool {

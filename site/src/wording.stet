@@ -5,7 +5,7 @@ import ./rules/contacts { ContactId }
 import ./rules/directory { Directory }
 import ./rules/handling { Handling }
 import ./rules/items { Item, ItemId }
-import ./rules/plans { Kind }
+import ./rules/plans { Kind, Plan, forwards }
 import ./rules/register { Register }
 
 // Tells two people of one name apart.
@@ -67,4 +67,11 @@ pub fn history(book: Register, item: Item) -> List<Text> {
   })
 
   lines
+}
+
+pub fn terms(plan: Plan) -> Text {
+  kinds = Kind.all.filter(kind => forwards(plan, kind)).map(kind => "{kind.name}s")
+  forwarded = if kinds.is_empty() { "nothing" } else { locale.list(kinds) }
+  "Holds mail for {plan.hold_days} days, and forwards {forwarded}. "
+    + "Mail is accepted for {plan.grace_days} days after leaving."
 }

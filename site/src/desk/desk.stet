@@ -1,12 +1,10 @@
 // The front desk, where mail is logged.
 import locale
 import ../layout { Layout }
-import ../parts { ItemLine, StatusBadge }
-import ../rules/items { ItemId }
-import ../rules/status { status_of, with_status }
+import ../rules/status { with_status }
 import ../store
 import ./intake { Intake }
-import ./item_dialog
+import ./tray { Tray }
 
 pub view Desk() at "/" in Layout {
   live unsorted = with_status(store.book, :unsorted, store.today)
@@ -18,7 +16,7 @@ pub view Desk() at "/" in Layout {
     <hgroup><h1>"Front desk"</h1><p>{locale.date(store.today, :full)}</p></hgroup>
     <Totals/>
   </header>
-  <div class="desk">
+  <div class="with-aside">
     <Intake/>
     <aside>
       <Tray
@@ -30,19 +28,6 @@ pub view Desk() at "/" in Layout {
       <Tray id="today" title="Logged today" ids={@logged_today} empty="No post yet today."/>
     </aside>
   </div>
-}
-
-view Tray(title: Str, ids: List<ItemId>, empty: Str, ...section) {
-  <section class="paper" ...>
-    <h2>"{title} " <span class="muted">"{ids.size}"</span></h2>
-    if ids.is_empty() { <p class="muted">{empty}</p> }
-    for id in ids {
-      <button class="plain" on.click={item_dialog.open(id)}>
-        <ItemLine id={id}/>
-        <StatusBadge status={status_of(store.book, id, store.today)}/>
-      </button>
-    }
-  </section>
 }
 
 view Totals() {

@@ -3,6 +3,7 @@ import time { Date }
 import ./dated { days_between }
 import ./items { ItemId }
 import ./register { Register }
+import ./contacts { ContactId }
 
 const warning_days = 3
 
@@ -40,4 +41,8 @@ pub fn with_status(book: Register, wanted: Status, day: Date) -> List<ItemId> {
 // The items that are held although there's an instruction to forward them.
 pub fn stuck(book: Register, day: Date) -> List<ItemId> {
   book.item_ids().filter(id => book.handling(id, day) is some(:hold(_, :not_on_plan | :no_address)))
+}
+
+pub fn waiting_for(book: Register, owner: ContactId) -> List<ItemId> {
+  book.item_ids().filter(id => book.items[id].is_waiting() and book.items[id].recipient == owner)
 }

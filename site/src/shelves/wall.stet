@@ -34,6 +34,7 @@ fn in_order(take all: List<Shelf>) -> List<Shelf> {
 view Pigeonhole(shelf: Shelf) {
   overdue = shelf.mail.count(row => row.status == Status.overdue)
   most_urgent_first = shelf.mail.sorted_by(row => Int(row.status))
+
   <span class="opening">
     for at, row in most_urgent_first if at < most_pieces_drawn {
       <span class="piece {row.kind.name} {row.status.name}"></span>

@@ -1,0 +1,96 @@
+// The dialog that adds a contact, or edits one's details.
+import router
+import widgets/dialog { AlertDialog }
+import ../rules/contacts { Contact, ContactId }
+import ../rules/plans { Plan }
+import ../store
+import ../wording
+import ./details { Details, Standing }
+
+fn add(contact: Contact) -> Bool {
+  is_added = store.change((edit book, _) => {
+    _ = book.add_contact(copy contact)
+    "Added {contact.name}."
+  })
+
+  if is_added { router.push("/members/{store.directory.contacts.size - 1}") }
+  is_added
+}
+
+fn update(id: ContactId, edited: Contact) -> Bool {
+  store.change_contact(id, "Saved {edited.name}.", (edit contact) => {
+    contact = Contact { ..contact, name: edited.name, role: edited.role, last_day: edited.last_day }
+  })
+}
+
+pub view ContactForm(editing: ContactId? = none, initial: Details = Details {}, on.close) {
+  var draft: Details = initial
+  live standings: List<Standing> = if editing is none {
+    Standing.all
+  } else {
+    initial.standing.alternatives()
+  }
+
+  live heading = if editing is none { "Add to the register" } else { "Edit details" }
+
+  fn save() {
+    contact = @draft.contact() else return
+    is_saved = if editing is some(id) { update(id, contact) } else { add(contact) }
+    if is_saved { on.close() }
+  }
+
+  <AlertDialog aria-label={@heading} on.close={on.close()}>
+    <h2>{@heading}</h2>
+    <form on.submit={save()}>
+      <label>"Name" <input autofocus autocomplete="off" value={edit @draft.name}/></label>
+      <label>
+        "Who they are"
+        <select value={edit @draft.standing}>
+          for standing in @standings { <option value={standing.name}>{standing.title}</option> }
+        </select>
+      </label>
+      match @draft.standing {
+        :company | :individual => <MembershipFields
+          plan={edit @draft.plan}
+          shelf={edit @draft.shelf}
+        />
+        :staff => <EmployerField employer={edit @draft.employer}/>
+        :visitor => <p class="muted">
+          "A visitor can be named as a collector, and gets no mail here."
+        </p>
+      }
+      if @draft.standing != :visitor {
+        <label>
+          "Last day, if they're leaving" <input type="date" value={edit @draft.last_day}/>
+        </label>
+      }
+      <footer>
+        <button type="button" on.click={on.close()}>"Cancel"</button>
+        <button class="primary" disabled={@draft.contact() is none}>"Save"</button>
+      </footer>
+    </form>
+  </AlertDialog>
+}
+
+view MembershipFields(edit plan: Plan, edit shelf: Text) {
+  <label>
+    "Plan"
+    <select aria-label="Plan" value={edit @plan}>
+      for option in Plan.all { <option value={option.name}>{option.title}</option> }
+    </select>
+    <small>{wording.terms(@plan)}</small>
+  </label>
+  <label>"Shelf" <input autocomplete="off" placeholder="Such as C1" value={edit @shelf}/></label>
+}
+
+view EmployerField(edit employer: ContactId?) {
+  <label>
+    "Company"
+    <select value={edit @employer}>
+      <option value="">"Choose a company"</option>
+      for id, contact in store.directory.contacts if not contact.is_person() key id {
+        <option value="{id}">{contact.name}</option>
+      }
+    </select>
+  </label>
+}

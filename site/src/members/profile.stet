@@ -1,0 +1,96 @@
+// One contact's page.
+import ../desk/tray { Tray }
+import ../layout { Layout }
+import ../parts { Who }
+import ../pickup/pickup
+import ../rules/contacts { Contact, ContactId }
+import ../rules/status { waiting_for }
+import ../store
+import ../wording
+import ./contact_form { ContactForm }
+import ./details { Details, details_of }
+
+pub view Profile(id: ContactId) at "/members/{id}" in Layout {
+  if store.directory.contacts.get(id) is some(contact) {
+    <title>"{contact.name} · Mailroom"</title>
+    <Heading id={id} contact={contact}/>
+    if contact.gets_mail() {
+      <Sections id={id} contact={contact}/>
+    } else {
+      <p class="empty">
+        "To let this visitor collect someone's mail, name them on that person's page."
+      </p>
+    }
+  } else {
+    <title>"Not found · Mailroom"</title>
+    <p class="empty">"There's nobody in the register at this address."</p>
+  }
+}
+
+view Heading(id: ContactId, contact: Contact) {
+  var is_editing = false
+
+  <header>
+    <hgroup>
+      <h1>{contact.name}</h1>
+      <p>{wording.affiliation(store.directory, id, store.today)}</p>
+    </hgroup>
+    if contact.is_person() {
+      <button on.click={pickup.open(person: id)}>"Start a pickup"</button>
+    }
+    <button on.click={@is_editing = true}>"Edit"</button>
+  </header>
+  if @is_editing {
+    <ContactForm editing={id} initial={details_of(contact)} on.close={@is_editing = false}/>
+  }
+}
+
+view Sections(id: ContactId, contact: Contact) {
+  <div class="with-aside">
+    <div class="stack">
+      <Membership id={id} contact={contact}/>
+    </div>
+    <aside>
+      <Tray
+        id="waiting"
+        title="Waiting"
+        ids={waiting_for(store.book, id)}
+        empty="No mail is waiting."
+      />
+      if not contact.is_person() { <Staff company={id}/> }
+    </aside>
+  </div>
+}
+
+view Membership(id: ContactId, contact: Contact) {
+  membership = store.directory.membership(id)
+
+  <section id="plan" class="paper">
+    <h2>"{membership.plan.title} · Shelf {membership.shelf}"</h2>
+    <p class="muted">{wording.terms(membership.plan)}</p>
+    if contact.employer() is some(employer) {
+      <p>"Through " <a href="/members/{employer}">{store.directory.name(employer)}</a></p>
+    }
+  </section>
+}
+
+view Staff(company: ContactId) {
+  var is_adding = false
+
+  <section id="staff" class="paper">
+    <header>
+      <h2>"Staff"</h2>
+      <button class="small" on.click={@is_adding = true}>"Add staff"</button>
+    </header>
+    for id, contact in store.directory.contacts if contact.employer() == company key id {
+      <a class="line" href="/members/{id}"><Who id={id}/></a>
+    }
+    <p class="muted">"Staff may collect the company's mail until their last day."</p>
+  </section>
+  if @is_adding {
+    <ContactForm
+      initial={Details { standing: :staff, employer: company }}
+      on.close={@is_adding = false}
+    />
+  }
+}
