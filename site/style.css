@@ -51,6 +51,15 @@ h1 { font-size: 1.9rem }
 }
 .paper > .line:hover { background: var(--desk) }
 
+/* A row with a title and a note, and then its badges and buttons. */
+.entry { display: flex; align-items: center; gap: 0.5rem }
+.entry > :first-child { flex: 1; overflow-wrap: anywhere }
+.entry small { display: block; color: var(--muted-foreground) }
+
+form.one-line { display: flex; flex-flow: row wrap; gap: 0.5rem; max-width: none }
+form.one-line > * { width: auto; margin: 0 }
+form.one-line > input { flex: 1 1 12rem }
+
 .with-aside { display: grid; grid-template-columns: minmax(0, 1fr); gap: 2rem; align-items: start }
 .with-aside > aside { display: grid; gap: 1rem }
 

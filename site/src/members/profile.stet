@@ -1,5 +1,6 @@
 // One contact's page.
 import ../desk/tray { Tray }
+import ../desk/verdict { Verdict }
 import ../layout { Layout }
 import ../parts { Who }
 import ../pickup/pickup
@@ -7,8 +8,11 @@ import ../rules/contacts { Contact, ContactId }
 import ../rules/status { waiting_for }
 import ../store
 import ../wording
+import ./aliases { Aliases }
+import ./collectors { Collectors }
 import ./contact_form { ContactForm }
 import ./details { Details, details_of }
+import ./forwarding { Addresses, Instructions }
 
 pub view Profile(id: ContactId) at "/members/{id}" in Layout {
   if store.directory.contacts.get(id) is some(contact) {
@@ -48,9 +52,17 @@ view Heading(id: ContactId, contact: Contact) {
 view Sections(id: ContactId, contact: Contact) {
   <div class="with-aside">
     <div class="stack">
-      <Membership id={id} contact={contact}/>
+      <section class="paper">
+        <h2>"If a letter came today"</h2>
+        <Verdict recipient={id} kind={:letter} received={store.today}/>
+      </section>
+      <Aliases id={id} names={contact.aliases}/>
+      <Instructions id={id} entries={contact.instructions}/>
+      <Addresses id={id} entries={contact.addresses}/>
+      <Collectors id={id} entries={contact.collectors}/>
     </div>
     <aside>
+      <Membership id={id} contact={contact}/>
       <Tray
         id="waiting"
         title="Waiting"

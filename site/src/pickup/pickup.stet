@@ -9,7 +9,7 @@ import ../store
 var is_open = false
 var collector: ContactId? = none
 
-live people = store.directory.ids().filter(id => store.directory.contacts[id].is_person())
+live people = store.directory.people()
 
 pub fn open(person: ContactId? = none) { (@is_open, @collector) = (true, person) }
 

@@ -45,6 +45,8 @@ pub fn Directory.update(edit self, id: ContactId, take contact: Contact) {
 
 pub fn Directory.ids(self) -> List<ContactId> { List.filled_by(@contacts.size, id => id) }
 
+pub fn Directory.people(self) -> List<ContactId> { @ids().filter(id => @contacts[id].is_person()) }
+
 pub fn Directory.name(self, id: ContactId) -> Str { @contacts[id].name }
 
 pub fn Directory.is_recipient(self, id: ContactId) -> Bool {

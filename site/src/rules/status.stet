@@ -1,9 +1,9 @@
 // Where each item stands on a day, as the desk's lists and counts show it.
 import time { Date }
+import ./contacts { ContactId }
 import ./dated { days_between }
 import ./items { ItemId }
 import ./register { Register }
-import ./contacts { ContactId }
 
 const warning_days = 3
 

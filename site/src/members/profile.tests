@@ -1,0 +1,71 @@
+import test_tabs { css, open_tab }
+import ../steps { log_item }
+
+with test_tabs
+
+const danas_page = "/members/13"
+const yukis_page = "/members/14"
+
+test "a new name is matched, and a removed one no longer is" {
+  tab = open_tab(danas_page)
+  tab.type("Another name", "Dee")
+  tab.type("Kind of name", "Nickname")
+  tab.click("Add name")
+  tab.click("Remove Moth & Lamp")
+  expect tab.texts(css("#names b, #names small")) == ["Dee", "Nickname"]
+  tab.click("Desk")
+  log_item(tab, "Dee Whitfield")
+  expect tab.is_visible("No. 22 is on shelf B1, for Dana Whitfield.")
+  log_item(tab, "Moth & Lamp")
+  expect tab.is_visible("No. 23 is in the unsorted tray.")
+}
+
+test "a hold interrupts forwarding until it's removed" {
+  tab = open_tab(yukis_page)
+  tab.click("Add instruction")
+  tab.type("Last day, if it ends", "2027-02-28")
+  expect tab.is_visible("The last day can't be before the first.") and tab.is_disabled("Save")
+  tab.type("Last day, if it ends", "2027-03-04")
+  tab.click("Save")
+  expect tab.texts(css("#instructions small, #instructions .badge"))
+    == ["Feb 19, 2027 to Mar 26, 2027", "Overridden", "Mar 1, 2027 to Mar 4, 2027", "In force"]
+  expect tab.texts(css("#waiting .badge")) == ["Held", "Held"]
+  tab.click("Remove Hold")
+  expect tab.texts(css("#waiting .badge")) == ["Held", "To forward"]
+}
+
+test "an address isn't used before its first day" {
+  tab = open_tab(yukis_page)
+  tab.click("Add address")
+  expect tab.is_disabled("Save")
+  tab.type("Address", "3 Quay Street, Falmouth")
+  tab.type("First day", "2027-03-02")
+  tab.click("Save")
+  expect tab.texts(css("#addresses .badge")) == ["In force", "Upcoming"]
+  tab.click("Remove The Old Chapel, St Ives TR26 1HT")
+  expect tab.is_visible("Personal mail. They have no forwarding address of their own for today.")
+}
+
+test "a visitor or a member can collect only while they're named" {
+  tab = open_tab(danas_page)
+  tab.click("Add collector")
+  tab.type("Or a new visitor's name", "Kit Whitfield")
+  tab.click("Save")
+  tab.click("Add collector")
+  tab.type("Someone in the register", "amara")
+  tab.press("enter")
+  tab.click("Save")
+  expect tab.texts(css("#collectors b")) == ["Kit Whitfield", "Amara Diallo"]
+  tab.click("Remove Amara Diallo")
+  tab.click("Pickup")
+  expect not tab.texts(css(".expected b")).has("Amara Diallo")
+  tab.click(css(".expected b", text: "Kit Whitfield"))
+  tab.click("Hand over 2 items")
+  expect tab.is_visible("No mail is waiting.")
+}
+
+test "a pickup can start from a person's page" {
+  tab = open_tab(yukis_page)
+  tab.click("Start a pickup")
+  expect tab.texts(css("fieldset b")) == ["Paper Crane Press", "Yuki Tanaka"]
+}
