@@ -1,11 +1,16 @@
 // The mailroom register. Its rules are in rules/, and each other folder has one screen or dialog.
 import calls { CallError }
+import widgets/dialog
 import ./desk/desk
 import ./layout { Layout }
 import ./members/members
 import ./members/profile
 import ./outgoing/outgoing
+import ./settings/backups
+import ./settings/settings_screen
 import ./shelves/shelves
+
+claim before backups.replace_everything(_, _) { dialog.confirm returned true }
 
 view NotFound(error: CallError) at else in Layout {
   <title>"Not found · Mailroom"</title>

@@ -1,10 +1,12 @@
 // The frame around every screen.
 import icons { Icon }
 import router
+import widgets/dialog
 import widgets/toasts
 import widgets/tooltips
 import ./desk/item_dialog { ItemDialog }
 import ./pickup/pickup { PickupDialog }
+import ./store
 
 live section = router.segments().first() else ""
 
@@ -25,15 +27,35 @@ pub view Layout(children: view()) {
           <Icon name={icons.send}/>"Outgoing"
         </a>
         <a href="/members" aria-current={current("members")}><Icon name={icons.users}/>"Members"</a>
+        <a href="/settings" aria-current={current("settings")}>
+          <Icon name={icons.settings}/>"Settings"
+        </a>
       </nav>
       <div class="row">
         <button on.click={pickup.open()}><Icon name={icons.hand_helping}/>"Pickup"</button>
       </div>
     </header>
-    <main class="flow">children()</main>
+    <main class="flow">
+      <Notices/>
+      children()
+    </main>
     <ItemDialog/>
     <PickupDialog/>
+    <dialog.ConfirmDialog/>
     <toasts.ToastList/>
     <tooltips.Tooltips/>
   </div>
+}
+
+view Notices() {
+  if store.is_unreadable {
+    <p class="alert danger" role="alert">
+      "The saved register couldn't be read, so this is the sample. You can restore a backup in Settings."
+    </p>
+  }
+  if store.has_save_failed {
+    <p class="alert danger" role="alert">
+      "Your latest changes couldn't be saved. Download a backup in Settings before you close this tab."
+    </p>
+  }
 }

@@ -16,11 +16,13 @@ pub data Saved is Json { register: Register, views: List<SavedView> = [], is_sam
 pub var today = read_clock()
 var first_visit = Saved { register: sample.register(read_clock()), is_sample: true }
 
-live slot = storage.slot("mailroom", @first_visit, area: :unsent)
+live slot = storage.slot("mailroom", @first_visit, area: :unsent, shows_notice: false)
 
 pub live saved = @slot.value
 pub live book = @saved.register
 pub live directory = @book.directory
+pub live is_unreadable = @slot.is_unreadable
+pub live has_save_failed = @slot.has_failed
 
 fn read_clock() -> Date { locale.local_date(Clock.now()) else time.date(Clock.now()) }
 

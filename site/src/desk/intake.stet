@@ -5,6 +5,7 @@ import ../rules/contacts { ContactId }
 import ../rules/matching { automatic_match }
 import ../rules/plans { Kind }
 import ../sample
+import ../settings/backups
 import ../store
 import ../wording
 import ./ranking { Ranking, read_label, shortlist }
@@ -127,6 +128,14 @@ view Hints() {
           </button>
         }
       </div>
+      <p class="muted">
+        "These members are made up, so try anything. "
+        <button type="button" class="link" on.click={backups.start_empty()}>
+          "Start your own register"
+        </button>
+      </p>
+    } else if store.directory.contacts.is_empty() {
+      <p><a href="/members">"Add your members"</a>" so that labels have someone to match."</p>
     }
   </div>
 }

@@ -18,9 +18,17 @@ pub type Register {
   pub readonly items: List<Item>,
   pub readonly sent: List<SentBundle>,
 }
+  // Every id refers to something. These claims are also tested when a backup is read.
   claim every item in @items {
     if item.recipient is some(id) { @directory.is_recipient(id) }
   }
+  claim every item in @items {
+    if item.fate is :collected(by, _) { by < @directory.contacts.size }
+  }
+  claim every item in @items {
+    if item.fate is :forwarded(number) { number < @sent.size }
+  }
+  claim every record in @sent { @directory.is_recipient(record.bundle.recipient) }
   // Each item goes into at most one bundle, since its fate can only name one.
   // allow(slow-guard): for the same reason, the inner loops visit each item once.
   claim every number, record in @sent {

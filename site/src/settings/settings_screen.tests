@@ -1,0 +1,76 @@
+import test_tabs { BrowserTab, css, open_tab }
+import ../steps { log_item, logged_today }
+
+with test_tabs
+
+fn choose_backup(tab: BrowserTab, contents: Str) {
+  tab.add_file("backup.json", "application/json", contents.bytes)
+  tab.type(css("input[type=file]"), "backup.json")
+}
+
+test "a backup brings back a register that was erased" {
+  tab = open_tab("/")
+  log_item(tab, "Canal Bikes")
+  tab.click("Settings")
+  tab.click("Download a backup")
+  tab.click("Erase the register")
+  tab.click("Erase everything")
+  expect tab.value("The building's address") == ""
+  choose_backup(tab, tab.downloads()[0].text())
+  expect tab.is_visible("It has 22 items, and replaces everything that's in the register now.")
+  tab.click("Restore")
+  tab.click("Desk")
+  expect logged_today(tab)[0] == "Canal Bikes"
+}
+
+test "a backup that's damaged, or refers to what isn't in it, is refused" {
+  (good, bad) = each(
+    (`"items"`, `"things"`),
+    (`"recipient":13`, `"recipient":99`),
+    (`"collected":[16`, `"collected":[99`),
+    (`"bundle":{"recipient":8`, `"bundle":{"recipient":99`),
+    (`"fate":"waiting"`, `"fate":{"forwarded":7}`),
+  )
+  tab = open_tab("/settings")
+  tab.click("Download a backup")
+  choose_backup(tab, tab.downloads()[0].text().replace(good, bad))
+  expect tab.is_visible("That file isn't a mailroom backup, or it's damaged.")
+}
+
+test "the sample goes only on a yes, and then every screen says that it's empty" {
+  tab = open_tab("/")
+  tab.click("Start your own register")
+  tab.click("Cancel")
+  expect logged_today(tab).size == 3
+  tab.click("Start your own register")
+  tab.click("Erase everything")
+  expect not tab.is_visible("Start your own register")
+  tab.click("Add your members")
+  expect tab.is_visible("Nobody is in the register yet.")
+  tab.click("Shelves")
+  expect tab.is_visible("The shelves are clear.")
+  tab.click("Outgoing")
+  expect tab.is_visible("There's nothing to forward today.")
+  tab.click("Pickup")
+  expect tab.is_visible("Nobody has mail to collect.")
+}
+
+test "the building's address is ignored on a label" {
+  tab = open_tab("/settings")
+  tab.type("The building's address", "5 Dock Road, Hull")
+  tab.click("Save")
+  tab.click("Desk")
+  log_item(tab, "Owen Pryce, 5 Dock Road")
+  expect tab.is_visible("No. 22 is on shelf B3, for Owen Pryce.")
+}
+
+test "the page says so when what's saved can't be read, or nothing more can be saved" {
+  tab = open_tab("/")
+  tab.store(:unsent, "mailroom", "not a register")
+  expect tab.has_text(css(".alert.danger"), "couldn't be read")
+  log_item(tab, "Canal Bikes")
+  expect tab.stored(:unsent, "mailroom.unread") == "not a register"
+  tab.set_storage_full(true)
+  log_item(tab, "Canal Bikes")
+  expect tab.has_text(css(".alert.danger"), "couldn't be saved")
+}
