@@ -4,6 +4,7 @@ import router
 import widgets/dialog
 import widgets/toasts
 import widgets/tooltips
+import ./commands
 import ./desk/item_dialog { ItemDialog }
 import ./pickup/pickup { PickupDialog }
 import ./store
@@ -15,7 +16,7 @@ fn current(name: Str) -> Literal? {
 }
 
 pub view Layout(children: view()) {
-  <div class="shell">
+  <div class="shell" on.keydown={commands.press(event)}>
     <header>
       <a class="brand" href="/"><Icon name={icons.mailbox}/>"Mailroom"</a>
       <nav>
@@ -32,6 +33,14 @@ pub view Layout(children: view()) {
         </a>
       </nav>
       <div class="row">
+        <button
+          class="ghost icon"
+          aria-label="Find"
+          data-tip="Find a person or a shortcut"
+          on.click={commands.open_palette()}
+        >
+          <Icon name={icons.search}/>
+        </button>
         <button on.click={pickup.open()}><Icon name={icons.hand_helping}/>"Pickup"</button>
       </div>
     </header>
@@ -42,6 +51,7 @@ pub view Layout(children: view()) {
     <ItemDialog/>
     <PickupDialog/>
     <dialog.ConfirmDialog/>
+    <commands.Palette/>
     <toasts.ToastList/>
     <tooltips.Tooltips/>
   </div>

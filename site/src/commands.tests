@@ -1,0 +1,21 @@
+import test_tabs { css, open_tab }
+
+with test_tabs
+
+test "letters are shortcuts, except in a field" {
+  tab = open_tab("/settings")
+  tab.press("p")
+  expect tab.is_focused("Who's collecting")
+  tab.click("Cancel")
+  tab.press("n")
+  tab.press("p")
+  expect tab.is_focused("What's on the label?")
+}
+
+test "the palette opens from the label's field, and finds a person" {
+  tab = open_tab("/")
+  tab.press("control+k")
+  tab.type(css("dialog input"), "rosa")
+  tab.press("enter")
+  expect tab.texts(css("h1")) == ["Rosa Lindqvist"]
+}
