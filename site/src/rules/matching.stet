@@ -33,15 +33,16 @@ fn known_names(contact: Contact) -> List<KnownName> {
 }
 
 // A label often has a second name, such as the employer's. Returns the points that the best of
-// these earns, which are halved if it's only partly there, and how many words are still left over.
-fn fit_second_name(others: [KnownName], words: [Text]) -> (Int, Int) {
+// these earns, which are halved if it's only partly there, and whether it explains all of the words
+// without a guess.
+fn fit_second_name(others: [KnownName], words: [Text]) -> (Int, Bool) {
   outcomes = others.filter_map(other => {
     fit = try other.name.fit(words)
     points: Int = if fit.is_whole { fit.points } else { fit.points / 2 }
-    some((points, Int(fit.rest.size)))
+    some((points, fit.rest.is_empty() and not fit.is_guess))
   })
 
-  outcomes.max_by(outcome => outcome.0) else (0, words.size)
+  outcomes.max() else (0, words.is_empty())
 }
 
 fn best_fit(known: Directory, id: ContactId, label: Label) -> Candidate? {
@@ -55,12 +56,12 @@ fn best_fit(known: Directory, id: ContactId, label: Label) -> Candidate? {
 
     // Scraps of two of their own names don't add up to one.
     others = if fit.is_whole { all_names[..] } else { employers[..] }
-    (extra_points, left_over) = fit_second_name(others, fit.rest)
+    (extra_points, is_rest_explained) = fit_second_name(others, fit.rest)
     some(Candidate {
       id,
       score: 100 * (fit.points + extra_points) / (Likeness.same.points * label.words.size),
       alias: first.alias,
-      is_exact: fit.is_whole and not fit.is_guess and left_over == 0 and is_right_sort,
+      is_exact: fit.is_whole and not fit.is_guess and is_rest_explained and is_right_sort,
     })
   })
 

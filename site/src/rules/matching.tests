@@ -30,6 +30,10 @@ test "mail that may be somebody's own never goes to their company automatically"
   expect match_for(each("Jo Bloggs, Fernwood Studio", "Private, Fernwood Studio")) is none
 }
 
+test "a stranger's name isn't taken for a short form of the company's" {
+  expect match_for(each("Fern, Fernwood Studio", "Sam Fern")) is none
+}
+
 test "the ranking says how much of the label each one accounts for" {
   expect scores("Sam, Fernwood Studio") == ["Samuel Okafor 100", "Fernwood Studio Ltd 66"]
   expect scores("Priya Niar") == ["Priya Nair 85", "Fernwood Studio Ltd 35"]
