@@ -6,6 +6,9 @@ import widgets/toasts
 import ../rules/register { Register }
 import ../store { Saved }
 
+// A backup that has been read, and is waiting for a yes or a no.
+var opened: Saved? = none
+
 pub fn download() {
   Files.download(File([json.encode(store.saved)], "mailroom-{store.today}.json"))
 }
@@ -21,11 +24,18 @@ pub action restore(file: File) {
   skip if running
 
   text = await Files.read_text(file)
-  backup = json.try_decode<Saved>(text else "") else {
+  @opened = json.try_decode<Saved>(text else "")
+  if @opened is none {
     toasts.show("That file isn't a mailroom backup, or it's damaged.", kind: :error)
-    return
   }
+}
 
+// The question is asked from a task. When the file button's own handler asked it, the built page
+// declined it at once, saying that the page had changed.
+task confirm_restore {
+  run while @opened is not none
+
+  backup = copy (@opened else return)
   items = backup.register.items.size.with_noun("item", "items")
   is_sure = await dialog.confirm(
     "Restore this backup?",
@@ -35,6 +45,7 @@ pub action restore(file: File) {
   )
 
   if is_sure { replace_everything(backup, "Restored the backup.") }
+  @opened = none
 }
 
 pub action start_empty() {
