@@ -92,3 +92,14 @@ pub view ItemLine(id: ItemId) {
     </span>
   </span>
 }
+
+// The second click of a double click is ignored, since by then the next row is under the pointer.
+pub view RemoveButton(name: Str, on.remove) {
+  <button
+    class="ghost icon small"
+    aria-label="Remove {name}"
+    on.click={if event.click_count < 2 { on.remove() }}
+  >
+    <Icon name={icons.x}/>
+  </button>
+}

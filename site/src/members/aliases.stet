@@ -1,5 +1,5 @@
 // The other names that a contact's mail comes under.
-import icons { Icon }
+import ../parts { RemoveButton }
 import ../rules/contacts { Alias, AliasKind, ContactId }
 import ../store
 
@@ -28,13 +28,7 @@ pub view Aliases(id: ContactId, names: List<Alias>) {
     for at, alias in names key at {
       <div class="entry">
         <span><b>{alias.name}</b><small>{alias.kind.title}</small></span>
-        <button
-          class="ghost icon small"
-          aria-label="Remove {alias.name}"
-          on.click={remove(id, alias)}
-        >
-          <Icon name={icons.x}/>
-        </button>
+        <RemoveButton name={alias.name} on.remove={remove(id, alias)}/>
       </div>
     }
     <form class="one-line" on.submit={submit()}>

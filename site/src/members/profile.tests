@@ -3,6 +3,7 @@ import ../steps { log_item }
 
 with test_tabs
 
+const sams_page = "/members/3"
 const danas_page = "/members/13"
 const yukis_page = "/members/14"
 
@@ -18,6 +19,12 @@ test "a new name is matched, and a removed one no longer is" {
   expect tab.is_visible("No. 22 is on shelf B1, for Dana Whitfield.")
   log_item(tab, "Moth & Lamp")
   expect tab.is_visible("No. 23 is in the unsorted tray.")
+}
+
+test "a double click removes only one name" {
+  tab = open_tab(sams_page)
+  tab.double_click("Remove Sam")
+  expect tab.texts(css("#names b")) == ["Slow Loaf Bakery"]
 }
 
 test "a hold interrupts forwarding until it's removed" {

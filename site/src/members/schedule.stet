@@ -1,8 +1,8 @@
 // The list and the form that every kind of dated entry shares.
-import icons { Icon }
 import locale
 import time { Date }
 import widgets/dialog { AlertDialog }
+import ../parts { RemoveButton }
 import ../rules/dated { Period }
 import ../store
 
@@ -24,9 +24,7 @@ pub view Entry(title: Str, period: Period, is_in_force: Bool, on.remove) {
     } else {
       <span class="badge">{why_not_in_force(period)}</span>
     }
-    <button class="ghost icon small" aria-label="Remove {title}" on.click={on.remove()}>
-      <Icon name={icons.x}/>
-    </button>
+    <RemoveButton name={title} on.remove={on.remove()}/>
   </div>
 }
 
