@@ -1,4 +1,4 @@
-import test_tabs { open_tab, wait }
+import test_tabs { css, open_blank_tab, open_tab, wait }
 import ./steps { log_item, logged_today }
 
 with test_tabs
@@ -25,4 +25,34 @@ test "a page that's left open moves on to the next day" {
   tab = open_tab("/")
   wait(16h)
   expect tab.is_visible("Tuesday, March 2, 2027") and tab.is_visible("No post yet today.")
+}
+
+test "today is the desk's own date, and turns at its own midnight" {
+  tab = open_blank_tab()
+  tab.set_time_zone("Pacific/Marquesas")
+  tab.visit("/")
+  expect tab.is_visible("Sunday, February 28, 2027")
+  wait(31m)
+  expect tab.is_visible("Monday, March 1, 2027")
+}
+
+test "an open dialog survives the register being erased in another tab" {
+  (first, second) = (open_tab("/"), open_tab("/"))
+  first.click(css("#today b", text: "Peggy Doyle"))
+  second.click("Start your own register")
+  second.click("Erase everything")
+  expect first.is_visible("This item is no longer in the register.")
+}
+
+test "a half-made choice or pickup is dropped if its person goes from the register" {
+  (desk, pickup, other) = (open_tab("/"), open_tab("/members/3"), open_tab("/"))
+  desk.click("Alex Chen")
+  desk.press("down")
+  pickup.click("Start a pickup")
+  other.click("Start your own register")
+  other.click("Erase everything")
+  expect pickup.is_visible("Nobody has mail to collect.")
+  desk.click("Log it")
+  expect desk.is_visible("That name is no longer in the register.")
+  expect logged_today(desk).is_empty()
 }

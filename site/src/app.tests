@@ -1,0 +1,27 @@
+import test_tabs { css, open_tab }
+import ./steps { log_item }
+
+with test_tabs
+
+test "an unknown address leads back to the desk" {
+  tab = open_tab("/attic")
+  tab.click("Back to the desk")
+  expect tab.texts(css("h1")) == ["Front desk"]
+}
+
+test "every screen fits a phone, even with a very long label" {
+  set_time_limit(2m)
+  tab = open_tab("/")
+  tab.resize(360, 740)
+  log_item(tab, "W".repeat(120))
+  for address in ["/", "/shelves", "/outgoing", "/members", "/members/12", "/settings"] {
+    tab.visit(address)
+    expect not tab.overflows_horizontally(css("html"))
+  }
+}
+
+test "random use never breaks the page" {
+  set_time_limit(3m)
+  tab = open_tab(each("/", "/shelves", "/outgoing", "/members/3", "/settings"))
+  tab.run_random_steps(60)
+}
