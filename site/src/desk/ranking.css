@@ -30,6 +30,8 @@
 .other-choices { display: grid; grid-template-columns: auto minmax(0, 1fr); align-items: center; gap: 0.4rem }
 
 @media (width < 40rem) {
-  .fit { width: auto }
+  .fit { position: absolute; inset-inline-end: 0.75rem; width: auto }
   .track { display: none }
+  .candidate { position: relative; padding-inline-end: 3.25rem }
+  .other-choices .candidate { padding-inline-end: 0.85rem }
 }

@@ -14,6 +14,7 @@
 fieldset { display: grid; gap: 0.4rem }
 legend {
   width: 100%;
+  margin-bottom: 0.5rem;
   padding-bottom: 0.25rem;
   border-bottom: 1px solid var(--border);
   color: var(--blue-ink);
