@@ -60,12 +60,12 @@ pub view Layout(children: view()) {
 view Notices() {
   if store.is_unreadable {
     <p class="alert danger" role="alert">
-      "The saved register couldn't be read, so this is the sample. You can restore a backup in Settings."
+      "The saved register couldn't be read, so this is the sample. Restore a backup in Settings."
     </p>
   }
   if store.has_save_failed {
     <p class="alert danger" role="alert">
-      "Your latest changes couldn't be saved. Download a backup in Settings before you close this tab."
+      "Your latest changes couldn't be saved. Download a backup before you close this tab."
     </p>
   }
 }

@@ -1,4 +1,6 @@
+import json
 import test_tabs { BrowserTab, css, open_tab, role }
+import ../rules/fixtures { dana, everyone, register_of }
 
 with test_tabs
 
@@ -66,4 +68,18 @@ test "the verdict follows the recipient and the kind of item" {
   expect tab.is_visible("Personal mail. The Resident desk plan doesn't forward parcels.")
   tab.type("What's on the label?", "Tomas Reyes")
   expect verdict(tab) == "Shelf A1 · Return to sender"
+}
+
+test "a candidate's row shows when they left, and a bar as long as their score" {
+  tab = desk_with("R Lindqvist")
+  expect tab.texts(css(".candidate small")) == ["Kestrel Analytics · left Aug 13, 2026"]
+  expect (tab.attribute(css(".track span"), "style") else "").contains("75%")
+}
+
+test "every name in a tie is listed, however many there are" {
+  namesakes = register_of(List.filled(6, everyone()[dana]))
+  tab = desk_with("Dana Whitfield")
+  tab.store(:unsent, "mailroom", json.encode(store.Saved { register: namesakes }))
+  expect tab.is_visible("6 names fit equally, so the choice is yours.")
+  expect tab.count(css(".fit")) == 6
 }

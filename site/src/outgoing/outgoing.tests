@@ -5,6 +5,8 @@ with test_tabs
 test "a bundle is sent once, and its slip lists what was in it" {
   tab = open_tab("/outgoing")
   expect tab.texts(css(".bundle strong")) == ["Northlight Capital", "Yuki Tanaka", "Rosa Lindqvist"]
+  expect tab.texts(css(".bundle small")).map(line => Text(line.first_bytes(6)))
+    == ["No. 13", "No. 17", "No. 14", "No. 15"]
   tab.click("Send bundle to Northlight Capital")
   expect tab.texts(css(".bundle strong")) == ["Yuki Tanaka", "Rosa Lindqvist"]
   expect tab.texts(css("tbody td"))[..5]

@@ -9,6 +9,8 @@ test "each pigeonhole shows its own mail, and flags what's overdue" {
     == "4 items, 2 items, 2 items, 3 items, 2 items, 2 items, 1 item, 0 items"
   expect tab.texts(css(".flag, .pigeonhole:has(.flag) b")) == ["1 overdue", "A1", "2 overdue", "B1"]
   expect tab.count(css(".piece")) == 16 and tab.count(css(".piece.parcel")) == 3
+  colors = [".overdue", ".due_soon", ".held", ".to_forward", ".to_return"]
+  expect colors.map(color => tab.count(css(".piece{color}"))) == [3, 1, 7, 4, 1]
   expect tab.count(css("tbody tr")) == 18
 }
 
@@ -30,4 +32,12 @@ test "an overdue item that's returned moves into the history" {
   expect tab.count(css("tbody b")) == 0
   tab.click("Include mail that has left")
   expect tab.texts(css("tbody b, tbody .badge")) == ["Moth and Lamp", "Returned"]
+}
+
+test "a forwarded item's record names its bundle and where it went" {
+  tab = open_tab("/shelves?filter=history:yes&search=companies")
+  tab.click(css("tbody button"))
+  expect tab.is_visible(
+    "Sent in bundle 1 on Feb 22, 2027, to 4 Exchange Square, Manchester M3 1BD."
+  )
 }
