@@ -14,8 +14,8 @@ pub fn Period.between(from: Date, until: Date?) -> Period? {
 }
 
 pub fn Period.covers(self, day: Date) -> Bool {
-  claim if day < @from { not result }
-  claim if @until is some(last) and last < day { not result }
+  // The claims about addresses call this, so it has one of its own.
+  claim result == not (day < @from or (@until is some(last) and last < day))
 
   @from <= day and day <= (@until else day)
 }
