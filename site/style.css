@@ -7,7 +7,7 @@
   --font-typed: "American Typewriter", "Courier Prime", ui-monospace, "DejaVu Sans Mono", monospace;
   --paper: light-dark(#fffdf7, #26231f);
   --desk: light-dark(#f6f1e7, #171513);
-  --secondary: light-dark(#f0e9da, #35302a);
+  --secondary: light-dark(#f0e9da, #322d27);
   --kraft: light-dark(#ead7b3, #4a3d29);
   --red-ink: light-dark(#b3302a, #f08c84);
   --blue-ink: light-dark(#24508f, #93b8f0);
