@@ -42,7 +42,15 @@ Everything that's drawn is only tested, and so are saving and reading today's da
 - **A hold with a last day** stretches the plan's limit to that day. An open-ended one doesn't.
 - **Overdue mail stays** until the manager returns it. Whatever is still here can be collected, even if it's marked to go.
 - **After someone leaves,** their mail is handled as usual for the plan's grace period, and is then marked for return, whatever they asked.
-- **The four plans** are made up, and are fixed in `rules/plans.stet`. Nobody is deleted from the directory. They're given a last day instead.
+- **Nobody is deleted** from the directory. They're given a last day instead.
+- **The four plans** are made up, and are fixed in `rules/plans.stet`:
+
+| Plan | Holds mail for | Forwards | Grace after leaving |
+|-|-|-|-|
+| Hot desk | 14 days | nothing | 14 days |
+| Resident desk | 30 days | letters and packets | 90 days |
+| Private office | 45 days | everything | 365 days |
+| Virtual office | 21 days | everything | 30 days |
 
 The register is one value in this browser's storage, shared by its tabs. That has room for about 5 MB, and 10,000 items take about 2. The page warns if a save fails. If two tabs save within a few milliseconds of each other, one change may be lost.
 

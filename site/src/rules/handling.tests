@@ -1,4 +1,6 @@
+import ./contacts { Membership }
 import ./fixtures { dana, day, directory_of, during, everyone, fernwood, priya, sam }
+import ./plans { Plan }
 
 // Each item arrives on day 1.
 fn handling(people: [Contact], id: ContactId, number: Int, kind: Kind = :letter) -> Handling {
@@ -65,4 +67,25 @@ test "a last day at the end of the calendar changes nothing" {
   var people = everyone()
   people[dana].last_day = end_of_calendar
   expect handling(people, dana, 1) == :hold(day(15), :no_instruction)
+}
+
+test "each plan keeps the terms that the README gives, for a member and for their staff" {
+  (plan, hold_days, grace_days, forwarded) = each(
+    (Plan.hot_desk, 14, 14, ""),
+    (Plan.resident, 30, 90, "letter packet"),
+    (Plan.office, 45, 365, "letter packet parcel"),
+    (Plan.virtual, 21, 30, "letter packet parcel"),
+  )
+  id = each(fernwood, priya)
+  var people = forwarding(id)
+  people[fernwood].role = :company(Membership { plan, shelf: "A1" })
+  sent_on = Kind.all.filter(kind => handling(people, id, 1, kind: kind) is :forward(_))
+  expect sent_on.map(kind => Text(kind.name)).join(" ") == forwarded
+
+  people[id].instructions = []
+  expect handling(people, id, 1) == :hold(day(1 + hold_days), :no_instruction)
+
+  people[id].last_day = day(1)
+  expect handling(people, id, 1 + grace_days) is :hold(_, _)
+  expect handling(people, id, 2 + grace_days) == :send_back(:long_gone)
 }

@@ -74,3 +74,19 @@ test "the page says so when what's saved can't be read, or nothing more can be s
   log_item(tab, "Canal Bikes")
   expect tab.has_text(css(".alert.danger"), "couldn't be saved")
 }
+
+test "the plans are listed with their terms" {
+  expect open_tab("/settings").texts(css("aside .entry b, aside .entry small")) == [
+    "Hot desk",
+    "Holds mail for 14 days, and forwards nothing. Mail is accepted for 14 days after leaving.",
+    "Resident desk",
+    "Holds mail for 30 days, and forwards letters and packets. "
+      + "Mail is accepted for 90 days after leaving.",
+    "Private office",
+    "Holds mail for 45 days, and forwards letters, packets, and parcels. "
+      + "Mail is accepted for 365 days after leaving.",
+    "Virtual office",
+    "Holds mail for 21 days, and forwards letters, packets, and parcels. "
+      + "Mail is accepted for 30 days after leaving.",
+  ]
+}
