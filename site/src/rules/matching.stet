@@ -109,14 +109,28 @@ pub spec fn is_sole_best_fit(known: Directory, id: ContactId, label: Label) -> B
   }
 }
 
+// The README's terms for an automatic match. The lead is written out, so that it checks
+// `clear_lead`.
+pub spec fn is_clear_match(known: Directory, id: ContactId, label: Label) -> Bool {
+  best = candidate(known, id, label) else return false
+  best.is_exact and every other in 0..known.contacts.size {
+    if other != id and candidate(known, other, label) is some(rival) {
+      best.score - rival.score >= 20
+    }
+  }
+}
+
 pub fn automatic_match(known: Directory, label: Label) -> ContactId? {
   // A label that fits two contacts equally is never assigned automatically.
   claim if result is some(id) {
     is_sole_best_fit(known, id, label) and known.is_recipient(id)
   }
 
-  // Nor is a guess, or a label with a stranger's name on it.
-  claim if result is some(id) { candidate(known, id, label)?.is_exact == true }
+  // Nor is a near tie, a guess, or a label with a stranger's name on it. Any other match is.
+  claim if result is some(id) { is_clear_match(known, id, label) }
+  claim every id in 0..known.contacts.size {
+    if is_clear_match(known, id, label) { result == id }
+  }
 
   ranked = rank(known, label)
   best = try ranked.first()

@@ -56,6 +56,18 @@ test "a name that's one slip from another member's isn't automatic" {
   expect match_for("Jon Smith", others: [individual("Jon Smith"), individual("John Smith")]) is none
 }
 
+test "a lead of 20 points is enough, and one of 19 isn't" {
+  name = "Oak Elm Ash Yew Fir"
+  clear = [company(name), company("Oak Elm Ash Yew")]
+  expect scores(name, others: clear) == ["{name} 100", "Oak Elm Ash Yew 80"]
+  expect match_for(name, others: clear) == everyone().size
+
+  longer = "{name} Box"
+  close = [company(longer), company("Oak Elm Ash Yews Firth Boxer")]
+  expect scores(longer, others: close) == ["{longer} 100", "Oak Elm Ash Yews Firth Boxer 81"]
+  expect match_for(longer, others: close) is none
+}
+
 type Word = ash | ashe | birch | a | ltd
 
 test "a name that two members share is never assigned" (words: List<Word>, is_alias: Bool) {
