@@ -26,7 +26,7 @@ pub fn register(today: Date) -> Register {
 }
 
 fn Builder.build(edit self) {
-  @book.house_address = "The Foundry, 12 Canal Street, Leeds LS1 4AB"
+  @book.set_house_address("The Foundry, 12 Canal Street, Leeds LS1 4AB")
   @add_fernwood()
   @add_northlights()
   @add_kestrel()

@@ -7,13 +7,13 @@ import ./directory { Directory }
 import ./handling { Handling, decide, is_address_on }
 import ./items { Bundle, BundleId, Item, ItemId, SentBundle, settle }
 import ./labels { Label }
-import ./matching { automatic_match, is_sole_best_fit }
+import ./matching { automatic_match, is_clear_match, is_sole_best_fit }
 import ./plans { Kind }
 import ./refusals { Refusal }
 
 // An item's id is its position, and so is a bundle's.
 pub type Register {
-  pub house_address: Text,
+  pub readonly house_address: Text,
   pub readonly directory: Directory,
   pub readonly items: List<Item>,
   pub readonly sent: List<SentBundle>,
@@ -56,8 +56,27 @@ pub type Register {
       had_left or is_properly_released(old @directory, item)
     }
   }
+  // A label that fits two members equally is never assigned automatically. Only `assign` may mark a
+  // recipient as chosen by hand, and its own claims say that it always does.
+  claim every pub method except [assign] {
+    every id, item in @items {
+      is_as_it_was = id < old @items.size and is_assigned_alike(item, (old @items)[id])
+      is_as_it_was or is_properly_matched(@directory, @house_address, item)
+    }
+  }
 
 pub Register is Json
+
+spec fn is_assigned_alike(item: Item, was: Item) -> Bool {
+  item.recipient == was.recipient and item.was_chosen_by_hand == was.was_chosen_by_hand
+}
+
+spec fn is_properly_matched(known: Directory, house_address: Str, item: Item) -> Bool {
+  if item.was_chosen_by_hand { return false }
+  id = item.recipient else return true
+  label = Label.read(item.label, house_address)
+  is_sole_best_fit(known, id, label) and is_clear_match(known, id, label)
+}
 
 spec fn is_properly_released(known: Directory, item: Item) -> Bool {
   :collected(collector, day) = item.fate else return true
@@ -88,6 +107,8 @@ pub fn Register.new() -> Register {
   Register { house_address: "", directory: Directory(), items: [], sent: [] }
 }
 
+pub fn Register.set_house_address(edit self, address: Str) { @house_address = address }
+
 pub fn Register.add_contact(edit self, take contact: Contact) -> ContactId {
   @directory.add(contact)
 }
@@ -99,11 +120,10 @@ pub fn Register.update_contact(edit self, id: ContactId, take contact: Contact) 
 // Logs an item, with its recipient if the label leaves no doubt.
 pub fn Register.receive(edit self, label: Str, sender: Str, kind: Kind, day: Date) -> ItemId {
   claim result == old @items.size and @items.size == result + 1
-
-  // A label that fits two members equally is never assigned automatically.
-  claim if @items[result].recipient is some(id) {
-    is_sole_best_fit(@directory, id, Label.read(label, @house_address))
-  }
+  claim @items[result].recipient == automatic_match(@directory, Label.read(label, @house_address))
+  claim @items
+    == old @items
+      + [Item { label, sender, kind, received: day, recipient: @items[result].recipient }]
 
   recipient = automatic_match(@directory, Label.read(label, @house_address))
   @items.push(Item { label, sender, kind, received: day, recipient })
@@ -114,6 +134,13 @@ fn Register.is_waiting(self, id: ItemId) -> Bool { id < @items.size and @items[i
 
 // Records the manager's own choice. With none, the item goes back to the unsorted tray.
 pub fn Register.assign(edit self, id: ItemId, recipient: ContactId?) {
+  spec is_known = if recipient is some(chosen) { (old @directory).is_recipient(chosen) }
+  claim succeeds == ((old self).is_waiting(id) and is_known)
+  claim @items.size == old @items.size and every at, was in old @items {
+    is_chosen = succeeds and at == id
+    @items[at] == if is_chosen { Item { ..was, recipient, was_chosen_by_hand: true } } else { was }
+  }
+
   if not @is_waiting(id) { fail Refusal.already_gone }
   if recipient is some(chosen) and not @directory.is_recipient(chosen) {
     fail Refusal.unknown_contact

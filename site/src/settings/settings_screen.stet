@@ -8,7 +8,7 @@ import ./backups
 
 fn save_address(address: Str) {
   store.change((edit book, _) => {
-    book.house_address = address
+    book.set_house_address(address)
     "Saved the building's address."
   })
 }
