@@ -31,6 +31,10 @@ pub fn Directory.add(edit self, take contact: Contact) -> ContactId {
 pub fn Directory.update(edit self, id: ContactId, take contact: Contact) {
   claim @contacts.size == old @contacts.size
   claim every at, was in old @contacts {
+    @contacts[at] == if succeeds and at == id { contact } else { was }
+  }
+
+  claim every at, was in old @contacts {
     @contacts[at].is_person() == was.is_person() and @contacts[at].gets_mail() == was.gets_mail()
   }
 

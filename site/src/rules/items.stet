@@ -28,12 +28,15 @@ pub data SentBundle { bundle: Bundle, day: Date }
 
 pub fn Item.is_waiting(self) -> Bool { @fate is :waiting }
 
-// Gives the chosen items their fate, and leaves the others alone.
-pub fn settle(edit all: List<Item>, chosen: [ItemId], fate: Fate) {
-  claim all.size == old all.size
-  claim every id, was in old all {
-    all[id] == if chosen.has(id) { Item { ..was, fate } } else { was }
+// Whether the chosen items were given their fate, and the others left alone.
+pub spec fn is_settled(before: [Item], after: [Item], chosen: [ItemId], fate: Fate) -> Bool {
+  after.size == before.size and every id, was in before {
+    after[id] == if chosen.has(id) { Item { ..was, fate } } else { was }
   }
+}
+
+pub fn settle(edit all: List<Item>, chosen: [ItemId], fate: Fate) {
+  claim is_settled(old all, all, chosen, fate)
 
   for id in 0..all.size {
     if chosen.has(id) { all[id].fate = fate }

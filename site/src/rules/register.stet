@@ -5,7 +5,7 @@ import time { Date }
 import ./contacts { Contact, ContactId }
 import ./directory { Directory }
 import ./handling { Handling, decide, is_address_on }
-import ./items { Bundle, BundleId, Item, ItemId, SentBundle, settle }
+import ./items { Bundle, BundleId, Item, ItemId, SentBundle, is_settled, settle }
 import ./labels { Label }
 import ./matching { automatic_match, is_clear_match, is_sole_best_fit }
 import ./plans { Kind }
@@ -49,6 +49,20 @@ pub type Register {
     @items.size >= old @items.size
       and every id, was in old @items { was.is_waiting() or @items[id] == was }
   }
+  // Even while an item waits, its label, sender, kind and date stay as they were logged.
+  claim every pub method {
+    every id, was in old @items { id < @items.size and is_logged_alike(@items[id], was) }
+  }
+  // Nobody is deleted, and no person becomes a company, whose staff could then take their mail.
+  claim every pub method {
+    every id, was in old @directory.contacts {
+      @directory.contacts.get(id) is some(now) and now.is_person() == was.is_person()
+    }
+  }
+  // Dealing with mail never changes anyone's names, instructions, addresses or collectors.
+  claim every pub method except [add_contact, update_contact] {
+    identical(@directory, old @directory)
+  }
   // Personal mail is released only to its addressee, or to a collector they named for that day.
   claim every pub method {
     every id, item in @items {
@@ -66,6 +80,13 @@ pub type Register {
   }
 
 pub Register is Json
+
+spec fn is_logged_alike(item: Item, was: Item) -> Bool {
+  item.label == was.label
+    and item.sender == was.sender
+    and item.kind == was.kind
+    and item.received == was.received
+}
 
 spec fn is_assigned_alike(item: Item, was: Item) -> Bool {
   item.recipient == was.recipient and item.was_chosen_by_hand == was.was_chosen_by_hand
@@ -180,6 +201,10 @@ pub fn Register.hand_over(edit self, ids: [ItemId], collector: ContactId, day: D
     every id in ids { @items[id].fate == :collected(collector, day) }
   }
 
+  claim if succeeds {
+    is_settled(old @items, @items, ids, :collected(collector, day))
+  }
+
   if not ids.all(id => @is_waiting(id)) { fail Refusal.already_gone }
   if not ids.all(id => @may_release(id, collector, day)) { fail Refusal.not_theirs }
   settle(edit @items, ids, :collected(collector, day))
@@ -187,6 +212,10 @@ pub fn Register.hand_over(edit self, ids: [ItemId], collector: ContactId, day: D
 
 // Anything that's still here may be returned, since it's the manager who gives up on overdue mail.
 pub fn Register.send_back(edit self, ids: [ItemId], day: Date) {
+  claim succeeds == (every id in ids { (old self).is_waiting(id) })
+  claim if fails { identical(self, old self) }
+  claim if succeeds { is_settled(old @items, @items, ids, :returned(day)) }
+
   if not ids.all(id => @is_waiting(id)) { fail Refusal.already_gone }
   settle(edit @items, ids, :returned(day))
 }

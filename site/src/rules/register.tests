@@ -47,6 +47,21 @@ test "the manager can assign an item to anyone but a visitor" {
   expect book.collectable(dana, day(1)) == [3]
 }
 
+test "a correction changes only whose an item is" {
+  var book = morning_post()
+  id = book.receive("Priya Nair", "Inkwell", :parcel, day(2))
+  recipient: ContactId? = each(some(dana), none)
+  book.assign(id, recipient)
+  expect book.items[id] == Item {
+    label: "Priya Nair",
+    sender: "Inkwell",
+    kind: :parcel,
+    received: day(2),
+    recipient,
+    was_chosen_by_hand: true,
+  }
+}
+
 expect json.try_decode<Register>(json.encode(morning_post())) == morning_post()
 
 // Fernwood and Priya both have their mail forwarded, and Priya moves on day 10. Item 4 is hers too.
