@@ -61,11 +61,24 @@ pub fn Directory.is_recipient(self, id: ContactId) -> Bool {
 pub fn Directory.member_of(self, id: ContactId) -> ContactId { @contacts[id].employer() else id }
 
 pub fn Directory.membership(self, id: ContactId) -> Membership {
+  require id < @contacts.size
+
+  spec member = if @contacts[id].role is :staff(employer) { employer } else { id }
+  claim @contacts[member].role == :company(result) or @contacts[member].role == :individual(result)
+
   @contacts[@member_of(id)].own_membership() else panic("a visitor has no membership")
 }
 
 // When a company leaves, its staff leave with it.
 pub fn Directory.last_day(self, id: ContactId) -> Date? {
+  require id < @contacts.size
+
+  spec theirs = @contacts[id].last_day
+  spec companys = if @contacts[id].role is :staff(at) { @contacts[at].last_day } else { none }
+  claim result == theirs or result == companys
+  claim if theirs is some(day) { result is some(last) and last <= day }
+  claim if companys is some(day) { result is some(last) and last <= day }
+
   employers = @contacts[@member_of(id)].last_day
   own = @contacts[id].last_day else return employers
   if employers is some(earlier) and earlier < own { earlier } else { own }

@@ -38,14 +38,65 @@ fn employers_instructions(known: Directory, id: ContactId, day: Date) -> List<Da
   if known.contacts[id].has_left(day) { [] } else { known.contacts[employer].instructions }
 }
 
+// The claims' own account of `employers_instructions`, so that one slip can't change both.
+spec fn inherited(known: Directory, id: ContactId, day: Date) -> [Dated<Instruction>] {
+  person = known.contacts.get(id) else return []
+  :staff(employer) = person.role else return []
+  company = known.contacts.get(employer) else return []
+  if day <= (person.last_day else day) { company.instructions } else { [] }
+}
+
 // A person's own instruction comes before their employer's.
 pub fn instruction_on(known: Directory, id: ContactId, day: Date) -> Instruction? {
-  if in_force(known.contacts[id].instructions, day) is some(own) { return own.value }
+  require id < known.contacts.size
+
+  spec own = known.contacts[id].instructions
+  spec has_own = any entry in own { entry.period.covers(day) }
+  spec entries = if has_own { own } else { inherited(known, id, day) }
+  claim (result is none) == (every entry in entries { not entry.period.covers(day) })
+  claim if result is some(instruction) {
+    any at in 0..entries.size {
+      entries[at].value == instruction and prevails(entries, at, entries.size, day)
+    }
+  }
+
+  if in_force(known.contacts[id].instructions, day) is some(theirs) { return theirs.value }
   in_force(employers_instructions(known, id, day), day)?.value
+}
+
+pub spec fn is_past_grace(known: Directory, id: ContactId, day: Date) -> Bool {
+  known.last_day(id) is some(last)
+    and day.day_number() - last.day_number() > known.membership(id).plan.grace_days
+}
+
+spec fn holds_through(entry: Dated<Instruction>, today: Date, day: Date) -> Bool {
+  last = entry.period.until else return false
+  entry.value == :hold and entry.period.from <= today and day <= last
+}
+
+// Whether, as things stand today, an item may stay on the shelf through `day`.
+pub spec fn may_stay(
+  known: Directory,
+  id: ContactId,
+  received: Date,
+  today: Date,
+  day: Date,
+) -> Bool {
+  owner = known.contacts.get(id) else return false
+  is_within_plan = day.day_number() - received.day_number() <= known.membership(id).plan.hold_days
+  is_within_hold = any entry in owner.instructions + inherited(known, id, today) {
+    holds_through(entry, today, day)
+  }
+
+  (is_within_plan or is_within_hold) and not is_past_grace(known, id, day)
 }
 
 // The last day on which the desk looks after mail for someone who is leaving, or has left.
 pub fn accepted_until(known: Directory, id: ContactId) -> Date? {
+  claim every day: Date {
+    is_past_grace(known, id, day) == (result is some(last) and last < day)
+  }
+
   last_day = try known.last_day(id)
   last_day.plus_days(known.membership(id).plan.grace_days) else end_of_calendar
 }
@@ -53,8 +104,19 @@ pub fn accepted_until(known: Directory, id: ContactId) -> Date? {
 // A hold that has begun stretches the plan's limit to its own last day, if it has one. That stays
 // so once it's over, or an item would be weeks overdue on the day that its owner got back.
 fn held_until(known: Directory, id: ContactId, received: Date, day: Date) -> Date {
+  claim every other: Date {
+    (other <= result) == may_stay(known, id, received, day, other)
+  }
+
   var until = received.plus_days(known.membership(id).plan.hold_days) else end_of_calendar
-  for entry in known.contacts[id].instructions + employers_instructions(known, id, day) {
+  spec by_plan = until
+  entries = known.contacts[id].instructions + employers_instructions(known, id, day)
+  for at, entry in entries {
+    invariant every other: Date {
+      (other <= until)
+        == (other <= by_plan or any i in 0..at { holds_through(entries[i], day, other) })
+    }
+
     if entry.value != :hold or day < entry.period.from { continue }
     if entry.period.until is some(last) and until < last { until = last }
   }
@@ -75,6 +137,20 @@ pub fn decide(known: Directory, id: ContactId, kind: Kind, received: Date, day: 
   // Someone who is still here never has their mail marked for return, except on an instruction.
   claim if result is :send_back(_) and instruction_on(known, id, day) != :send_back {
     known.last_day(id) is some(last) and last < day
+  }
+
+  // Once the grace has run out, mail goes back whatever was asked. Until then, the desk does as
+  // asked.
+  spec is_gone = is_past_grace(known, id, day)
+  spec asked = instruction_on(known, id, day)
+  spec has_address = any entry in known.contacts[id].addresses { entry.period.covers(day) }
+  spec can_forward = has_address and forwards(known.membership(id).plan, kind)
+  claim (result is :send_back(_)) == (is_gone or asked == :send_back)
+  claim (result is :forward(_)) == (not is_gone and asked == :forward and can_forward)
+  claim if result is :hold(until, _) {
+    every other: Date {
+      (other <= until) == may_stay(known, id, received, day, other)
+    }
   }
 
   if accepted_until(known, id) is some(last) and last < day { return :send_back(:long_gone) }

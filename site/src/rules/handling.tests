@@ -55,6 +55,25 @@ test "a hold stretches the limit once it has begun, and never shortens it" {
   expect handling(people, dana, 41) == :hold(day(40), :no_instruction)
 }
 
+test "a company's dated hold stretches the limit for its staff, while they work there" {
+  var people = everyone()
+  people[fernwood].instructions = [during(10, 60, :hold)]
+  people[sam].last_day = day(40)
+  expect handling(people, priya, 9) == :hold(day(31), :no_instruction)
+  expect handling(people, priya, each(10, 60)) == :hold(day(60), :instructed)
+  expect handling(people, priya, 61) == :hold(day(60), :no_instruction)
+  expect handling(people, sam, 40) == :hold(day(60), :instructed)
+  expect handling(people, sam, 41) == :hold(day(31), :no_instruction)
+  expect handling(people, dana, 40) == :hold(day(15), :no_instruction)
+}
+
+test "neither an open-ended hold nor a dated forwarding stretches the limit" {
+  var people = everyone()
+  people[dana].instructions = [during(1, none, :hold), during(5, 40, :forward)]
+  expect handling(people, dana, 4) == :hold(day(15), :instructed)
+  expect handling(people, dana, 20) == :hold(day(15), :not_on_plan)
+}
+
 test "mail goes back once the grace after leaving has run out, whatever was asked" {
   var people = forwarding(priya)
   people[fernwood].last_day = day(-80)

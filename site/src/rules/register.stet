@@ -173,6 +173,13 @@ pub fn Register.assign(edit self, id: ItemId, recipient: ContactId?) {
 
 // Returns none for an item that has left, or that has no recipient yet.
 pub fn Register.handling(self, id: ItemId, day: Date) -> Handling? {
+  claim result
+    == if @items.get(id) is some(it) and it.fate is :waiting and it.recipient is some(owner) {
+      some(decide(@directory, owner, it.kind, it.received, day))
+    } else {
+      none
+    }
+
   if not @is_waiting(id) { return none }
   item = @items[id]
   decide(@directory, try item.recipient, item.kind, item.received, day)

@@ -2,6 +2,7 @@
 import time { Date }
 import ./contacts { ContactId }
 import ./dated { days_between }
+import ./handling { may_stay }
 import ./items { ItemId }
 import ./register { Register }
 
@@ -20,6 +21,21 @@ pub table Status | title: Str {
 }
 
 pub fn status_of(book: Register, id: ItemId, day: Date) -> Status {
+  require id < book.items.size
+
+  spec item = book.items[id]
+  spec handling = book.handling(id, day)
+  claim (result == :overdue) == (handling is some(:hold(until, _)) and until < day)
+  claim (result == :due_soon)
+    == (handling is some(:hold(until, _)) and 0 <= until.day_number() - day.day_number() <= 3)
+  claim (result == :to_forward) == (handling is some(:forward(_)))
+  claim (result == :to_return) == (handling is some(:send_back(_)))
+
+  // The manager may give up on overdue mail, so it's never mail that the desk promised to keep.
+  claim if result == :overdue {
+    item.recipient is some(owner) and not may_stay(book.directory, owner, item.received, day, day)
+  }
+
   match book.items[id].fate {
     :collected(_, _) => :collected
     :forwarded(_) => :forwarded
