@@ -4,11 +4,11 @@ import json { Json }
 import time { Date }
 import ./contacts { Contact, ContactId }
 import ./directory { Directory }
-import ./handling { Handling, decide, is_address_on }
+import ./handling { Handling, address_on, decide, instruction_on, is_address_on, is_past_grace }
 import ./items { Bundle, BundleId, Item, ItemId, SentBundle, is_settled, settle }
 import ./labels { Label }
 import ./matching { automatic_match, is_clear_match, is_sole_best_fit }
-import ./plans { Kind }
+import ./plans { Kind, forwards }
 import ./refusals { Refusal }
 
 // An item's id is its position, and so is a bundle's.
@@ -43,6 +43,10 @@ pub type Register {
         is_properly_addressed(@directory, @items, record)
       }
     }
+  }
+  // Nothing is sent on unless it was asked for that day, and the plan forwards that kind of item.
+  claim every pub method {
+    every number in old @sent.size..@sent.size { is_asked_for(@directory, @items, @sent[number]) }
   }
   // No item is lost, and the record of one that has left never changes.
   claim every pub method {
@@ -122,6 +126,14 @@ spec fn is_properly_addressed(known: Directory, mail: [Item], record: SentBundle
   }
 
   is_all_theirs and is_address_on(owner, record.day, bundle.address)
+}
+
+spec fn is_asked_for(known: Directory, mail: [Item], record: SentBundle) -> Bool {
+  owner = record.bundle.recipient
+  if not known.is_recipient(owner) or is_past_grace(known, owner, record.day) { return false }
+  instruction_on(known, owner, record.day) == :forward and every id in record.bundle.items {
+    id < mail.size and forwards(known.membership(owner).plan, mail[id].kind)
+  }
 }
 
 pub fn Register.new() -> Register {
@@ -227,10 +239,42 @@ pub fn Register.send_back(edit self, ids: [ItemId], day: Date) {
   settle(edit @items, ids, :returned(day))
 }
 
+// The claims' own account of `belongs_in`, so that one slip can't change both.
+spec fn Register.is_due_in(self, id: Int, bundle: Bundle, day: Date) -> Bool {
+  item = @items.get(id) else return false
+  item.recipient == bundle.recipient and @handling(id, day) == some(:forward(bundle.address))
+}
+
+spec fn Register.may_send(self, bundle: Bundle, day: Date) -> Bool {
+  bundle.items.size > 0 and every id in bundle.items { @is_due_in(id, bundle, day) }
+}
+
 // Packs all that's to be forwarded on a day, in one bundle for each recipient.
 pub fn Register.bundles_due(self, day: Date) -> List<Bundle> {
+  claim every bundle in result { @may_send(bundle, day) }
+  claim result.all_distinct(bundle => bundle.recipient)
+  claim every id in 0..@items.size {
+    if @handling(id, day) is some(:forward(_)) {
+      any bundle in result { bundle.items.has(id) }
+    }
+  }
+
   var due = Map<ContactId, Bundle>()
   for id, item in @items {
+    invariant every owner, bundle in due { bundle.recipient == owner and @may_send(bundle, day) }
+    invariant every owner, bundle in due {
+      owner < @directory.contacts.size
+        and address_on(@directory.contacts[owner], day) == bundle.address
+    }
+
+    invariant every seen in 0..id {
+      if @handling(seen, day) is some(:forward(_)) {
+        @items[seen].recipient is some(owner)
+          and due.get(owner) is some(bundle)
+          and bundle.items.has(seen)
+      }
+    }
+
     recipient = item.recipient else continue
     if @handling(id, day) is some(:forward(address)) {
       due.get_or_insert(recipient, Bundle { recipient, address, items: [] }).items.push(id)
@@ -246,6 +290,11 @@ fn Register.belongs_in(self, id: ItemId, bundle: Bundle, day: Date) -> Bool {
 
 // The bundle is checked again here, since it may have been packed yesterday, or in another tab.
 pub fn Register.send_bundle(edit self, bundle: Bundle, day: Date) -> BundleId {
+  claim succeeds == (old self).may_send(bundle, day)
+  claim if succeeds {
+    is_settled(old @items, @items, bundle.items, :forwarded(result))
+  }
+
   claim if fails { identical(self, old self) } else { @sent[result] == SentBundle { bundle, day } }
 
   if bundle.items.is_empty() or not bundle.items.all(id => @is_waiting(id)) {

@@ -98,6 +98,22 @@ test "a bundle that was packed before a move, or with a colleague's mail in it, 
   expect book.send_bundle(Bundle { ..bundle, items: [0, 1] }, day(9)) fails Refusal.bundle_changed
 }
 
+test "a bundle is refused once its instruction has ended, though its address is still good" {
+  var book = outgoing_post()
+  bundle = book.bundles_due(day(20))[0]
+  expect book.send_bundle(bundle, day(21)) fails Refusal.bundle_changed
+  expect book.send_bundle(bundle, day(20)) == 0
+}
+
+test "a bundle with a parcel that the plan doesn't forward is refused" {
+  var book = outgoing_post()
+  parcel = book.receive("Priya Nair", "", :parcel, day(2))
+  bundle = book.bundles_due(day(9))[0]
+  expect bundle.items == [0, 4]
+  with_parcel = Bundle { ..bundle, items: [0, 4, parcel] }
+  expect book.send_bundle(with_parcel, day(9)) fails Refusal.bundle_changed
+}
+
 test "a saved register with one item in two bundles can't be read" {
   var book = outgoing_post()
   for bundle in book.bundles_due(day(9)) { _ = book.send_bundle(bundle, day(9)) }
