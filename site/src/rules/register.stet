@@ -22,13 +22,24 @@ pub type Register {
   claim every item in @items {
     if item.recipient is some(id) { @directory.is_recipient(id) }
   }
-  claim every item in @items {
-    if item.fate is :collected(by, _) { by < @directory.contacts.size }
-  }
-  claim every item in @items {
-    if item.fate is :forwarded(number) { number < @sent.size }
-  }
   claim every record in @sent { @directory.is_recipient(record.bundle.recipient) }
+  // Mail that was collected was somebody's, and a person took it.
+  claim every item in @items {
+    if item.fate is :collected(by, _) {
+      item.recipient is not none
+        and by < @directory.contacts.size
+        and @directory.contacts[by].is_person()
+    }
+  }
+  // A forwarded item is listed exactly once by its bundle, which went to its own recipient.
+  // allow(slow-guard): the inner loop is only over one bundle.
+  claim every id, item in @items {
+    if item.fate is :forwarded(number) {
+      number < @sent.size
+        and item.recipient == @sent[number].bundle.recipient
+        and @sent[number].bundle.items.count(listed => listed == id) == 1
+    }
+  }
   // Each item goes into at most one bundle, since its fate can only name one.
   // allow(slow-guard): for the same reason, the inner loops visit each item once.
   claim every number, record in @sent {
@@ -246,7 +257,9 @@ spec fn Register.is_due_in(self, id: Int, bundle: Bundle, day: Date) -> Bool {
 }
 
 spec fn Register.may_send(self, bundle: Bundle, day: Date) -> Bool {
-  bundle.items.size > 0 and every id in bundle.items { @is_due_in(id, bundle, day) }
+  bundle.items.size > 0 and every id in bundle.items {
+    @is_due_in(id, bundle, day) and bundle.items.count(listed => listed == id) == 1
+  }
 }
 
 // Packs all that's to be forwarded on a day, in one bundle for each recipient.
@@ -267,6 +280,7 @@ pub fn Register.bundles_due(self, day: Date) -> List<Bundle> {
         and address_on(@directory.contacts[owner], day) == bundle.address
     }
 
+    invariant every _, bundle in due { bundle.items.all(packed => packed < id) }
     invariant every seen in 0..id {
       if @handling(seen, day) is some(:forward(_)) {
         @items[seen].recipient is some(owner)
@@ -302,6 +316,10 @@ pub fn Register.send_bundle(edit self, bundle: Bundle, day: Date) -> BundleId {
   }
 
   if not bundle.items.all(id => @belongs_in(id, bundle, day)) { fail Refusal.bundle_changed }
+  if bundle.items.any(id => bundle.items.count(listed => listed == id) != 1) {
+    fail Refusal.bundle_changed
+  }
+
   settle(edit @items, bundle.items, :forwarded(@sent.size))
   @sent.push(SentBundle { bundle, day })
   @sent.size - 1

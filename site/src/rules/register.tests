@@ -121,3 +121,43 @@ test "a saved register with one item in two bundles can't be read" {
   expect json.try_decode<Register>(saved) == book
   expect json.try_decode<Register>(saved.replace(`"items":[2]`, `"items":[2,4]`)) is none
 }
+
+test "a bundle that lists one item twice isn't sent" {
+  var book = outgoing_post()
+  twice = Bundle { ..book.bundles_due(day(9))[0], items: [0, 4, 0] }
+  expect book.send_bundle(twice, day(9)) fails Refusal.bundle_changed
+}
+
+// Whether a saved register can still be read after an edit. Its bundles have items 0 and 4, and
+// item 2. Sam has collected item 1, and item 3 is still waiting.
+fn is_readable_with(good: Text, bad: Text) -> Bool {
+  var book = outgoing_post()
+  for bundle in book.bundles_due(day(9)) { _ = book.send_bundle(bundle, day(9)) }
+  book.hand_over([1], sam, day(9))
+  saved = json.encode(book)
+  expect saved.contains(good)
+  json.try_decode<Register>(saved.replace(good, bad)) is not none
+}
+
+expect is_readable_with(`"items":[0,4]`, `"items":[4,0]`)
+
+test "a saved register can't be read if a bundle lists one item twice" {
+  expect not is_readable_with(`"items":[0,4]`, each(`"items":[0,4,0]`, `"items":[0,0]`))
+}
+
+test "a saved register can't be read if an item names a bundle that doesn't list it" {
+  expect not is_readable_with(`"items":[0,4]`, `"items":[0]`)
+}
+
+test "a saved register can't be read if a bundle has an item that's not its recipient's" {
+  expect not is_readable_with(`"bundle":{"recipient":1`, `"bundle":{"recipient":2`)
+}
+
+test "a saved register can't be read if an item was collected without being anyone's" {
+  expect is_readable_with(`"recipient":2`, `"recipient":0`)
+  expect not is_readable_with(`"recipient":2`, `"recipient":null`)
+}
+
+test "a saved register can't be read if an item was collected by a company" {
+  expect not is_readable_with(`"collected":[2`, `"collected":[0`)
+}

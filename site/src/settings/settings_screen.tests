@@ -23,6 +23,17 @@ test "a backup brings back a register that was erased" {
   expect logged_today(tab)[0] == "Canal Bikes"
 }
 
+// The page's first version wrote this, after mail had been assigned, collected, sent and returned.
+const first_version_backup: [u8] = embed "first_version_backup.json"
+
+test "a backup from before the checks were tightened is restored whole" {
+  tab = open_tab("/settings")
+  choose_backup(tab, first_version_backup.utf8_lossy())
+  tab.click("Restore")
+  tab.click("Download a backup")
+  expect tab.downloads()[0].body == first_version_backup.trim()
+}
+
 test "a backup that's damaged, or refers to what isn't in it, is refused" {
   (good, bad) = each(
     (`"items"`, `"things"`),
@@ -30,6 +41,7 @@ test "a backup that's damaged, or refers to what isn't in it, is refused" {
     (`"collected":[16`, `"collected":[99`),
     (`"bundle":{"recipient":8`, `"bundle":{"recipient":99`),
     (`"fate":"waiting"`, `"fate":{"forwarded":7}`),
+    (`"items":[0,1]`, `"items":[0,1,1]`),
   )
   tab = open_tab("/settings")
   tab.click("Download a backup")
