@@ -23,6 +23,19 @@ test "a backup brings back a register that was erased" {
   expect logged_today(tab)[0] == "Canal Bikes"
 }
 
+test "a restore that's declined changes nothing, and can be asked for again" {
+  tab = open_tab("/settings")
+  tab.click("Download a backup")
+  tab.type("The building's address", "5 Dock Road, Hull")
+  tab.click("Save")
+  choose_backup(tab, tab.downloads()[0].text())
+  if each(true, false) { tab.click("Cancel") } else { tab.press("escape") }
+  expect tab.value("The building's address") == "5 Dock Road, Hull"
+  choose_backup(tab, tab.downloads()[0].text())
+  tab.click("Restore")
+  expect tab.value("The building's address") == "The Foundry, 12 Canal Street, Leeds LS1 4AB"
+}
+
 // The page's first version wrote this, after mail had been assigned, collected, sent and returned.
 const first_version_backup: [u8] = embed "first_version_backup.json"
 
