@@ -116,6 +116,10 @@ spec fn is_properly_matched(known: Directory, house_address: Str, item: Item) ->
 
 spec fn is_properly_released(known: Directory, item: Item) -> Bool {
   :collected(collector, day) = item.fate else return true
+  is_entitled(known, collector, item, day)
+}
+
+pub spec fn is_entitled(known: Directory, collector: ContactId, item: Item, day: Date) -> Bool {
   addressee = item.recipient else return false
   owner = known.contacts.get(addressee) else return false
   is_named = any named in owner.collectors {
@@ -211,6 +215,11 @@ pub fn Register.handling(self, id: ItemId, day: Date) -> Handling? {
 pub fn Register.item_ids(self) -> List<ItemId> { List.filled_by(@items.size, id => id) }
 
 fn Register.may_release(self, id: ItemId, collector: ContactId, day: Date) -> Bool {
+  claim result
+    == (@items.get(id) is some(item)
+      and item.fate is :waiting
+      and is_entitled(@directory, collector, item, day))
+
   @is_waiting(id)
     and @items[id].recipient is some(addressee)
     and @directory.may_collect(collector, addressee, day)
@@ -274,13 +283,20 @@ pub fn Register.bundles_due(self, day: Date) -> List<Bundle> {
 
   var due = Map<ContactId, Bundle>()
   for id, item in @items {
-    invariant every owner, bundle in due { bundle.recipient == owner and @may_send(bundle, day) }
+    invariant every owner, bundle in due { bundle.recipient == owner and bundle.items.size > 0 }
     invariant every owner, bundle in due {
       owner < @directory.contacts.size
         and address_on(@directory.contacts[owner], day) == bundle.address
     }
 
-    invariant every _, bundle in due { bundle.items.all(packed => packed < id) }
+    invariant every _, bundle in due {
+      every packed in bundle.items { packed < id and @is_due_in(packed, bundle, day) }
+    }
+
+    invariant every _, bundle in due {
+      every packed in bundle.items { bundle.items.count(listed => listed == packed) == 1 }
+    }
+
     invariant every seen in 0..id {
       if @handling(seen, day) is some(:forward(_)) {
         @items[seen].recipient is some(owner)
