@@ -1,5 +1,5 @@
 import ./contacts { Membership }
-import ./fixtures { dana, directory_of, everyone, fernwood, priya, sam }
+import ./fixtures { dana, day, directory_of, everyone, fernwood, priya, sam }
 
 const membership = Membership { plan: :office, shelf: "B1" }
 
@@ -79,4 +79,44 @@ test "a name that two members share is never assigned" (words: List<Word>, is_al
   }
 
   expect match_for(name, others: [individual(name), twin]) is none
+}
+
+// Each way in which a contact can go by the name Kit Birch, both while they're here and long after.
+fn kit_birches() -> List<Contact> {
+  name = "Kit Birch"
+  (past, trading) = (Alias { name, kind: :past }, Alias { name, kind: :trading })
+  here = [
+    company("{name} Ltd"),
+    individual(name),
+    individual("Kit Rowan Birch"),
+    Contact { name, role: :staff(fernwood) },
+    Contact { ..company("Zed"), aliases: [past] },
+    Contact { ..company("Zed"), aliases: [trading] },
+    Contact { ..individual("Kit Zed"), aliases: [past] },
+    Contact { ..individual("Ann Zed"), aliases: [trading] },
+    Contact {
+      ..individual("Christopher Birch"),
+      aliases: [Alias { name: "Kit", kind: :nickname }],
+    },
+  ]
+  here + here.map(contact => Contact { ..contact, last_day: day(-999) })
+}
+
+test "no role, kind of name or leaving date breaks a tie" {
+  label = each("Kit Birch", "BIRCH, Kit, 12 Canal Street")
+  for first in kit_birches() {
+    expect match_for(label, others: [first]) == everyone().size
+    for second in kit_birches() { expect match_for(label, others: [first, second]) is none }
+  }
+}
+
+test "a contact is as close a rival as the best of their names makes them" {
+  joinery = Alias { name: "A Birch Joinery", kind: :trading }
+  joiner = Contact { ..individual("Ash Birch"), aliases: [joinery] }
+  expect match_for("A Birch", others: [company("A Birch Ltd"), joiner]) is none
+}
+
+test "an initial stands for a given name, but not for a word of a trading name" {
+  expect match_for("D Whitfield") == dana
+  expect match_for("M Lamp") is none
 }
