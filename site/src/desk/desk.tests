@@ -45,3 +45,22 @@ test "a correction counts only once it's saved" {
   tab.click(css("#today b", text: "Peggy Doyle"))
   expect tab.texts(css(".history li"))[1] == record
 }
+
+test "an item's record says whether the page or the manager chose its recipient" {
+  (label, record) = each(
+    ("Owen Pryce", "Matched automatically to Owen Pryce."),
+    ("Owen", "Assigned by hand to Owen Pryce."),
+  )
+  tab = open_tab("/")
+  tab.type("What's on the label?", label)
+  if tab.is_checked("Decide later") { tab.press("down") }
+  tab.press("enter")
+  tab.click(css("#today b", text: label))
+  expect tab.texts(css(".history li"))[1] == record
+}
+
+test "an item's verdict goes by its own kind, and the day that it came" {
+  tab = open_tab("/members/14")
+  tab.click(css("#waiting b", text: "Paper Crane Press"))
+  expect tab.texts(css("dialog .verdict b")) == ["Shelf B2 · Hold until Mar 27, 2027"]
+}

@@ -34,6 +34,36 @@ test "Enter leaves a tie unassigned" {
   expect tab.is_visible("No. 22 is in the unsorted tray.")
 }
 
+test "Enter doesn't take the best of several guesses, or the only one" {
+  tab = desk_with(each("Fernwod Studio", "Jo Bloggs, Northlight Films", "Owen"))
+  expect tab.is_visible("No exact match, so the choice is yours.")
+  expect tab.is_checked("Decide later") and verdict(tab) == "Unsorted tray"
+  tab.press("enter")
+  expect tab.is_visible("No. 22 is in the unsorted tray.")
+}
+
+test "Enter leaves a near tie unassigned" {
+  tab = open_tab("/members/13")
+  tab.type("Another name", "Owen Price")
+  tab.click("Add name")
+  tab.click("Desk")
+  tab.type("What's on the label?", "Owen Pryce")
+  expect tab.texts(css(".fit")) == ["100%", "85%"]
+  expect tab.is_visible("It's close, so the choice is yours.")
+  expect tab.is_checked("Decide later") and verdict(tab) == "Unsorted tray"
+  tab.press("enter")
+  expect tab.is_visible("No. 22 is in the unsorted tray.")
+}
+
+test "a namesake that another tab has only just added still makes a tie" {
+  namesakes = register_of(List.filled(2, everyone()[dana]))
+  tab = desk_with("Dana Whitfield")
+  tab.store(:unsent, "mailroom", json.encode(store.Saved { register: namesakes }), is_heard: false)
+  expect tab.is_visible("One clear match.")
+  tab.press("enter")
+  expect tab.is_visible("No. 1 is in the unsorted tray.")
+}
+
 test "the arrows settle a tie" {
   tab = desk_with("Alex Chen")
   for _ in 0..3 { tab.press("down") }
