@@ -1,9 +1,10 @@
-import test_tabs { css, open_tab }
+import test_tabs { css, open_tab, wait }
 import ../steps { log_item }
 
 with test_tabs
 
 const sams_page = "/members/3"
+const rosas_page = "/members/12"
 const danas_page = "/members/13"
 const yukis_page = "/members/14"
 
@@ -75,4 +76,55 @@ test "a pickup can start from a person's page" {
   tab = open_tab(yukis_page)
   tab.click("Start a pickup")
   expect tab.texts(css("fieldset b")) == ["Paper Crane Press", "Yuki Tanaka"]
+}
+
+test "a collector who is named for some days is offered the mail on those days only" {
+  tab = open_tab(danas_page)
+  tab.click("Add collector")
+  tab.type("Or a new visitor's name", "Kit Whitfield")
+  tab.type("First day", "2027-03-02")
+  tab.type("Last day, if it ends", "2027-03-03")
+  tab.click("Save")
+  for badge in ["Upcoming", "In force", "In force", "Ended"] {
+    expect tab.texts(css("#collectors .badge")) == [badge]
+    tab.click("Pickup")
+    expect tab.texts(css(".expected b")).has("Kit Whitfield") == (badge == "In force")
+    tab.click("Cancel")
+    wait(24h)
+  }
+}
+
+test "an address isn't used after its last day" {
+  tab = open_tab(yukis_page)
+  tab.click("Add address")
+  tab.type("Address", "3 Quay Street, Falmouth")
+  tab.type("Last day, if it ends", "2027-03-01")
+  tab.click("Save")
+  expect tab.is_visible("Shelf B2 · Forward to 3 Quay Street, Falmouth")
+  wait(24h)
+  expect tab.is_visible("Shelf B2 · Forward to The Old Chapel, St Ives TR26 1HT")
+}
+
+test "an instruction to return mail applies on the days that were entered" {
+  tab = open_tab(sams_page)
+  tab.click("Add instruction")
+  tab.type("What to do with their mail", "Return to sender")
+  tab.type("First day", "2027-03-02")
+  tab.type("Last day, if it ends", "2027-03-02")
+  tab.click("Save")
+  for badge in ["Held", "To return", "Held"] {
+    expect tab.texts(css("#waiting .badge")) == [badge]
+    wait(24h)
+  }
+}
+
+test "a change of name keeps someone's last day, instructions, addresses and collectors" {
+  tab = open_tab(each(rosas_page, sams_page))
+  the_rest = css("hgroup p, .entry")
+  before = tab.texts(the_rest)
+  tab.click("Edit")
+  tab.type("Name", "Robin Ash")
+  tab.click("Save")
+  expect tab.texts(css("h1")) == ["Robin Ash"]
+  expect tab.texts(the_rest) == before
 }
