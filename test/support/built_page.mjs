@@ -1,4 +1,4 @@
-// Opens the built site in Chromium. Unlike a page test, this has a real clock and real files.
+// Opens the built site in Chromium. Unlike a page test, this has real timers and real files.
 import { spawn } from "node:child_process";
 import { once } from "node:events";
 import { mkdtemp, readFile, rm, writeFile } from "node:fs/promises";
@@ -55,7 +55,8 @@ async function openTab(chromium) {
   });
 
   async function send(method, params, sessionId) {
-    chromium.stdio[3].write(JSON.stringify({ id: replies.length, method, params, sessionId }) + "\0");
+    const command = { id: replies.length, method, params, sessionId };
+    chromium.stdio[3].write(JSON.stringify(command) + "\0");
     const { result, error } = await new Promise((resolve) => replies.push(resolve));
     if (error) throw new Error(`${method}: ${error.message}`);
     return result;
@@ -79,6 +80,17 @@ class Page {
     const { result, exceptionDetails } = await this.send("Runtime.evaluate", { expression });
     if (exceptionDetails) throw new Error(`${expression}: ${result.description}`);
     return result;
+  }
+
+  // Sets the computer's clock to noon on that day, without firing any timer.
+  async setDay(day) {
+    const source = `{
+      const offset = new Date("${day}T12:00").getTime() - Math.floor(performance.now());
+      Date.now = () => offset + Math.floor(performance.now());
+    }`;
+    await this.send("Page.enable");
+    await this.send("Page.addScriptToEvaluateOnNewDocument", { source });
+    await this.evaluate(source);
   }
 
   async screen() {
