@@ -35,6 +35,12 @@ test "someone who has left keeps their own mail, and loses the company's" {
   expect collectors_of(people, sam, 6) == [sam]
 }
 
+test "a company that has moved out can still send its staff for its mail" {
+  var people = everyone()
+  people[fernwood].last_day = day(5)
+  expect collectors_of(people, fernwood, 6) == [priya, sam]
+}
+
 test "staff leave when they do or when their company does, whichever is first" {
   var people = everyone()
   people[fernwood].last_day = day(10)

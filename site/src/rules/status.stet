@@ -30,6 +30,9 @@ pub fn status_of(book: Register, id: ItemId, day: Date) -> Status {
     == (handling is some(:hold(until, _)) and 0 <= until.day_number() - day.day_number() <= 3)
   claim (result == :to_forward) == (handling is some(:forward(_)))
   claim (result == :to_return) == (handling is some(:send_back(_)))
+  claim (result == :collected) == (item.fate is :collected(_, _))
+  claim (result == :forwarded) == (item.fate is :forwarded(_))
+  claim (result == :returned) == (item.fate is :returned(_))
 
   // The manager may give up on overdue mail, so it's never mail that the desk promised to keep.
   claim if result == :overdue {

@@ -32,6 +32,12 @@ test "an overdue item that's returned moves into the history" {
   expect tab.count(css("tbody b")) == 0
   tab.click("Include mail that has left")
   expect tab.texts(css("tbody b, tbody .badge")) == ["Moth and Lamp", "Returned"]
+  tab.click(css("tbody button"))
+  expect tab.texts(css(".history li")) == [
+    "Received on Feb 3, 2027.",
+    "Matched automatically to Dana Whitfield.",
+    "Returned to its sender on Mar 1, 2027.",
+  ]
 }
 
 test "a forwarded item's record names its bundle and where it went" {
