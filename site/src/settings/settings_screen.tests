@@ -23,6 +23,20 @@ test "a backup brings back a register that was erased" {
   expect logged_today(tab)[0] == "Canal Bikes"
 }
 
+test "a backup keeps the saved views too" {
+  tab = open_tab("/shelves?search=bank")
+  tab.click("Save this view")
+  tab.type("Name", "Bank")
+  tab.click("Save")
+  tab.click("Settings")
+  tab.click("Download a backup")
+  other = open_tab("/settings", browser: "laptop")
+  choose_backup(other, tab.downloads()[0].text())
+  other.click("Restore")
+  other.click("Shelves")
+  expect other.is_visible("Delete Bank")
+}
+
 test "a restore that's declined changes nothing, and can be asked for again" {
   tab = open_tab("/settings")
   tab.click("Download a backup")
