@@ -1,0 +1,38 @@
+#!/usr/bin/env node
+// The README says that 10,000 items fit. Every one of them is checked whenever the register is read.
+import assert from "node:assert/strict";
+import { withBuiltPage } from "./support/built_page.mjs";
+
+const [memberCount, itemCount, bundleCount, bundleSize] = [500, 10_000, 95, 100];
+const listOf = (length, make) => Array.from({ length }, (_, at) => make(at));
+
+const contacts = listOf(memberCount, (id) => ({
+  name: `Member ${id}`,
+  role: { company: { plan: "office", shelf: `A${id % 50}` } },
+}));
+
+const items = listOf(itemCount, (id) => {
+  const recipient = Math.floor(id / bundleSize);
+  const fate = recipient < bundleCount ? { forwarded: recipient } : "waiting";
+  const label = contacts[recipient].name;
+  return { label, sender: "HMRC", kind: "letter", received: "2020-01-01", recipient, fate };
+});
+
+const sent = listOf(bundleCount, (recipient) => {
+  const ids = listOf(bundleSize, (at) => recipient * bundleSize + at);
+  return { bundle: { recipient, address: "1 Old Road", items: ids }, day: "2020-01-02" };
+});
+
+const register = { house_address: "", directory: { contacts }, items, sent };
+
+await withBuiltPage(async (page) => {
+  await page.visit("/settings");
+  await page.waitFor("Restore a backup");
+  await page.chooseFile(JSON.stringify({ register }));
+  await page.waitFor("replaces everything");
+  await page.click("Restore");
+  await page.waitFor("Restored the backup.");
+  await page.visit("/");
+  await page.waitFor("Unsorted tray");
+  assert.match(await page.screen(), / 500 waiting 500 overdue /);
+});
