@@ -6,7 +6,7 @@ It's written in Stet, whose pages are experimental. It has been tried only in Ch
 
     stet run --watch    # serves it at http://127.0.0.1:8080
     stet prove          # proves the claims
-    stet test           # runs the tests
+    stet test           # runs the tests, and with --scripts, those in test/ too
     stet release        # writes site/dist, for a host that serves index.html at every path
 
 ## Using it
@@ -22,26 +22,36 @@ The latest change can be undone from its notice. Ctrl+K or ⌘K finds a person, 
 
 ## The rules that it keeps
 
-These are proved for every register. The claims are in [site/src/rules](site/src/rules), starting from `register.stet`.
+These are proved for every register. The claims are in [site/src/rules](site/src/rules), starting from `register.stet`. What the first four rows forbid is claimed of all the register's methods, including any that's added later.
 
 | Proved | Only tested |
 |-|-|
-| **A label that fits two members equally is never assigned automatically.** An automatic recipient scores higher than every other company and person who gets mail here. | How a label is read and scored, and that a clear match *is* assigned. |
-| **Personal mail is handed only to its addressee, or to a collector that they named for that day.** A company's mail goes only to its named collectors, or to staff up to their last day. A handover is all or nothing. | That the pickup dialog lists the right items, and hands over those that are ticked. |
-| **Each item is in at most one bundle.** A bundle has one recipient's mail, and goes to their own address that's valid on the day it's sent. | That everything due is packed, and that a good bundle is accepted. |
-| No operation on the register drops an item, or changes the record of an item or a bundle that has left. | Undo, Restore and Erase. They replace the whole register, so this rule doesn't cover them. |
-| Mail is marked for return only on an instruction, or after its recipient has left. | Finding that instruction and that leaving date, the holding limits, and what's overdue. |
+| **A label that fits two members equally is never assigned automatically.** A new item gets a recipient if, and only if, their match is exact and scores at least 20 more than every other. Any other recipient comes from `assign`, and is marked as chosen by hand. | How a label is read and scored, and what counts as exact. So it's only tested that two members who share a name tie. That the desk calls `assign` only for the manager's choice. |
+| **Personal mail is handed only to its addressee, or to a collector that they named for that day.** A company's mail goes only to its named collectors, or to staff up to their own last day. A pickup gathers exactly what they're entitled to, and they're never refused it. A handover is all or nothing. | That the dialog draws what was gathered, hands over what's ticked, and names what has to stay. |
+| **Each item is in at most one bundle,** and is listed there once. A bundle has one recipient's mail, and goes to their own address that's valid on the day it's sent. It needs an instruction to forward on that day, and a plan that forwards each item. Everything due is packed, in bundles that are accepted if nothing has changed. | The outgoing screen and the packing slips. |
+| No item or contact is dropped, and no person becomes a company. An item's label, sender, kind and date stay as they were logged. The record of an item or a bundle that has left never changes. | That the forms save what was entered, and that a valid contact is accepted. |
+| Mail is held, forwarded or marked for return by the rules below: which instruction applies, when the grace ends, and how a person's or their employer's hold stretches the limit. Held mail is overdue exactly when that limit has passed. | The terms in the table of plans, which the proofs take as given. The reasons, lists and counts that are shown. |
+| Restore and Erase replace the register only after a yes. | That the question waits for its answer. |
 
-Everything that's drawn is only tested, and so are saving and reading today's date. The register can't tell whether the manager chose the right recipient by hand, or whether someone at the desk is who they say.
+**Checked each time a saved register or a backup is read:** every id refers to something, each forwarded item and its bundle name each other once and have the same recipient, and collected mail has a recipient and was taken by a person. If not, it's refused whole. Past matches, handovers and addresses aren't checked again, since the names, collectors and addresses may have been edited since.
+
+**Where the proofs stop:**
+
+- Undo, Restore and Erase replace the whole register, so the rules about changes don't cover them. Nor would they cover new code that did the same, or a function in `register.stet` that isn't a method. `package.stet` lists the few files that may call `assign`, or replace all that's saved.
+- The rules are told what day it is. Reading the date is only tested, and so are saving, sharing between tabs, and everything that's drawn.
+- A claim says nothing about a call that panics. The page then undoes that action.
+- The register can't tell whether the manager chose the right recipient by hand, or whether someone at the desk is who they say.
+
+The scripts in [test](test) drive the built page, for what page tests can't show: the restore question's timing, a computer that wakes on a later day, and 10,000 items. They need node, and Chromium on the PATH.
 
 ## Where the brief was silent
 
 - **All mail for a person is personal,** including that for their side business. So it's never forwarded to their employer's address, and is held if they have none of their own.
 - **An automatic match** needs a whole name, with no misspelling and no stranger's name beside it, and a lead of 20 points in 100. An initial will do for a given name. Anything else waits for the manager's choice, in the unsorted tray if need be.
 - **Of two instructions or addresses that cover a day,** the one that began later wins, and then the one that was entered later. A person's own instruction comes before their employer's. Instructions also apply to mail that's already on the shelf.
-- **A hold with a last day** stretches the plan's limit to that day. An open-ended one doesn't.
+- **A hold with a last day** stretches the plan's limit to that day, once it has begun. An open-ended one doesn't. A company's holds and other instructions cover its staff up to their own last day.
 - **Overdue mail stays** until the manager returns it. Whatever is still here can be collected, even if it's marked to go.
-- **After someone leaves,** their mail is handled as usual for the plan's grace period, and is then marked for return, whatever they asked.
+- **After someone leaves,** their mail is handled as usual for the plan's grace period, and is then marked for return, whatever they asked. Staff leave when their company does, but may still collect its mail unless they have a last day of their own that has passed.
 - **Nobody is deleted** from the directory. They're given a last day instead.
 - **The four plans** are made up, and are fixed in `rules/plans.stet`:
 
