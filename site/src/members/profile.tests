@@ -94,6 +94,17 @@ test "a collector who is named for some days is offered the mail on those days o
   }
 }
 
+test "removing one of a collector's periods leaves their other" {
+  tab = open_tab(sams_page)
+  tab.click("Add collector")
+  tab.type("Someone in the register", "priya")
+  tab.press("enter")
+  tab.type("First day", "2027-04-01")
+  tab.click("Save")
+  tab.click(css("#collectors .entry:has(.success) button"))
+  expect tab.texts(css("#collectors b, #collectors small")) == ["Priya Nair", "From Apr 1, 2027"]
+}
+
 test "an address isn't used after its last day" {
   tab = open_tab(yukis_page)
   tab.click("Add address")

@@ -110,6 +110,12 @@ test "no role, kind of name or leaving date breaks a tie" {
   }
 }
 
+test "a nickname by itself ties with anyone who has that word in a name" {
+  kit = Contact { ..individual("Katherine Ash"), aliases: [Alias { name: "Kit", kind: :nickname }] }
+  expect match_for("Kit", others: [kit]) == everyone().size
+  for other in kit_birches() { expect match_for("Kit", others: [kit, other]) is none }
+}
+
 test "a contact is as close a rival as the best of their names makes them" {
   joinery = Alias { name: "A Birch Joinery", kind: :trading }
   joiner = Contact { ..individual("Ash Birch"), aliases: [joinery] }
