@@ -6,8 +6,8 @@ const membership = Membership { plan: :office, shelf: "B1" }
 fn company(name: Str) -> Contact { Contact { name, role: :company(membership) } }
 fn individual(name: Str) -> Contact { Contact { name, role: :individual(membership) } }
 
-fn match_for(text: Str, others: [Contact] = []) -> ContactId? {
-  automatic_match(directory_of(everyone() + others), Label.read(text, "12 Canal Street"))
+fn match_for(text: Str, others: [Contact] = [], house: Str = "12 Canal Street") -> ContactId? {
+  automatic_match(directory_of(everyone() + others), Label.read(text, house))
 }
 
 fn scores(text: Str, others: [Contact] = []) -> List<Text> {
@@ -28,6 +28,21 @@ test "a guess, a part of a name, or a label for two people waits for a person to
 
 test "mail that may be somebody's own never goes to their company automatically" {
   expect match_for(each("Jo Bloggs, Fernwood Studio", "Private, Fernwood Studio")) is none
+}
+
+test "an addressee isn't lost because the building's address has the same words" {
+  george = Contact { name: "George Hill", role: :staff(fernwood) }
+  house = "George House, 5 Hill Street, Leeds"
+  expect match_for("George Hill, Fernwood Studio", others: [george], house: house)
+    == everyone().size
+  expect match_for("George, Fernwood Studio", others: [george], house: house) is none
+  expect match_for("Dr Park, Fernwood Studio", house: "12 Park Dr, Austin") is none
+}
+
+test "a member who is named after the building gets their mail" {
+  house = "The Foundry, 12 Canal Street"
+  label = each("The Foundry", "The Foundry, The Foundry, 12 Canal Street")
+  expect match_for(label, others: [company("The Foundry")], house: house) == everyone().size
 }
 
 test "a stranger's name isn't taken for a short form of the company's" {
