@@ -20,3 +20,28 @@ test "a legal form doesn't tell two companies apart" {
   form = each("Ltd", "Limited", "LLP", "LLC", "Inc.", "plc", "GmbH", "& Co")
   expect name_words("Birch {form}") == ["birch"]
 }
+
+// Buildings and streets are named after people, and members after buildings.
+const namesake_lines = ["The Albert", "George House", "5 Victoria Park Dr", "York", "YO1 7HH"]
+const namesake_words = ["Albert", "George", "House", "Victoria", "Park", "Dr", "York"]
+
+fn namesakes() -> List<Text> {
+  pairs = namesake_words.flat_map(first => namesake_words.map(last => "{first} {last}"))
+  (pairs + namesake_words.map(word => Text(word))).filter(name => not name_words(name).is_empty())
+}
+
+test "a label reads the same with the building's address on it, whoever it's for" {
+  address = namesake_lines.join(", ")
+  for name in namesakes() {
+    var labels: List<Text> = [name, "{name}, Birch Studio", "Private, {name}, Birch Studio"]
+
+    // After the company, a whole line of the address can't be told from the address itself.
+    if not namesake_lines.any(line => line == name) { labels.push("Birch Studio, {name}") }
+    for label in labels {
+      for from in 0..=namesake_lines.size {
+        written = "{label}, {namesake_lines[from..].join(", ")}"
+        expect Label.read(written, address) == Label.read(label, "")
+      }
+    }
+  }
+}
