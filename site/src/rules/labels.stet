@@ -32,14 +32,30 @@ pub fn name_words(name: Str) -> List<Text> {
   all_words(name).filter(word => not is_among(word, filler) and not is_among(word, personal_marks))
 }
 
-// Commas stand for the label's line breaks. Lines of the building's own address are left out, but
-// only whole ones, so that "Canal Bikes" keeps its name in Canal Street.
+fn has_digit(word: Str) -> Bool { word.bytes.any(byte => byte.is_digit()) }
+
+// Streets are named after people, so it takes more than a shared word to begin the address. It
+// takes a number, or a whole line such as "Canal Street".
+fn could_begin_address(words: [Text], house_address: Str) -> Bool {
+  words.any(word => has_digit(word))
+    or house_address.split(',')
+      .any(line => all_words(line).filter(word => not has_digit(word)) == words)
+}
+
+// Commas stand for the label's line breaks. The building's own address is left out, once a name has
+// come before it. Only whole lines are, so that "Canal Bikes" keeps its name in Canal Street.
 pub fn Label.read(text: Str, house_address: Str) -> Label {
   house = all_words(house_address)
   var label = Label { words: [], is_for_a_person: false }
+  var has_address_begun = false
   for line in text.split(',') {
     words = all_words(line)
-    if words.all(word => house.has(word)) { continue }
+    if words.is_empty() { continue }
+    if not label.words.is_empty() and words.all(word => house.has(word)) {
+      has_address_begun = has_address_begun or could_begin_address(words, house_address)
+      if has_address_begun { continue }
+    }
+
     if words.any(word => is_among(word, personal_marks)) { label.is_for_a_person = true }
     label.words.append(name_words(line))
   }

@@ -11,6 +11,11 @@ expect Label.read("Dr. Nair", house) == Label { words: ["nair"], is_for_a_person
 expect Label.read("PRIVATE, Fernwood", "").is_for_a_person
 expect not Label.read("Fernwood", "").is_for_a_person
 
+test "the building's address may be written in part, or without its commas" {
+  address = each("c/o The Foundry", "Canal Street", "12 Canal Street Leeds", "12, Canal Street")
+  expect Label.read("Birch, {address}", house).words == ["birch"]
+}
+
 test "a title or a mark of privacy says that a label is for a person, and isn't part of a name" {
   mark = each("Mr", "Mrs", "Ms", "Miss", "Mx", "Dr", "Prof.", "Private", "Personal", "Confidential")
   expect Label.read("{mark} Birch", "") == Label { words: ["birch"], is_for_a_person: true }
