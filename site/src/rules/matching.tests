@@ -49,6 +49,16 @@ test "a stranger's name isn't taken for a short form of the company's" {
   expect match_for(each("Fern, Fernwood Studio", "Sam Fern")) is none
 }
 
+test "a nickname and a word of the employer's name don't make a stranger's name theirs" {
+  expect match_for("Sam Nair") is none
+}
+
+test "a founder's own mail doesn't go to the company that's named after them" {
+  name = each("Jane Smith Design", "Jane Smith Ltd")
+  expect match_for("Jane Smith, {name}", others: [company(name)]) is none
+  expect match_for("Jane Smith, {name}", others: [company(name), individual("Jane Smith")]) is none
+}
+
 test "the ranking says how much of the label each one accounts for" {
   expect scores("Sam, Fernwood Studio") == ["Samuel Okafor 100", "Fernwood Studio Ltd 66"]
   expect scores("Priya Niar") == ["Priya Nair 85", "Fernwood Studio Ltd 35"]
