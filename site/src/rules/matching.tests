@@ -151,3 +151,42 @@ test "an initial stands for a given name, but not for a word of a trading name" 
   expect match_for("D Whitfield") == dana
   expect match_for("M Lamp") is none
 }
+
+// Between them, these have names of one word and of several, and of every kind.
+fn crowd() -> List<Contact> {
+  taylor: ContactId = everyone().size
+  everyone() + [
+    company("Taylor & Co"),
+    Contact {
+      name: "Margaret Doyle",
+      role: :staff(taylor),
+      aliases: [Alias { name: "Peggy", kind: :nickname }],
+    },
+    company("Jane Smith Design"),
+    Contact {
+      ..individual("Tom Baker"),
+      aliases: [
+        Alias { name: "Jerry Baker Plumbing", kind: :trading },
+        Alias { name: "Bloom", kind: :trading },
+      ],
+    },
+  ]
+}
+
+test "no stranger's mail is assigned, whichever words of members' names their own is made of" {
+  known = directory_of(crowd())
+  names = crowd().flat_map(it => [it.name] + it.aliases.map(alias => alias.name))
+  whole = (names + ["Sam Okafor", "Peggy Doyle"]).map(name => name_words(name).sorted())
+  words = Set.of(whole.flat_map(name => name))
+  beside = each("", "Fernwood Studio", "Taylor & Co", "Jane Smith Design", "Jerry Baker Plumbing")
+  var assigned = List<Text>()
+  for given in words {
+    for surname in words {
+      if whole.has([given, surname].sorted()) { continue }
+      label = "{given} {surname}, {beside}"
+      if automatic_match(known, Label.read(label, "")) is not none { assigned.push(label) }
+    }
+  }
+
+  expect assigned == []
+}
