@@ -47,7 +47,7 @@ The scripts in [test](test) drive the built page, for what page tests can't show
 ## Where the brief was silent
 
 - **All mail for a person is personal,** including that for their side business. So it's never forwarded to their employer's address, and is held if they have none of their own.
-- **An automatic match** needs a whole name, with no misspelling and no stranger's name beside it, and a lead of 20 points in 100. An initial will do for a given name. Anything else waits for the manager's choice, in the unsorted tray if need be.
+- **An automatic match** needs a whole name, with no misspelling and no stranger's name beside it, and a lead of 20 points in 100. An initial will do for a given name. Beside it may be their employer's name, or the whole of another of their own, but "Sam Taylor" is never taken for Sam of Taylor & Co. Anything else waits for the manager's choice, in the unsorted tray if need be.
 - **The building's address is ignored on a label** after the addressee, from the first line that has one of its numbers or is a whole line of it. So "George" is still a name in George Street.
 - **Of two instructions or addresses that cover a day,** the one that began later wins, and then the one that was entered later. A person's own instruction comes before their employer's. Instructions also apply to mail that's already on the shelf.
 - **A hold with a last day** stretches the plan's limit to that day, once it has begun. An open-ended one doesn't. A company's holds and other instructions cover its staff up to their own last day.

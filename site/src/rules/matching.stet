@@ -33,16 +33,35 @@ fn known_names(contact: Contact) -> List<KnownName> {
 }
 
 // A label often has a second name, such as the employer's. Returns the points that the best of
-// these earns, which are halved if it's only partly there, and whether it explains all of the words
-// without a guess.
-fn fit_second_name(others: [KnownName], words: [Text]) -> (Int, Bool) {
-  outcomes = others.filter_map(other => {
+// these earns, which are halved if it's only partly there.
+fn second_name_points(others: [KnownName], words: [Text]) -> Int {
+  earned = others.filter_map(other => {
     fit = try other.name.fit(words)
     points: Int = if fit.is_whole { fit.points } else { fit.points / 2 }
-    some((points, fit.rest.is_empty() and not fit.is_guess))
+    some(points)
   })
 
-  outcomes.max() else (0, words.is_empty())
+  earned.max() else 0
+}
+
+// Whether the words that `first` left over are surely a second name of the same contact's, and not
+// somebody else. That takes their employer's name, or the whole of a different one of their own.
+fn is_rest_theirs(
+  label: Label,
+  first: Name,
+  rest: [Text],
+  own: [KnownName],
+  employers: [KnownName],
+) -> Bool {
+  if rest.is_empty() { return true }
+
+  // "Sam Taylor" is likelier to be a stranger than Sam of Taylor & Co.
+  if label.words.size == 2 { return false }
+  employers.any(other => other.name.fit(rest) is some(fit) and fit.explains_all())
+    or own.any(other => {
+      fit = other.name.fit(rest) else return false
+      fit.explains_all() and fit.is_whole and other.name.words != first.words
+    })
 }
 
 fn best_fit(known: Directory, id: ContactId, label: Label) -> Candidate? {
@@ -56,7 +75,8 @@ fn best_fit(known: Directory, id: ContactId, label: Label) -> Candidate? {
 
     // Scraps of two of their own names don't add up to one.
     others = if fit.is_whole { all_names[..] } else { employers[..] }
-    (extra_points, is_rest_explained) = fit_second_name(others, fit.rest)
+    extra_points = second_name_points(others, fit.rest)
+    is_rest_explained = is_rest_theirs(label, first.name, fit.rest, own, employers)
     some(Candidate {
       id,
       score: 100 * (fit.points + extra_points) / (Likeness.same.points * label.words.size),

@@ -20,6 +20,8 @@ expect match_for(each("Priya Nair c/o Fernwood", "Priya Nair, 12 Canal Street"))
 expect match_for(each("Sam Okafor", "Sam", "Fernwood Studio, attn Sam")) == sam
 expect match_for(each("Fernwood Studio", "Okafor and Nair LLP")) == fernwood
 expect match_for(each("Moth and Lamp", "Dana Whitfield t/a Moth & Lamp")) == dana
+expect match_for(each("Samuel Okafor (Sam)", "Sam Okafor, Fernwood")) == sam
+expect match_for("Fernwood Studio, Okafor & Nair") == fernwood
 
 test "a guess, a part of a name, or a label for two people waits for a person to choose" {
   expect match_for(each("Priya Niar", "Pri Nair", "Priya", "Fernwood", "", "Ltd")) is none

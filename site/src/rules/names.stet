@@ -18,6 +18,8 @@ pub fn Name.new(written: Str, is_personal: Bool) -> Name {
 // `rest` has the label's words that the name didn't account for.
 pub data Fit { points: Size, is_whole: Bool, is_guess: Bool, rest: List<Text> }
 
+pub fn Fit.explains_all(self) -> Bool { @rest.is_empty() and not @is_guess }
+
 // Whether one letter was changed, dropped or added, or two neighbors were swapped.
 fn is_one_slip_apart(first: Str, second: Str) -> Bool {
   (a, b) = (first.chars.list(), second.chars.list())
