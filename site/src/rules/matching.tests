@@ -79,6 +79,16 @@ test "a name that's all of one member's and part of another's is a tie" {
   expect match_for("Acme", others: [company("Acme"), company("Acme Labs")]) is none
 }
 
+test "an initial fits its owner as well as it fits a name that's written with it" {
+  expect match_for("P Nair", others: [company("P Nair Ltd")]) is none
+  expect match_for("J Smith", others: [individual("J. Smith"), individual("John Smith")]) is none
+}
+
+test "an initial may as well be one member's surname as another's given name" {
+  expect match_for("Thomas J", others: [individual("James Thomas"), individual("Thomas Jones")])
+    is none
+}
+
 test "a name that's one slip from another member's isn't automatic" {
   expect match_for("Jon Smith", others: [individual("Jon Smith"), individual("John Smith")]) is none
 }
