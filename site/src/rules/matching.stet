@@ -122,10 +122,13 @@ pub fn Candidate.rivals(self, best: Candidate) -> Bool {
   @id != best.id and @score + clear_lead > best.score
 }
 
-// The label fits this contact better than it fits anyone else in the directory.
+// The label fits this contact better than it fits anyone else in the directory. Whatever the scores
+// are, that isn't so if it's also an exact match for someone else.
 pub spec fn is_sole_best_fit(known: Directory, id: ContactId, label: Label) -> Bool {
   candidate(known, id, label) is some(best) and every other in 0..known.contacts.size {
-    if other != id and candidate(known, other, label) is some(rival) { rival.score < best.score }
+    if other != id and candidate(known, other, label) is some(rival) {
+      rival.score < best.score and not rival.is_exact
+    }
   }
 }
 

@@ -147,6 +147,33 @@ test "no role, kind of name or leaving date breaks a tie" {
   }
 }
 
+test "a label that would be either member's if they were alone is neither's" {
+  label = each("K Birch", "Birch, K", "Kit Birch", "K R Birch", "Mr K Birch", "Kit B")
+  abridged = [
+    company("K Birch Ltd"),
+    individual("K. Birch"),
+    individual("K. R. Birch"),
+    individual("Birch Knight"),
+    individual("Ben Kit"),
+    Contact {
+      ..individual("Karl Birch"),
+      aliases: [Alias { name: "K Birchwood", kind: :trading }],
+    },
+  ]
+  owners = (kit_birches() + abridged).filter(it => match_for(label, others: [it]) is not none)
+  expect not owners.is_empty()
+  for first in owners {
+    for second in owners { expect match_for(label, others: [first, second]) is none }
+  }
+}
+
+test "a label that's short for two members' names is neither's" {
+  (given, surname) = each(("Kit", "Birch"), ("Birch", "Kit"))
+  label = each("K Birch", "Birch K")
+  expect match_for(label, others: [individual("{given} {surname}"), individual("Karl Birch")])
+    is none
+}
+
 test "a nickname by itself ties with anyone who has that word in a name" {
   kit = Contact { ..individual("Katherine Ash"), aliases: [Alias { name: "Kit", kind: :nickname }] }
   expect match_for("Kit", others: [kit]) == everyone().size
