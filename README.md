@@ -26,7 +26,7 @@ These are proved for every register. The claims are in [site/src/rules](site/src
 
 | Proved | Only tested |
 |-|-|
-| **A label that fits two members equally is never assigned automatically.** A new item gets a recipient if, and only if, their match is exact and scores at least 20 more than every other. Any other recipient comes from `assign`, and is marked as chosen by hand. | How a label is read and scored, and what counts as exact. So it's only tested that two members who share a name tie. That the desk calls `assign` only for the manager's choice. |
+| **A label that fits two members equally is never assigned automatically.** A new item gets a recipient if, and only if, theirs is the only exact match, and scores at least 20 more than every other. Any other recipient comes from `assign`, and is marked as chosen by hand. | How a label is read and scored, and what counts as exact. So it's only tested that two members who share a name tie. That the desk calls `assign` only for the manager's choice. |
 | **Personal mail is handed only to its addressee, or to a collector that they named for that day.** A company's mail goes only to its named collectors, or to staff up to their own last day. A pickup gathers exactly what they're entitled to, and they're never refused it. A handover is all or nothing. | That the dialog draws what was gathered, hands over what's ticked, and names what has to stay. |
 | **Each item is in at most one bundle,** and is listed there once. A bundle has one recipient's mail, and goes to their own address that's valid on the day it's sent. It needs an instruction to forward on that day, and a plan that forwards each item. Everything due is packed, in bundles that are accepted if nothing has changed. | The outgoing screen and the packing slips. |
 | No item or contact is dropped, and no person becomes a company. An item's label, sender, kind and date stay as they were logged. The record of an item or a bundle that has left never changes. | That the forms save what was entered, and that a valid contact is accepted. |
@@ -47,7 +47,7 @@ The scripts in [test](test) drive the built page, for what page tests can't show
 ## Where the brief was silent
 
 - **All mail for a person is personal,** including that for their side business. So it's never forwarded to their employer's address, and is held if they have none of their own.
-- **An automatic match** needs a whole name, with no misspelling and no stranger's name beside it, and a lead of 20 points in 100. An initial will do for a given name. Beside it may be their employer's name, or the whole of another of their own, but "Sam Taylor" is never taken for Sam of Taylor & Co. Anything else waits for the manager's choice, in the unsorted tray if need be.
+- **An automatic match** needs a whole name, with no misspelling and no stranger's name beside it, a lead of 20 points in 100, and no such match for anyone else. An initial will do for a given name. Beside it may be their employer's name, or the whole of another of their own, but "Sam Taylor" is never taken for Sam of Taylor & Co. Anything else waits for the manager's choice, in the unsorted tray if need be.
 - **The building's address is ignored on a label** after the addressee, from the first line that has one of its numbers or is a whole line of it. So "George" is still a name in George Street.
 - **Of two instructions or addresses that cover a day,** the one that began later wins, and then the one that was entered later. A person's own instruction comes before their employer's. Instructions also apply to mail that's already on the shelf.
 - **A hold with a last day** stretches the plan's limit to that day, once it has begun. An open-ended one doesn't. A company's holds and other instructions cover its staff up to their own last day.

@@ -1,5 +1,6 @@
 import json
 import test_tabs { BrowserTab, css, open_tab, role }
+import ../rules/contacts { Contact }
 import ../rules/fixtures { dana, everyone, register_of }
 
 with test_tabs
@@ -112,4 +113,13 @@ test "every name in a tie is listed, however many there are" {
   tab.store(:unsent, "mailroom", json.encode(store.Saved { register: namesakes }))
   expect tab.is_visible("6 names fit equally, so the choice is yours.")
   expect tab.count(css(".fit")) == 6
+}
+
+test "a second exact match is listed, however many guesses score more" {
+  names = ["D Whitfield"] + List.filled(4, "D Whitfieldson") + ["Dana Whitfield"]
+  book = register_of(names.map(name => Contact { ..everyone()[dana], name }))
+  tab = desk_with("D Whitfield")
+  tab.store(:unsent, "mailroom", json.encode(store.Saved { register: book }))
+  expect tab.is_visible("It's close, so the choice is yours.") and tab.is_checked("Decide later")
+  expect tab.texts(css(".fit")) == ["100%", "80%", "80%", "80%", "75%"]
 }

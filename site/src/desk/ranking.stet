@@ -12,8 +12,8 @@ pub fn read_label(text: Str) -> Label { Label.read(text, store.book.house_addres
 // The first few are listed, and so is every rival of the best, however many there are.
 pub fn shortlist(text: Str) -> List<Candidate> {
   ranked = rank(store.directory, read_label(text))
-  contenders = 1 + ranked.count(other => other.rivals(ranked[0]))
-  ranked[..min(ranked.size, max(usual_rows, contenders))]
+  first_few = min(ranked.size, usual_rows)
+  ranked[..first_few] + ranked[first_few..].filter(other => other.rivals(ranked[0]))
 }
 
 fn finding(ranked: [Candidate]) -> Text {

@@ -85,7 +85,10 @@ fn best_fit(known: Directory, id: ContactId, label: Label) -> Candidate? {
     })
   })
 
-  fits.max_by(fit => (fit.score, fit.is_exact, fit.alias is none))
+  best = try fits.max_by(fit => (fit.score, fit.is_exact, fit.alias is none))
+
+  // An exact name still counts when another of their names scores more.
+  Candidate { ..best, is_exact: fits.any(fit => fit.is_exact) }
 }
 
 // Returns none if the label has nothing of this contact's.
@@ -117,9 +120,10 @@ pub fn rank(known: Directory, label: Label) -> List<Candidate> {
   ranked
 }
 
-// Whether this one comes too close to the best for the desk to choose between them.
+// Whether this one comes too close to the best for the desk to choose between them. An exact match
+// always does: "J Smith" scores less for John Smith than for J. Smith, and may be for either.
 pub fn Candidate.rivals(self, best: Candidate) -> Bool {
-  @id != best.id and @score + clear_lead > best.score
+  @id != best.id and (@is_exact or @score + clear_lead > best.score)
 }
 
 // The label fits this contact better than it fits anyone else in the directory. Whatever the scores
@@ -138,7 +142,7 @@ pub spec fn is_clear_match(known: Directory, id: ContactId, label: Label) -> Boo
   best = candidate(known, id, label) else return false
   best.is_exact and every other in 0..known.contacts.size {
     if other != id and candidate(known, other, label) is some(rival) {
-      best.score - rival.score >= 20
+      best.score - rival.score >= 20 and not rival.is_exact
     }
   }
 }

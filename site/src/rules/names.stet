@@ -37,15 +37,17 @@ fn is_one_slip_apart(first: Str, second: Str) -> Bool {
 fn Name.likeness(self, at: Size, typed: Str) -> Likeness? {
   word = @words[at]
   length = typed.char_count()
-  is_given_name = @is_personal and at + 1 < @words.size
   if typed == word { return :same }
   if min(length, word.char_count()) >= 3 and is_one_slip_apart(typed, word) { return :misspelled }
   if not word.starts_with(typed) { return none }
-  if length > 1 { :shortened } else if is_given_name { :initial } else { none }
+  if length > 1 { :shortened } else if @is_personal { :initial } else { none }
 }
 
-// A label may leave out a person's middle names.
-fn Name.needs(self, at: Size) -> Bool { not @is_personal or at == 0 or at + 1 == @words.size }
+// A label may leave out a person's middle names, but an initial won't do for their surname.
+fn Name.is_enough(self, at: Size, found: Likeness?) -> Bool {
+  if at + 1 == @words.size { return found is not none and found != :initial }
+  found is not none or (@is_personal and at > 0)
+}
 
 // Pairs the name's words with the label's, in any order, and uses each word only once. Returns none
 // if they have no more than initials in common.
@@ -64,7 +66,7 @@ pub fn Name.fit(self, label_words: [Text]) -> Fit? {
   if found.all(likeness => likeness is none or likeness == :initial) { return none }
   Fit {
     points: found.sum(likeness => likeness?.points else 0),
-    is_whole: every at in 0..found.size { found[at] is not none or not @needs(at) },
+    is_whole: every at in 0..found.size { @is_enough(at, found[at]) },
     is_guess: found.has(:misspelled) or found.has(:shortened),
     rest,
   }
