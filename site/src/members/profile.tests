@@ -116,6 +116,32 @@ test "an address isn't used after its last day" {
   expect tab.is_visible("Shelf B2 · Forward to The Old Chapel, St Ives TR26 1HT")
 }
 
+test "removing an overridden address leaves the same one that was entered again" {
+  tab = open_tab(yukis_page)
+  for address in ["1 Right Road", "2 Wrong Road", "1 Right Road"] {
+    tab.click("Add address")
+    tab.type("Address", address)
+    tab.click("Save")
+  }
+
+  tab.click(css("#addresses .entry:nth-of-type(2) button"))
+  expect tab.texts(css(".verdict b")) == ["Shelf B2 · Forward to 1 Right Road"]
+  expect tab.texts(css("#addresses b"))[1..] == ["2 Wrong Road", "1 Right Road"]
+}
+
+test "removing an overridden instruction leaves the same one that was entered again" {
+  tab = open_tab(sams_page)
+  for instruction in ["Hold", "Return to sender", "Hold"] {
+    tab.click("Add instruction")
+    tab.type("What to do with their mail", instruction)
+    tab.click("Save")
+  }
+
+  tab.click(css("#instructions .entry:nth-of-type(1) button"))
+  expect tab.texts(css("#waiting .badge")) == ["Held"]
+  expect tab.texts(css("#instructions b")) == ["Return to sender", "Hold"]
+}
+
 test "an instruction to return mail applies on the days that were entered" {
   tab = open_tab(sams_page)
   tab.click("Add instruction")
