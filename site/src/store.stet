@@ -67,7 +67,11 @@ pub fn change_saved(make: pure fn(edit Saved) -> Text fails Refusal) -> ignorabl
   true
 }
 
-pub fn change_contact(id: ContactId, news: Str, make: pure fn(edit Contact)) -> ignorable Bool {
+pub fn change_contact(
+  id: ContactId,
+  news: Str,
+  make: pure fn(edit Contact) fails Refusal,
+) -> ignorable Bool {
   change((edit register, _) => {
     var contact: Contact = register.directory.contacts.get(id) else fail Refusal.unknown_contact
     make(edit contact)

@@ -1,6 +1,7 @@
 // A contact's dated instructions and forwarding addresses.
 import ../rules/contacts { ContactId, Instruction }
-import ../rules/dated { Dated, position_in_force }
+import ../rules/dated { Dated, position_in_force, withdraw }
+import ../rules/refusals { Refusal }
 import ../store
 import ./schedule { Entry, EntryForm }
 
@@ -8,9 +9,9 @@ fn add_instruction(id: ContactId, entry: Dated<Instruction>) -> Bool {
   store.change_contact(id, "Added the instruction.", (edit it) => it.instructions.push(copy entry))
 }
 
-fn remove_instruction(id: ContactId, entry: Dated<Instruction>) {
+fn remove_instruction(id: ContactId, at: Size, entry: Dated<Instruction>) {
   store.change_contact(id, "Removed the instruction.", (edit it) => {
-    it.instructions.retain(other => other != entry)
+    if not withdraw(edit it.instructions, at, entry) { fail Refusal.contact_changed }
   })
 }
 
@@ -18,9 +19,9 @@ fn add_address(id: ContactId, entry: Dated<Text>) -> Bool {
   store.change_contact(id, "Added the address.", (edit it) => it.addresses.push(copy entry))
 }
 
-fn remove_address(id: ContactId, entry: Dated<Text>) {
+fn remove_address(id: ContactId, at: Size, entry: Dated<Text>) {
   store.change_contact(id, "Removed the address.", (edit it) => {
-    it.addresses.retain(other => other != entry)
+    if not withdraw(edit it.addresses, at, entry) { fail Refusal.contact_changed }
   })
 }
 
@@ -42,7 +43,7 @@ pub view Instructions(id: ContactId, entries: List<Dated<Instruction>>) {
         title={entry.value.title}
         period={entry.period}
         is_in_force={@current == at}
-        on.remove={remove_instruction(id, entry)}
+        on.remove={remove_instruction(id, at, entry)}
       />
     }
   </section>
@@ -81,7 +82,7 @@ pub view Addresses(id: ContactId, entries: List<Dated<Text>>) {
         title={entry.value}
         period={entry.period}
         is_in_force={@current == at}
-        on.remove={remove_address(id, entry)}
+        on.remove={remove_address(id, at, entry)}
       />
     }
   </section>

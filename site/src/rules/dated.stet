@@ -56,5 +56,20 @@ pub fn in_force<T: Copy + Owned>(entries: [Dated<T>], day: Date) -> Dated<T>? {
   entries[try position_in_force(entries, day)]
 }
 
+// Removes the entry that was shown at a position. It does nothing if that's no longer there, and
+// returns false.
+pub fn withdraw<T: Equal + Copy + Owned>(
+  edit entries: List<Dated<T>>,
+  at: Size,
+  shown: Dated<T>,
+) -> Bool {
+  claim result == (at < old entries.size and (old entries)[at] == shown)
+  claim entries == if result { (old entries)[..at] + (old entries)[at + 1..] } else { old entries }
+
+  if entries.get(at) != shown { return false }
+  entries.retain(other => other != shown)
+  true
+}
+
 // It's negative if `to` comes first.
 pub fn days_between(from: Date, to: Date) -> Int { to.day_number() - from.day_number() }

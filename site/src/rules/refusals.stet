@@ -2,6 +2,7 @@
 pub table Refusal | message: Str {
   unknown_contact | "That name is no longer in the register."
   role_changed    | "A company, a recipient or a visitor can't become one of the others."
+  contact_changed | "Their details have changed in the meantime, so start again."
   already_gone    | "Some of that mail has already left the desk."
   not_theirs      | "That person may not collect all of this mail today."
   bundle_changed  | "That bundle's address or instruction has changed. Check it again."
