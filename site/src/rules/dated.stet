@@ -67,7 +67,7 @@ pub fn withdraw<T: Equal + Copy + Owned>(
   claim entries == if result { (old entries)[..at] + (old entries)[at + 1..] } else { old entries }
 
   if entries.get(at) != shown { return false }
-  entries.retain(other => other != shown)
+  _ = entries.remove(at)
   true
 }
 
