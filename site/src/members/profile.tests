@@ -165,3 +165,15 @@ test "a change of name keeps someone's last day, instructions, addresses and col
   expect tab.texts(css("h1")) == ["Robin Ash"]
   expect tab.texts(the_rest) == before
 }
+
+test "a form that was left open doesn't erase a last day from another tab" {
+  (stale, other) = (open_tab(sams_page), open_tab(sams_page))
+  stale.click("Edit")
+  other.click("Edit")
+  other.type("Last day, if they're leaving", "2027-02-01")
+  other.click("Save")
+  stale.type("Name", "Samuel Okafor-Ash")
+  stale.click("Save")
+  other.click("Start a pickup")
+  expect other.texts(css("legend")) == ["Their own mail · Shelf A1"]
+}
