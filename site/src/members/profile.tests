@@ -1,4 +1,4 @@
-import test_tabs { css, open_tab, wait }
+import test_tabs { BrowserTab, css, open_tab, wait }
 import ../steps { log_item }
 
 with test_tabs
@@ -176,4 +176,41 @@ test "a form that was left open doesn't erase a last day from another tab" {
   stale.click("Save")
   other.click("Start a pickup")
   expect other.texts(css("legend")) == ["Their own mail · Shelf A1"]
+}
+
+type Detail = name | plan | shelf | employer | last_day
+
+fn save_a_new(tab: BrowserTab, detail: Detail) {
+  match detail {
+    :name => tab.type("Name", "Robin Ash")
+    :plan => tab.type("Plan", "Private office")
+    :shelf => tab.type(css("dialog input[placeholder]"), "C1")
+    :employer => {
+      tab.type("Who they are", "Staff of a company")
+      tab.type("Company", "Kestrel Analytics")
+    }
+    :last_day => tab.type("Last day, if they're leaving", "2027-04-01")
+  }
+
+  tab.click("Save")
+}
+
+test "whatever two tabs edit at once, the first change stays and the second is told" {
+  (first, second) = (open_tab(danas_page), open_tab(danas_page))
+  first.click("Edit")
+  second.click("Edit")
+  save_a_new(first, each(Detail.all))
+  details = css("hgroup, #plan")
+  saved = first.texts(details)
+  save_a_new(second, each(Detail.all))
+  expect first.texts(details) == saved
+  expect second.is_visible("Their details have changed in the meantime, so start again.")
+}
+
+test "an open form is still saved after another tab changes something that isn't in it" {
+  (form, other) = (open_tab(danas_page), open_tab(danas_page))
+  form.click("Edit")
+  other.click("Remove Moth & Lamp")
+  save_a_new(form, :name)
+  expect other.texts(css("h1, #names b")) == ["Robin Ash"]
 }
