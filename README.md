@@ -63,7 +63,7 @@ The scripts in [test](test) drive the built page, for what page tests can't show
 | Private office | 45 days | everything | 365 days |
 | Virtual office | 21 days | everything | 30 days |
 
-The register is one value in this browser's storage, shared by its tabs. That has room for about 5 MB, and 10,000 items take about 2. The page warns if a save fails. If two tabs save within a few milliseconds of each other, one change may be lost.
+The register is one value in this browser's storage, shared by its tabs. That has room for about 5 MB, and 10,000 items take about 2. The page warns if a save fails, and refuses an edit to someone's details if another tab has changed them since the form opened. If two tabs save within a few milliseconds of each other, one change may be lost.
 
 ## Stet's parts
 

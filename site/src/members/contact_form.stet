@@ -3,9 +3,10 @@ import router
 import widgets/dialog { AlertDialog }
 import ../rules/contacts { Contact, ContactId }
 import ../rules/plans { Plan }
+import ../rules/refusals { Refusal }
 import ../store
 import ../wording
-import ./details { Details, Standing }
+import ./details { Details, Standing, details_of }
 
 fn add(contact: Contact) -> Bool {
   is_added = store.change((edit book, _) => {
@@ -17,13 +18,16 @@ fn add(contact: Contact) -> Bool {
   is_added
 }
 
-fn update(id: ContactId, edited: Contact) -> Bool {
+// The form writes all of its fields, so it would undo whatever has changed since it opened.
+fn update(id: ContactId, opened_with: Details, edited: Contact) -> Bool {
   store.change_contact(id, "Saved {edited.name}.", (edit contact) => {
+    if details_of(contact) != opened_with { fail Refusal.contact_changed }
     contact = Contact { ..contact, name: edited.name, role: edited.role, last_day: edited.last_day }
   })
 }
 
 pub view ContactForm(editing: ContactId? = none, initial: Details = Details {}, on.close) {
+  var opened_with: Details = initial
   var draft: Details = initial
   live standings: List<Standing> = if editing is none {
     Standing.all
@@ -35,7 +39,12 @@ pub view ContactForm(editing: ContactId? = none, initial: Details = Details {}, 
 
   fn save() {
     contact = @draft.contact() else return
-    is_saved = if editing is some(id) { update(id, contact) } else { add(contact) }
+    is_saved = if editing is some(id) {
+      update(id, copy @opened_with, contact)
+    } else {
+      add(contact)
+    }
+
     if is_saved { on.close() }
   }
 
