@@ -30,3 +30,17 @@ test "a view of one's own is kept until it's deleted" {
   tab.click("Delete Bank")
   expect views(tab).size == 4
 }
+
+test "a double click deletes only one view" {
+  tab = open_tab("/shelves")
+  for name in ["Row 1", "Row 2"] {
+    tab.click("Save this view")
+    tab.type("Name", name)
+    tab.click("Save")
+  }
+
+  // At this width, the next view's button slides under the pointer.
+  tab.resize(800, 800)
+  tab.double_click("Delete Row 1")
+  expect views(tab)[4..] == ["Row 2 18"]
+}
