@@ -94,10 +94,10 @@ pub view ItemLine(id: ItemId) {
 }
 
 // The second click of a double click is ignored, since by then the next row is under the pointer.
-pub view RemoveButton(name: Str, on.remove) {
+pub view RemoveButton(name: Str, verb: Str = "Remove", on.remove) {
   <button
     class="ghost icon small"
-    aria-label="Remove {name}"
+    aria-label="{verb} {name}"
     on.click={if event.click_count < 2 { on.remove() }}
   >
     <Icon name={icons.x}/>

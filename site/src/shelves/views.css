@@ -7,6 +7,7 @@
   border-radius: 1rem;
   background: var(--paper);
 }
-.view button { padding: 0.3rem 0.8rem; border-radius: inherit; background: none; color: inherit }
-.view button + button { margin-inline-start: -0.6rem; padding-inline: 0.4rem }
+.view button { padding: 0.3rem 0.8rem }
+.view :global(button) { border-radius: inherit; background: none; color: inherit }
+.view :global(.icon) { margin-inline-start: -0.6rem }
 .view:has([aria-pressed="true"]) { background: var(--primary); color: var(--primary-foreground) }

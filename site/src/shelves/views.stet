@@ -3,6 +3,7 @@ import icons { Icon }
 import text_search { equals_no_case }
 import extra/data_table { Column, Query }
 import widgets/menus
+import ../parts { RemoveButton }
 import ../store { SavedView }
 import ./listing { mail_rows }
 
@@ -50,9 +51,7 @@ pub view SavedViews(query: Query, columns: List<Column>, on.show: Query) {
           on.click={on.show(query_of(saved))}
         />
         if at >= built_in.size {
-          <button class="plain" aria-label="Delete {saved.name}" on.click={delete(saved.name)}>
-            <Icon name={icons.x}/>
-          </button>
+          <RemoveButton verb="Delete" name={saved.name} on.remove={delete(saved.name)}/>
         }
       </span>
     }
