@@ -69,6 +69,11 @@ test "a backup that's damaged, or refers to what isn't in it, is refused" {
     (`"bundle":{"recipient":8`, `"bundle":{"recipient":99`),
     (`"fate":"waiting"`, `"fate":{"forwarded":7}`),
     (`"items":[0,1]`, `"items":[0,1,1]`),
+    (`"staff":0`, `"staff":99`),
+    (`"staff":0`, `"staff":2`),
+    (`"value":1}`, `"value":99}`),
+    (`"value":1}`, `"value":0}`),
+    (`"until":"2027-03-05"`, `"until":"2020-03-05"`),
   )
   tab = open_tab("/settings")
   tab.click("Download a backup")
