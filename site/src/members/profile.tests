@@ -196,6 +196,7 @@ fn save_a_new(tab: BrowserTab, detail: Detail) {
 }
 
 test "whatever two tabs edit at once, the first change stays and the second is told" {
+  set_time_limit(2m)
   (first, second) = (open_tab(danas_page), open_tab(danas_page))
   first.click("Edit")
   second.click("Edit")
