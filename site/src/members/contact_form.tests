@@ -1,0 +1,80 @@
+import test_tabs { BrowserTab, css, open_tab }
+import ../steps { log_item }
+
+with test_tabs
+
+const leos_page = "/members/1"
+const tomas_page = "/members/4"
+const alexs_page = "/members/6"
+const kestrels_page = "/members/9"
+const alexandras_page = "/members/10"
+const danas_page = "/members/13"
+
+fn rename(tab: BrowserTab, name: Str) {
+  tab.click("Edit")
+  tab.type("Name", name)
+  tab.click("Save")
+}
+
+fn other_names(tab: BrowserTab) -> List<Text> { tab.texts(css("#names b, #names small")) }
+
+test "mail in a member's old name still waits, until that name is removed" {
+  (page, desk) = (open_tab(alexs_page), open_tab("/"))
+  rename(page, "Alex Morgan")
+  desk.type("What's on the label?", "Alex Chen")
+  expect desk.is_visible("2 names fit equally, so the choice is yours.")
+  expect desk.texts(css(".candidate b"))[..2].sorted() == ["Alex Morgan", "Alexandra Chen"]
+  expect other_names(page) == ["Alex Chen", "Past name"]
+  log_item(desk, "Alex Morgan")
+  expect desk.is_visible("No. 22 is on shelf A2, for Alex Morgan.")
+  log_item(desk, "Alex Chen, Northlight Films")
+  expect desk.is_visible("No. 23 is on shelf A2, for Alex Morgan.")
+  page.click("Remove Alex Chen")
+  log_item(desk, "Alex Chen")
+  expect desk.is_visible("No. 24 is on shelf A4, for Alexandra Chen.")
+}
+
+test "a nickname still goes with the old surname" {
+  tab = open_tab(alexandras_page)
+  rename(tab, "Alexandra Morgan")
+  tab.click("Desk")
+  log_item(tab, "Alex Chen")
+  expect tab.is_visible("No. 22 is in the unsorted tray.")
+  log_item(tab, each("Alexandra Chen", "Alex Chen, Kestrel Analytics"))
+  expect tab.is_visible("No. 23 is on shelf A4, for Alexandra Morgan.")
+}
+
+test "a company keeps its old name too" {
+  tab = open_tab(kestrels_page)
+  rename(tab, "Merlin Data")
+  expect other_names(tab) == ["DataHawk", "Past name", "Kestrel Analytics", "Past name"]
+  tab.click("Desk")
+  log_item(tab, "Kestrel Analytics")
+  expect tab.is_visible("No. 22 is on shelf A4, for Merlin Data.")
+}
+
+test "Undo takes back both the new name and the past one" {
+  tab = open_tab(kestrels_page)
+  rename(tab, "Merlin Data")
+  tab.click("Undo")
+  expect tab.texts(css("h1, #names b")) == ["Kestrel Analytics", "DataHawk"]
+}
+
+test "no name is gained by a change of accents or of shelf, or by a visitor" {
+  tab = open_tab(tomas_page)
+  rename(tab, "Tomas Reyes")
+  expect tab.texts(css("h1, #names b")) == ["Tomas Reyes"]
+
+  tab.visit(danas_page)
+  tab.click("Edit")
+  tab.type(css("dialog input[placeholder]"), "C1")
+  tab.click("Save")
+  expect tab.texts(css("#plan h2, #names b")) == ["Moth & Lamp", "Hot desk · Shelf C1"]
+
+  tab.visit(leos_page)
+  rename(tab, "Leo March")
+  tab.click("Members")
+  tab.type("Search", "leo")
+  expect tab.texts(css("tbody b")) == ["Leo March"]
+  expect tab.texts(css("tbody td"))[1] == ""
+}
