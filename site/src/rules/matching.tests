@@ -1,4 +1,4 @@
-import ./contacts { Membership }
+import ./contacts { AliasKind, Membership }
 import ./fixtures { dana, day, directory_of, everyone, fernwood, priya, sam }
 
 const membership = Membership { plan: :office, shelf: "B1" }
@@ -228,4 +228,41 @@ test "no stranger's mail is assigned, whichever words of members' names their ow
   }
 
   expect assigned == []
+}
+
+const new_names: List<Text> = ["Kit Birch", "KIT BÍRCH", "Kit Rowan Ash", "Ann Elm", "Elm Ltd"]
+
+// Who each label is an exact match for. They have up to two words, alone or beside another name.
+fn exact_matches(known: Directory) -> List<(Text, ContactId)> {
+  words = ["", "Kit", "K", "Kitty", "Ann", "Birch", "Ash", "Elm"]
+  var found = List<(Text, ContactId)>()
+  for at, first in words {
+    for second in words[at..] {
+      for beside in ["", "Kit Birch", "Ann Elm", "Elm"] {
+        label = "{first} {second}, {beside}"
+        for fit in rank(known, Label.read(label, "")) {
+          if fit.is_exact { found.push((label, fit.id)) }
+        }
+      }
+    }
+  }
+
+  found
+}
+
+test "an exact match stays one, however often a person or their employer is renamed" {
+  aliases = [
+    Alias { name: "Kitty", kind: :nickname },
+    Alias { name: "Kit Birch", kind: each(AliasKind.all) },
+  ]
+  var known =
+    directory_of([company("Elm Ltd"), Contact { name: each(new_names), role: :staff(0), aliases }])
+  id: ContactId = each(0, 1)
+  for name in new_names.reversed() + new_names {
+    before = exact_matches(known)
+    known.update(id, Contact { ..known.contacts[id], name })
+    after = exact_matches(known)
+    expect not before.is_empty()
+    expect before.filter(pair => not after.has(pair)) == []
+  }
 }

@@ -1,6 +1,7 @@
 // The register is the one value that's saved. Other files can change it only through the methods
 // here, and each of those has to keep the claims below, including any that's added later.
 import json { Json }
+import text_search { fold }
 import time { Date }
 import ./contacts { Contact, ContactId }
 import ./directory { Directory }
@@ -74,6 +75,12 @@ pub type Register {
       @directory.contacts.get(id) is some(now) and now.is_person() == was.is_person()
     }
   }
+  // Mail goes on coming in an old name, and would be a namesake's if a rename dropped it.
+  claim every pub method {
+    every id, was in old @directory.contacts {
+      if was.gets_mail() { @directory.contacts.get(id) is some(now) and goes_by(now, was.name) }
+    }
+  }
   // Dealing with mail never changes anyone's names, instructions, addresses or collectors.
   claim every pub method except [add_contact, update_contact] {
     identical(@directory, old @directory)
@@ -95,6 +102,12 @@ pub type Register {
   }
 
 pub Register is Json
+
+spec fn goes_by(contact: Contact, name: Str) -> Bool {
+  fold(contact.name) == fold(name) or any alias in contact.aliases {
+    alias.kind == :past and fold(alias.name) == fold(name)
+  }
+}
 
 spec fn is_logged_alike(item: Item, was: Item) -> Bool {
   item.label == was.label
