@@ -33,7 +33,7 @@ The latest change can be undone from its notice. Ctrl+K or ⌘K finds a person, 
 
 ## The rules that it keeps
 
-These are proved for every register. The claims are in [site/src/rules](site/src/rules), starting from `register.stet`. What the first four rows forbid is claimed of all the register's methods, including any that's added later.
+These are proved for every register. The claims are in [site/src/rules](site/src/rules), starting from `register.stet`. What the first five rows forbid is claimed of all the register's methods, including any that's added later.
 
 | Proved | Only tested |
 |-|-|
@@ -41,6 +41,7 @@ These are proved for every register. The claims are in [site/src/rules](site/src
 | **Personal mail is handed only to its addressee, or to a collector that they named for that day.** A company's mail goes only to its named collectors, or to staff up to their own last day. A pickup gathers exactly what they're entitled to, and they're never refused it. A handover is all or nothing. | That a person's mail is recorded as theirs and not their company's, which depends on how its label is read. That the dialog draws what was gathered, hands over what's ticked, and names what has to stay. |
 | **Each item is in at most one bundle,** and is listed there once. A bundle has one recipient's mail, and goes to their own address that's valid on the day it's sent. It needs an instruction to forward on that day, and a plan that forwards each item. Everything due is packed, in bundles that are accepted if nothing has changed. | The outgoing screen and the packing slips. |
 | No item or contact is dropped, and no person becomes a company. An item's label, sender, kind and date stay as they were logged. The record of an item or a bundle that has left never changes. Removing an address or an instruction takes just that one off its list. | That the forms save what was entered, and that a valid contact is accepted. |
+| After a rename, a recipient's old name is still their present name or a past one, apart from case and accents. | That a label that was an exact match for them still is, and that no name is added needlessly. |
 | Mail is held, forwarded or marked for return by the rules below: which instruction applies, when the grace ends, and how a person's or their employer's hold stretches the limit. Held mail is overdue exactly when that limit has passed. | The terms in the table of plans, which the proofs take as given. The reasons, lists and counts that are shown. |
 | Restore and Erase replace the register only after a yes. | That the question waits for its answer. |
 
@@ -60,6 +61,7 @@ The scripts in [test](test) drive the built page, for what page tests can't show
 - **All mail for a person is personal,** including that for their side business. So it's never forwarded to their employer's address, and is held if they have none of their own.
 - **An automatic match** has to be the only exact one, and lead by 20 points in 100. Anything else waits for the manager's choice, in the unsorted tray if need be.
 - **A match is exact** if the label has a whole name, with no misspelling. An initial will do for a given name. Beside it there may only be their employer's name, or the whole of another of their own. A label of two words is read as one name, so "Sam Taylor" isn't taken for Sam of Taylor & Co.
+- **A new name keeps the old one as a past name,** for anyone but a visitor, so a label that was an exact match still is until one of their names is removed. Nothing is added if only case or accents changed, or if it's already a past name. A nickname counts with each surname, present or past.
 - **The building's address is ignored on a label** after the addressee, from the first line that has one of its numbers or is a whole line of it. So "George" is still a name in George Street.
 - **Of two instructions or addresses that cover a day,** the one that began later wins, and then the one that was entered later. A person's own instruction comes before their employer's. Instructions also apply to mail that's already on the shelf.
 - **A hold with a last day** stretches the plan's limit to that day, once it has begun. An open-ended one doesn't. A company's holds and other instructions cover its staff up to their own last day.

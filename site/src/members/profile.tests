@@ -157,13 +157,15 @@ test "an instruction to return mail applies on the days that were entered" {
 
 test "a change of name keeps someone's last day, instructions, addresses and collectors" {
   tab = open_tab(each(rosas_page, sams_page))
-  the_rest = css("hgroup p, .entry")
+  the_rest = css("hgroup p, section:not(#names) .entry")
   before = tab.texts(the_rest)
+  names = tab.texts(css("#names b")) + tab.texts(css("h1"))
   tab.click("Edit")
   tab.type("Name", "Robin Ash")
   tab.click("Save")
   expect tab.texts(css("h1")) == ["Robin Ash"]
   expect tab.texts(the_rest) == before
+  expect tab.texts(css("#names b")) == names
 }
 
 test "a form that was left open doesn't erase a last day from another tab" {
@@ -213,5 +215,5 @@ test "an open form is still saved after another tab changes something that isn't
   form.click("Edit")
   other.click("Remove Moth & Lamp")
   save_a_new(form, :name)
-  expect other.texts(css("h1, #names b")) == ["Robin Ash"]
+  expect other.texts(css("h1, #names b")) == ["Robin Ash", "Dana Whitfield"]
 }

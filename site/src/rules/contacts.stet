@@ -1,5 +1,6 @@
 // A contact is any company or person that the desk knows.
 import json { Json }
+import text_search { fold }
 import time { Date }
 import ./dated { Dated }
 import ./plans { Plan }
@@ -49,6 +50,22 @@ pub fn Contact.own_membership(self) -> Membership? {
     :company(membership) | :individual(membership) => membership
     :staff(_) | :visitor => none
   }
+}
+
+pub fn Contact.past_names(self) -> List<Text> {
+  @aliases.filter(alias => alias.kind == :past).map(alias => alias.name)
+}
+
+// Adds a name that they've had to their past names, unless mail in that name would already find
+// them. Case and accents don't count on a label, so they don't here.
+pub fn Contact.keeping_name(self, name: Str) -> Contact {
+  claim result == self
+    or result == Contact { ..self, aliases: @aliases + [Alias { name, kind: :past }] }
+  claim if name == @name or @role is :visitor { result == self }
+
+  is_known = fold(@name) == fold(name) or @past_names().any(past => fold(past) == fold(name))
+  if is_known or not @gets_mail() { return self }
+  Contact { ..self, aliases: @aliases + [Alias { name, kind: :past }] }
 }
 
 pub fn Contact.has_left(self, day: Date) -> Bool { @last_day is some(last) and last < day }

@@ -31,7 +31,7 @@ pub fn Directory.add(edit self, take contact: Contact) -> ContactId {
 pub fn Directory.update(edit self, id: ContactId, take contact: Contact) {
   claim @contacts.size == old @contacts.size
   claim every at, was in old @contacts {
-    @contacts[at] == if succeeds and at == id { contact } else { was }
+    @contacts[at] == if succeeds and at == id { contact.keeping_name(was.name) } else { was }
   }
 
   claim every at, was in old @contacts {
@@ -44,7 +44,7 @@ pub fn Directory.update(edit self, id: ContactId, take contact: Contact) {
 
   if contact.is_person() != @contacts[id].is_person() { fail Refusal.role_changed }
   if contact.gets_mail() != @contacts[id].gets_mail() { fail Refusal.role_changed }
-  @contacts[id] = contact
+  @contacts[id] = contact.keeping_name(@contacts[id].name)
 }
 
 pub fn Directory.ids(self) -> List<ContactId> { List.filled_by(@contacts.size, id => id) }

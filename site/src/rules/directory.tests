@@ -57,3 +57,21 @@ test "links and roles that make no sense are refused" {
   named_company = Contact { ..everyone()[dana], collectors: [during(1, none, fernwood)] }
   expect known.update(dana, named_company) fails Refusal.unknown_contact
 }
+
+fn names_after(id: ContactId, renames: [Text]) -> List<Text> {
+  var known = directory_of(everyone())
+  for name in renames { known.update(id, Contact { ..known.contacts[id], name }) }
+  known.contacts[id].aliases.map(alias => alias.name)
+}
+
+test "an old name is kept once, whatever its case and accents" {
+  expect names_after(priya, ["PRÍYA NAIR", "Pri\u{301}ya Nair"]) == ["Priya Raman"]
+  expect names_after(priya, ["priya ramán", "Priya Nair", "Priya Ash"])
+    == ["Priya Raman", "Priya Nair"]
+  expect names_after(leo, ["Leo March"]) == []
+}
+
+test "an old name is kept even if it's also a trading name, which an initial doesn't match" {
+  expect names_after(dana, ["Moth & Lamp", "Dana Ash"])
+    == ["Moth & Lamp", "Dana Whitfield", "Moth & Lamp"]
+}

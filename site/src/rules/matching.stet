@@ -14,7 +14,7 @@ pub data Candidate { key id: ContactId, score: Int, alias: Alias?, is_exact: Boo
 
 data KnownName { name: Name, alias: Alias? }
 
-// A person's nickname is tried both by itself and with their surname.
+// A person's nickname is tried both by itself and with each surname that they've had.
 fn known_names(contact: Contact) -> List<KnownName> {
   var known: List<KnownName> = [
     KnownName { name: Name(contact.name, contact.is_person()), alias: none },
@@ -22,10 +22,11 @@ fn known_names(contact: Contact) -> List<KnownName> {
   for alias in contact.aliases {
     is_personal = contact.is_person() and alias.kind != :trading
     known.push(KnownName { name: Name(alias.name, is_personal), alias })
-    if is_personal
-        and alias.kind == :nickname
-        and name_words(contact.name).last() is some(surname) {
-      known.push(KnownName { name: Name("{alias.name} {surname}", true), alias })
+    if not is_personal or alias.kind != :nickname { continue }
+    for full_name in [contact.name] + contact.past_names() {
+      if name_words(full_name).last() is some(surname) {
+        known.push(KnownName { name: Name("{alias.name} {surname}", true), alias })
+      }
     }
   }
 

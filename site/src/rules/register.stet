@@ -78,7 +78,9 @@ pub type Register {
   // Mail goes on coming in an old name, and would be a namesake's if a rename dropped it.
   claim every pub method {
     every id, was in old @directory.contacts {
-      if was.gets_mail() { @directory.contacts.get(id) is some(now) and goes_by(now, was.name) }
+      if was.gets_mail() {
+        @directory.contacts.get(id) is some(now) and goes_by(now, was.name)
+      }
     }
   }
   // Dealing with mail never changes anyone's names, instructions, addresses or collectors.
@@ -104,9 +106,8 @@ pub type Register {
 pub Register is Json
 
 spec fn goes_by(contact: Contact, name: Str) -> Bool {
-  fold(contact.name) == fold(name) or any alias in contact.aliases {
-    alias.kind == :past and fold(alias.name) == fold(name)
-  }
+  fold(contact.name) == fold(name)
+    or any alias in contact.aliases { alias.kind == :past and fold(alias.name) == fold(name) }
 }
 
 spec fn is_logged_alike(item: Item, was: Item) -> Bool {
