@@ -7,3 +7,14 @@ pub fn log_item(tab: BrowserTab, label: Str) {
 }
 
 pub fn logged_today(tab: BrowserTab) -> List<Text> { tab.texts(css("#today b")) }
+
+// These two start on the Settings screen.
+pub fn download_backup(tab: BrowserTab) -> Text {
+  tab.click("Download a backup")
+  (tab.downloads().last() else panic("nothing was downloaded")).text()
+}
+
+pub fn choose_backup(tab: BrowserTab, contents: Str) {
+  tab.add_file("backup.json", "application/json", contents.bytes)
+  tab.type(css("input[type=file]"), "backup.json")
+}

@@ -1,12 +1,7 @@
-import test_tabs { BrowserTab, css, open_tab }
-import ../steps { log_item, logged_today }
+import test_tabs { css, open_tab }
+import ../steps { choose_backup, log_item, logged_today }
 
 with test_tabs
-
-fn choose_backup(tab: BrowserTab, contents: Str) {
-  tab.add_file("backup.json", "application/json", contents.bytes)
-  tab.type(css("input[type=file]"), "backup.json")
-}
 
 test "a backup brings back a register that was erased" {
   tab = open_tab("/")
