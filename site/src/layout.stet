@@ -7,6 +7,7 @@ import widgets/tooltips
 import ./commands
 import ./desk/item_dialog { ItemDialog }
 import ./pickup/pickup { PickupDialog }
+import ./settings/unread { UnreadWarning }
 import ./store
 
 live section = router.segments().first() else ""
@@ -58,11 +59,7 @@ pub view Layout(children: view()) {
 }
 
 view Notices() {
-  if store.is_unreadable {
-    <p class="alert danger" role="alert">
-      "The saved register couldn't be read, so this is the sample. Restore a backup in Settings."
-    </p>
-  }
+  <UnreadWarning/>
   if store.has_save_failed {
     <p class="alert danger" role="alert">
       "Your latest changes couldn't be saved. Download a backup before you close this tab."

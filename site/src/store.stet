@@ -11,18 +11,33 @@ import ./rules/register { Register }
 import ./sample
 
 pub data SavedView { name: Text, search: Text = "", filter: Text = "", sort: Text = "" }
-pub data Saved is Json { register: Register, views: List<SavedView> = [], is_sample: Bool = false }
+
+pub data Saved is Json {
+  register: Register,
+  views: List<SavedView> = [],
+  is_sample: Bool = false,
+  // Whether a restore or a dismissal has answered the warning about text that couldn't be read.
+  is_warning_answered: Bool = false,
+}
+
+const slot_key = "mailroom"
 
 pub var today = read_clock()
 var first_visit = Saved { register: sample.register(read_clock()), is_sample: true }
 
-live slot = storage.slot("mailroom", @first_visit, area: :unsent, shows_notice: false)
+live slot = storage.slot(slot_key, @first_visit, area: :unsent, shows_notice: false)
+live other_tabs = storage.watch(slot_key, on.outside_change: catch_up())
+
+// Each saved text that couldn't be read, oldest first.
+pub var unread_texts = read_unread_texts()
 
 pub live saved = @slot.value
 pub live book = @saved.register
 pub live directory = @book.directory
-pub live is_unreadable = @slot.is_unreadable
 pub live has_save_failed = @slot.has_failed
+
+pub live warns_of_unread =
+  @slot.is_unreadable or not (@unread_texts.is_empty() or @saved.is_warning_answered)
 
 fn read_clock() -> Date { locale.local_date(Clock.now()) else time.date(Clock.now()) }
 
@@ -48,6 +63,32 @@ task check_the_date_on_return {
   }
 }
 
+// Before it saves over a text that it can't read, the slot copies it to "mailroom.unread". Later
+// ones go to "mailroom.unread.2", and so on.
+fn read_unread_texts() -> List<Text> {
+  copies = Storage.keys(:unsent).filter(key => key.starts_with("{slot_key}.unread"))
+  var texts = copies.sorted_by(key => key.size).filter_map(key => Storage.get(:unsent, key))
+  if @slot.is_unreadable and Storage.get(:unsent, slot_key) is some(text) and not texts.has(text) {
+    texts.push(text)
+  }
+
+  texts
+}
+
+fn catch_up() {
+  @slot.read_again()
+  @unread_texts = read_unread_texts()
+}
+
+// A tab that's open when the saved text is damaged goes on with the register that it had, in which
+// an earlier warning may have been answered. That's reset in a save of its own, since the slot
+// skips a save that leaves its value as it was.
+fn write<R: Owned, E>(make: pure fn(edit Saved) -> R fails E) -> R fails E {
+  catch_up()
+  if @slot.is_unreadable { @slot.change(it => it.is_warning_answered = false) }
+  @slot.change(make)
+}
+
 // Makes a change to the register, and announces the sentence that it returns, with an Undo. If the
 // change is refused, this says why, saves nothing and returns false.
 pub fn change(make: pure fn(edit Register, Date) -> Text fails Refusal) -> ignorable Bool {
@@ -58,7 +99,7 @@ pub fn change(make: pure fn(edit Register, Date) -> Text fails Refusal) -> ignor
 }
 
 pub fn change_saved(make: pure fn(edit Saved) -> Text fails Refusal) -> ignorable Bool {
-  (before, news) = @slot.change(it => (copy it, make(edit it))) catch refusal {
+  (before, news) = write((edit it) => (copy it, make(edit it))) catch refusal {
     toasts.show(refusal.message, kind: :error)
     return false
   }
@@ -87,12 +128,19 @@ pub fn send_back(ids: [ItemId]) -> ignorable Bool {
   })
 }
 
+pub fn dismiss_warning() {
+  change_saved((edit it) => {
+    it.is_warning_answered = true
+    "Dismissed the warning. The download is still in Settings."
+  })
+}
+
 // Undo does nothing once another tab has saved, since it would erase that tab's work.
 action offer_undo(news: Text, before: Saved, after: Saved) {
   restart if running
 
   if not await toasts.show_with_button(news, "Undo", kind: :success) { return }
-  is_undone = @slot.change(it => {
+  is_undone = write((edit it) => {
     is_unchanged = it == after
     if is_unchanged { it = copy before }
     is_unchanged

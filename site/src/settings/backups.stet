@@ -1,22 +1,36 @@
 // Taking the whole register out of the browser, and replacing it.
 import browser
-import json
+import json { Json }
 import widgets/dialog
 import widgets/toasts
 import ../rules/register { Register }
-import ../store { Saved }
+import ../store { SavedView }
+
+// A backup leaves out whatever is only about this browser, such as its warning.
+pub data Backup { register: Register, views: List<SavedView> = [], is_sample: Bool = false }
+Backup is Json { is_saved = true }
 
 // A backup that has been read, and is waiting for a yes or a no.
-var opened: Saved? = none
+var opened: Backup? = none
 
 pub fn download() {
-  Files.download(File([json.encode(store.saved)], "mailroom-{store.today}.json"))
+  backup = Backup {
+    register: store.book,
+    views: store.saved.views,
+    is_sample: store.saved.is_sample,
+  }
+
+  Files.download(File([json.encode(backup)], "mailroom-{store.today}.json"))
 }
 
-pub fn replace_everything(next: Saved, news: Str) {
+// With no backup, this erases the register.
+pub fn replace_everything(backup: Backup?) {
+  next = backup else Backup { register: Register() }
   store.change_saved((edit it) => {
-    it = copy next
-    news
+    (it.register, it.views, it.is_sample) = copy (next.register, next.views, next.is_sample)
+    if backup is none { return "The register is empty." }
+    it.is_warning_answered = true
+    "Restored the backup."
   })
 }
 
@@ -24,7 +38,7 @@ pub action restore(file: File) {
   skip if running
 
   text = await Files.read_text(file)
-  @opened = json.try_decode<Saved>(text else "")
+  @opened = json.try_decode<Backup>(text else "")
   if @opened is none {
     toasts.show("That file isn't a mailroom backup, or it's damaged.", kind: :error)
   }
@@ -44,7 +58,7 @@ task confirm_restore {
     is_destructive: true,
   )
 
-  if is_sure { replace_everything(backup, "Restored the backup.") }
+  if is_sure { replace_everything(backup) }
   @opened = none
 }
 
@@ -58,7 +72,5 @@ pub action start_empty() {
     is_destructive: true,
   )
 
-  if is_sure {
-    replace_everything(Saved { register: Register() }, "The register is empty.")
-  }
+  if is_sure { replace_everything(none) }
 }

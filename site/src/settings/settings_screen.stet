@@ -5,6 +5,7 @@ import ../rules/plans { Plan }
 import ../store
 import ../wording
 import ./backups
+import ./unread { UnreadSection }
 
 fn save_address(address: Str) {
   store.change((edit book, _) => {
@@ -36,6 +37,7 @@ pub view Settings() at "/settings" in Layout {
           <button class="danger end" on.click={backups.start_empty()}>"Erase the register"</button>
         </div>
       </section>
+      <UnreadSection/>
     </div>
     <aside>
       <section class="paper">

@@ -31,16 +31,16 @@ test "the warning outlasts a change and a reload, and the download outlasts the 
 }
 
 type Step = log | log_and_undo | reload | erase | restore | restore_and_undo | dismiss | damage
-type Steps = List<Step> where it.size <= 6
 
 // Spaces, line ends and characters that a careless download would change.
 const odd_text = " \{\"register\": \"Tomás 📮\"\r\n\t\\n "
 
-test "only a restore or a dismissal ends the warning, and the text is never lost" (steps: Steps) {
+test "only a restore or a dismissal ends the warning, and the text is never lost" {
   set_time_limit(2m)
   (tab, other) = (open_with_saved(odd_text), open_tab("/members"))
   var should_warn = true
-  for step in steps {
+  first = each(Step.all)
+  for step in Step.all.flat_map(second => [first, second, Step.damage]) {
     tab.click(if step is :log | :log_and_undo { "Desk" } else { "Settings" })
     match step {
       :log | :log_and_undo => log_item(tab, "Canal Bikes")
@@ -62,6 +62,7 @@ test "only a restore or a dismissal ends the warning, and the text is never lost
     expect is_warned(tab) == should_warn and is_warned(other) == should_warn
   }
 
+  tab.click("Dismiss this warning")
   tab.visit("/settings")
   tab.click(css("#unread button"))
   expect tab.downloads().last()?.body == odd_text.bytes
@@ -103,4 +104,17 @@ test "there's no warning and no download if everything has been read" {
   log_item(tab, "Canal Bikes")
   tab.visit("/settings")
   expect not is_warned(tab) and not tab.is_visible(download_button)
+}
+
+test "a warning that comes back can be answered again in the same way" {
+  tab = open_tab("/settings")
+  backup = download_backup(tab)
+  is_by_restore = each(true, false)
+  for _ in 0..2 {
+    tab.store(:unsent, "mailroom", "not a register")
+    expect is_warned(tab)
+    if is_by_restore { choose_backup(tab, backup) }
+    tab.click(if is_by_restore { "Restore" } else { "Dismiss this warning" })
+    expect not is_warned(tab)
+  }
 }
