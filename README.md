@@ -27,7 +27,7 @@ The brief doesn't settle these, and each could hurt someone.
 - **Shelves.** Each pigeonhole shows its mail: red is overdue, amber is due within three days, green is held, and blue is to be forwarded or returned. A view such as *Overdue shelves* lights up the shelves to visit, and you can save your own.
 - **Outgoing.** Send today's bundles, print their slips, and record returns.
 - **Members.** Keep each one's names, plan, dated instructions, addresses and collectors.
-- **Settings.** Set the building's address, and download or restore a backup.
+- **Settings.** Set the building's address, and download or restore a backup. Before a restore, it says which mail that has left would be waiting again.
 
 The latest change can be undone from its notice. Ctrl+K or ⌘K finds a person, and lists the other shortcuts.
 
@@ -43,7 +43,7 @@ These are proved for every register. The claims are in [site/src/rules](site/src
 | No item or contact is dropped, and no person becomes a company. An item's label, sender, kind and date stay as they were logged. The record of an item or a bundle that has left never changes. Removing an address or an instruction takes just that one off its list. | That the forms save what was entered, and that a valid contact is accepted. |
 | After a rename, a recipient's old name is still their present name or a past one, apart from case and accents. | That a label that was an exact match for them still is, and that no name is added needlessly. |
 | Mail is held, forwarded or marked for return by the rules below: which instruction applies, when the grace ends, and how a person's or their employer's hold stretches the limit. Held mail is overdue exactly when that limit has passed. | The terms in the table of plans, which the proofs take as given. The reasons, lists and counts that are shown. |
-| Restore and Erase replace the register only after a yes. | That the question waits for its answer. |
+| Restore and Erase replace the register only after a yes. The list of mail that a backup would bring back has exactly the items that have left, and that wait in the backup with the same number, label and day of receipt. | That the question waits for its answer, and gives that list's size and its first ten numbers. That a yes is refused if the list has changed unseen. |
 
 **Checked each time a saved register or a backup is read:** every id refers to something, each forwarded item and its bundle name each other once and have the same recipient, and collected mail has a recipient and was taken by a person. If not, it's refused whole. Past matches, handovers and addresses aren't checked again, since the names, collectors and addresses may have been edited since.
 

@@ -10,7 +10,7 @@ import ./settings/backups
 import ./settings/settings_screen
 import ./shelves/shelves
 
-claim before backups.replace_everything(_) { dialog.confirm returned true }
+claim before backups.replace_everything(_, _) { dialog.confirm returned true }
 
 view NotFound(error: CallError) at else in Layout {
   <title>"Not found · Mailroom"</title>

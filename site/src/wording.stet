@@ -69,6 +69,21 @@ pub fn history(book: Register, item: Item) -> List<Text> {
   lines
 }
 
+const most_numbers = 10
+
+// Warns of the items that a restore would bring back.
+pub fn revival(ids: [ItemId]) -> Text {
+  require not ids.is_empty()
+
+  numbers = ids[..min(ids.size, most_numbers)].map(id => "{id + 1}")
+  last = numbers[numbers.size - 1]
+  if ids.size == 1 { return "1 item that has left would be waiting again, No. {last}." }
+  listed = "Nos. {numbers[..numbers.size - 1].join(", ")} and {last}."
+  count = "{ids.size.with_commas()} items that have left would be waiting again"
+  if ids.size > most_numbers { return "{count}. The first {most_numbers} are {listed}" }
+  "{count}, {listed}"
+}
+
 pub fn terms(plan: Plan) -> Text {
   kinds = Kind.all.filter(kind => forwards(plan, kind)).map(kind => "{kind.name}s")
   forwarded = if kinds.is_empty() { "nothing" } else { locale.list(kinds) }

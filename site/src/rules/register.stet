@@ -228,6 +228,26 @@ pub fn Register.handling(self, id: ItemId, day: Date) -> Handling? {
 
 pub fn Register.item_ids(self) -> List<ItemId> { List.filled_by(@items.size, id => id) }
 
+// The items that have left, and would be waiting again if `backup` took this register's place.
+pub fn Register.revived_by(self, backup: Register) -> List<ItemId> {
+  claim every id, item in @items {
+    is_waiting_there = backup.items.get(id) is some(kept)
+      and kept.fate is :waiting
+      and kept.label == item.label
+      and kept.received == item.received
+
+    result.has(id) == (item.fate is not :waiting and is_waiting_there)
+  }
+
+  claim every id in result { id < @items.size }
+  claim every at in 1..result.size { result[at - 1] < result[at] }
+
+  @item_ids().filter(id => {
+    if @is_waiting(id) or not backup.is_waiting(id) { return false }
+    backup.items[id].label == @items[id].label and backup.items[id].received == @items[id].received
+  })
+}
+
 fn Register.may_release(self, id: ItemId, collector: ContactId, day: Date) -> Bool {
   claim result
     == (@items.get(id) is some(item)

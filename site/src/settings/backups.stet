@@ -3,8 +3,11 @@ import browser
 import json { Json }
 import widgets/dialog
 import widgets/toasts
+import ../rules/items { ItemId }
+import ../rules/refusals { Refusal }
 import ../rules/register { Register }
 import ../store { SavedView }
+import ../wording
 
 // A backup leaves out whatever is only about this browser, such as its warning.
 pub data Backup { register: Register, views: List<SavedView> = [], is_sample: Bool = false }
@@ -12,6 +15,12 @@ Backup is Json { is_saved = true }
 
 // A backup that has been read, and is waiting for a yes or a no.
 var opened: Backup? = none
+
+live revived: List<ItemId> = if @opened is some(backup) {
+  store.book.revived_by(backup.register)
+} else {
+  []
+}
 
 pub fn download() {
   backup = Backup {
@@ -23,10 +32,12 @@ pub fn download() {
   Files.download(File([json.encode(backup)], "mailroom-{store.today}.json"))
 }
 
-// With no backup, this erases the register.
-pub fn replace_everything(backup: Backup?) {
+// With no backup, this erases the register. `warned_of` is the mail that the manager was told would
+// be waiting again.
+pub fn replace_everything(backup: Backup?, warned_of: [ItemId]) {
   next = backup else Backup { register: Register() }
   store.change_saved((edit it) => {
+    if it.register.revived_by(next.register) != warned_of { fail Refusal.out_of_date }
     (it.register, it.views, it.is_sample) = copy (next.register, next.views, next.is_sample)
     if backup is none { return "The register is empty." }
     it.is_warning_answered = true
@@ -48,17 +59,20 @@ pub action restore(file: File) {
 // declined it at once, saying that the page had changed.
 task confirm_restore {
   run while @opened is not none
+  restart on @revived
 
   backup = copy (@opened else return)
+  warned_of = copy @revived
   items = backup.register.items.size.with_noun("item", "items")
+  warning = if warned_of.is_empty() { "" } else { " {wording.revival(warned_of)}" }
   is_sure = await dialog.confirm(
     "Restore this backup?",
-    detail: "It has {items}, and replaces everything that's in the register now.",
+    detail: "It has {items}, and replaces everything that's in the register now.{warning}",
     accept: "Restore",
     is_destructive: true,
   )
 
-  if is_sure { replace_everything(backup) }
+  if is_sure { replace_everything(backup, warned_of) }
   @opened = none
 }
 
@@ -72,5 +86,5 @@ pub action start_empty() {
     is_destructive: true,
   )
 
-  if is_sure { replace_everything(none) }
+  if is_sure { replace_everything(none, []) }
 }
