@@ -1,12 +1,13 @@
 // Forms that are left open while another tab changes the register.
-import test_tabs { BrowserTab, css, open_tab }
+import test_tabs { BrowserTab, css, open_tab, role }
 import ./steps { choose_backup, download_backup, log_item }
 
 with test_tabs
 
 const sams_page = "/members/3"
 
-fn press_if_offered(tab: BrowserTab, button: Str) {
+fn press_if_offered(tab: BrowserTab, name: Str) {
+  button = role(:button, name)
   if tab.is_visible(button) and tab.is_enabled(button) { tab.click(button) }
 }
 
@@ -28,4 +29,115 @@ test "an address is still saved after another tab logs an item" {
   log_item(other, "Canal Bikes")
   form.click("Save")
   expect form.texts(css("h1, #addresses b")) == ["Samuel Okafor", "3 Quay Street"]
+}
+
+// Every form and dialog that saves, with its screen and the button that saves it.
+table Form      | screen: Str  | button: Str {
+  details       | "/members/3" | "Save"
+  alias         | "/members/3" | "Add name"
+  instruction   | "/members/3" | "Save"
+  address       | "/members/3" | "Save"
+  collector     | "/members/3" | "Save"
+  pickup        | "/members/3" | "Hand over 2 items"
+  staff         | "/members/0" | "Save"
+  member        | "/members"   | "Save"
+  label         | "/"          | "Log it"
+  correction    | "/"          | "Save"
+  send_back     | "/"          | "Return to sender"
+  saved_view    | "/shelves"   | "Save"
+  house_address | "/settings"  | "Save"
+  restore       | "/settings"  | "Restore"
+  erase         | "/settings"  | "Erase everything"
+}
+
+fn fill_in(tab: BrowserTab, form: Form) {
+  match form {
+    :details | :staff => {
+      tab.click(if form == :details { "Edit" } else { "Add staff" })
+      tab.type("Name", "Nina Cole")
+    }
+    :alias => tab.type("Another name", "Nina Cole")
+    :instruction => tab.click("Add instruction")
+    :address => {
+      tab.click("Add address")
+      tab.type("Address", "3 Quay Street")
+    }
+    :collector => {
+      tab.click("Add collector")
+      tab.type("Or a new visitor's name", "Nina Cole")
+    }
+    :pickup => tab.click("Start a pickup")
+    :member => {
+      tab.click("Add someone")
+      tab.type("Name", "Cole Ltd")
+      tab.type(css("dialog input[placeholder]"), "C1")
+    }
+    :label => tab.type("What's on the label?", "Sam")
+    :correction | :send_back => {
+      tab.click(css("#unsorted b", text: "Northlight"))
+      tab.click(css(".candidate b", text: "Northlight Films"))
+    }
+    :saved_view => {
+      tab.click("Save this view")
+      tab.type("Name", "Mine")
+    }
+    :house_address => tab.type("The building's address", "5 Dock Road")
+    :restore => choose_backup(tab, download_backup(tab))
+    :erase => tab.click("Erase the register")
+  }
+}
+
+type Change = restore | erase | undo_restore | log | undo_log
+
+// What's saved before and after the change. The backup is of the register as it is, so that every
+// id still refers to something.
+fn saved_around(change: Change) -> (Text?, Text?) {
+  tab = open_tab("/", browser: "elsewhere")
+  log_item(tab, "DataHawk")
+  var before = tab.stored(:unsent, "mailroom")
+  if change is :restore | :erase | :undo_restore { tab.click("Settings") }
+  match change {
+    :restore | :undo_restore => {
+      choose_backup(tab, download_backup(tab))
+      tab.click("Restore")
+    }
+    :erase => {
+      tab.click("Erase the register")
+      tab.click("Erase everything")
+    }
+    :log | :undo_log => log_item(tab, "Canal Bikes")
+  }
+
+  if change is :undo_restore | :undo_log {
+    before = tab.stored(:unsent, "mailroom")
+    tab.click("Undo")
+  }
+
+  (before, tab.stored(:unsent, "mailroom"))
+}
+
+// Opens each form, has another tab make the change, and then presses the form's button twice.
+fn forms_that_save_after(change: Change, is_heard: Bool) -> List<Form> {
+  (before, after) = saved_around(change)
+  tab = open_tab("/")
+  Form.all.filter(form => {
+    tab.store(:unsent, "mailroom", before)
+    tab.visit(form.screen)
+    fill_in(tab, form)
+    tab.store(:unsent, "mailroom", after, is_heard: is_heard)
+    for _ in 0..2 { press_if_offered(tab, form.button) }
+    tab.stored(:unsent, "mailroom") != after
+  })
+}
+
+test "no form saves once the register has been replaced, even in a tab that hadn't heard" {
+  set_time_limit(3m)
+  change = each(Change.restore, :erase, :undo_restore)
+  expect forms_that_save_after(change, each(true, false)) == []
+}
+
+test "every form still saves after any other change" {
+  set_time_limit(3m)
+  (change, is_heard) = each((Change.log, true), (Change.log, false), (Change.undo_log, true))
+  expect forms_that_save_after(change, is_heard) == Form.all
 }
