@@ -45,7 +45,8 @@ pub view Layout(children: view()) {
         <button on.click={pickup.open()}><Icon name={icons.hand_helping}/>"Pickup"</button>
       </div>
     </header>
-    <main class="flow">
+    // The key closes a screen's forms when the register is replaced.
+    <main class="flow" key={store.edition}>
       <Notices/>
       children()
     </main>

@@ -141,3 +141,14 @@ test "every form still saves after any other change" {
   (change, is_heard) = each((Change.log, true), (Change.log, false), (Change.undo_log, true))
   expect forms_that_save_after(change, is_heard) == Form.all
 }
+
+test "a tab that hadn't heard of a restore says why it saved nothing, and can then go on" {
+  tab = open_tab(sams_page)
+  fill_in(tab, :address)
+  tab.store(:unsent, "mailroom", saved_around(:restore).1, is_heard: false)
+  tab.click("Save")
+  expect tab.is_visible("The register was replaced in another tab, so nothing was saved.")
+  fill_in(tab, :address)
+  tab.click("Save")
+  expect tab.texts(css("#addresses b")) == ["3 Quay Street"]
+}

@@ -1,6 +1,7 @@
 // What's saved in the browser, today's date, and the one path by which anything changes.
 import json { Json }
 import locale
+import page
 import storage
 import time { Date }
 import widgets/toasts
@@ -18,12 +19,19 @@ pub data Saved is Json {
   is_sample: Bool = false,
   // Whether a restore or a dismissal has answered the warning about text that couldn't be read.
   is_warning_answered: Bool = false,
+  // This is new whenever the whole register is replaced, after which an id may be someone else's.
+  edition: Text = "",
 }
 
 const slot_key = "mailroom"
 
 pub var today = read_clock()
-var first_visit = Saved { register: sample.register(read_clock()), is_sample: true }
+
+var first_visit = Saved {
+  register: sample.register(read_clock()),
+  is_sample: true,
+  edition: "sample",
+}
 
 live slot = storage.slot(slot_key, @first_visit, area: :unsent, shows_notice: false)
 live other_tabs = storage.watch(slot_key, on.outside_change: catch_up())
@@ -34,6 +42,7 @@ pub var unread_texts = read_unread_texts()
 pub live saved = @slot.value
 pub live book = @saved.register
 pub live directory = @book.directory
+pub live edition = @saved.edition
 pub live has_save_failed = @slot.has_failed
 
 pub live warns_of_unread =
@@ -99,7 +108,12 @@ pub fn change(make: pure fn(edit Register, Date) -> Text fails Refusal) -> ignor
 }
 
 pub fn change_saved(make: pure fn(edit Saved) -> Text fails Refusal) -> ignorable Bool {
-  (before, news) = write((edit it) => (copy it, make(edit it))) catch refusal {
+  // Forms close when their tab hears of a new edition, but a tab that was asleep may not have.
+  seen = copy @edition
+  (before, news) = write((edit it) => {
+    if it.edition != seen { fail Refusal.replaced }
+    (copy it, make(edit it))
+  }) catch refusal {
     toasts.show(refusal.message, kind: :error)
     return false
   }
@@ -140,10 +154,15 @@ action offer_undo(news: Text, before: Saved, after: Saved) {
   restart if running
 
   if not await toasts.show_with_button(news, "Undo", kind: :success) { return }
+  fresh = page.uuid()
   is_undone = write((edit it) => {
-    is_unchanged = it == after
-    if is_unchanged { it = copy before }
-    is_unchanged
+    if (Saved { ..it, edition: after.edition }) != after { return false }
+    it = Saved {
+      ..before,
+      edition: if before.edition == after.edition { it.edition } else { fresh },
+    }
+
+    true
   })
 
   if not is_undone {

@@ -36,12 +36,13 @@ test "today is the desk's own date, and turns at its own midnight" {
   expect tab.is_visible("Monday, March 1, 2027")
 }
 
-test "an open dialog survives the register being erased in another tab" {
+test "an open dialog closes when the register is erased in another tab" {
   (first, second) = (open_tab("/"), open_tab("/"))
   first.click(css("#today b", text: "Peggy Doyle"))
+  expect first.count(css("dialog")) == 1
   second.click("Start your own register")
   second.click("Erase everything")
-  expect first.is_visible("This item is no longer in the register.")
+  expect first.count(css("dialog")) == 0 and first.is_visible("No post yet today.")
 }
 
 test "a half-made choice or pickup is dropped if its person goes from the register" {
@@ -51,8 +52,8 @@ test "a half-made choice or pickup is dropped if its person goes from the regist
   pickup.click("Start a pickup")
   other.click("Start your own register")
   other.click("Erase everything")
-  expect pickup.is_visible("Nobody has mail to collect.")
-  desk.click("Log it")
-  expect desk.is_visible("That name is no longer in the register.")
+  expect pickup.count(css("dialog")) == 0
+  expect desk.value("What's on the label?") == ""
+  desk.press_in("What's on the label?", "enter")
   expect logged_today(desk).is_empty()
 }

@@ -32,6 +32,17 @@ fn set_label(text: Str) {
   @choice = :automatic
 }
 
+fn clear() {
+  set_label("")
+  (@sender, @kind) = ("", Kind.letter)
+}
+
+task clear_on_replacement {
+  restart on store.edition
+
+  clear()
+}
+
 fn move_choice(step: Int) {
   at = @ranked.find_where(found => found.id == @recipient) else -1
   if @ranked.get(at + step) is some(next) { @choice = :by_hand(next.id) }
@@ -47,8 +58,7 @@ fn log_item() {
   })
 
   if not is_logged { return }
-  set_label("")
-  (@sender, @kind) = ("", Kind.letter)
+  clear()
   Window.focus("label")
 }
 

@@ -14,6 +14,12 @@ pub fn open(id: ItemId) { @open_id = id }
 
 fn close() { @open_id = none }
 
+task close_on_replacement {
+  restart on store.edition
+
+  close()
+}
+
 fn assign(id: ItemId, recipient: ContactId?) {
   is_saved = store.change((edit book, _) => {
     book.assign(id, recipient)

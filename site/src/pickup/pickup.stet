@@ -15,6 +15,12 @@ pub fn open(person: ContactId? = none) { (@is_open, @collector) = (true, person)
 
 fn close() { @is_open = false }
 
+task close_on_replacement {
+  restart on store.edition
+
+  close()
+}
+
 fn hand_over(ids: [ItemId], person: ContactId) {
   is_done = store.change((edit book, day) => {
     book.hand_over(ids, person, day)

@@ -1,6 +1,7 @@
 // Taking the whole register out of the browser, and replacing it.
 import browser
 import json { Json }
+import page
 import widgets/dialog
 import widgets/toasts
 import ../rules/items { ItemId }
@@ -36,9 +37,11 @@ pub fn download() {
 // be waiting again.
 pub fn replace_everything(backup: Backup?, warned_of: [ItemId]) {
   next = backup else Backup { register: Register() }
+  edition = page.uuid()
   store.change_saved((edit it) => {
     if it.register.revived_by(next.register) != warned_of { fail Refusal.out_of_date }
     (it.register, it.views, it.is_sample) = copy (next.register, next.views, next.is_sample)
+    it.edition = copy edition
     if backup is none { return "The register is empty." }
     it.is_warning_answered = true
     "Restored the backup."
@@ -87,4 +90,11 @@ pub action start_empty() {
   )
 
   if is_sure { replace_everything(none, []) }
+}
+
+task withdraw_questions_on_replacement {
+  restart on store.edition
+
+  @opened = none
+  start_empty.stop()
 }
