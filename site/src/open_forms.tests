@@ -1,15 +1,10 @@
 // Forms that are left open while another tab changes the register.
-import test_tabs { BrowserTab, css, open_tab, role }
-import ./steps { choose_backup, download_backup, log_item }
+import test_tabs { BrowserTab, css, open_tab }
+import ./steps { choose_backup, download_backup, log_item, press_if_offered }
 
 with test_tabs
 
 const sams_page = "/members/3"
-
-fn press_if_offered(tab: BrowserTab, name: Str) {
-  button = role(:button, name)
-  if tab.is_visible(button) and tab.is_enabled(button) { tab.click(button) }
-}
 
 test "a collector for one person isn't saved to whoever a restore puts in their place" {
   (form, other) = (open_tab(sams_page), open_tab("/settings"))

@@ -1,5 +1,5 @@
 // Steps that the page tests share. Each test starts on the sample, on March 1, 2027.
-import test_tabs { BrowserTab, css }
+import test_tabs { BrowserTab, css, role }
 
 pub fn log_item(tab: BrowserTab, label: Str) {
   tab.type("What's on the label?", label)
@@ -7,6 +7,11 @@ pub fn log_item(tab: BrowserTab, label: Str) {
 }
 
 pub fn logged_today(tab: BrowserTab) -> List<Text> { tab.texts(css("#today b")) }
+
+pub fn press_if_offered(tab: BrowserTab, name: Str) {
+  button = role(:button, name)
+  if tab.is_visible(button) and tab.is_enabled(button) { tab.click(button) }
+}
 
 // These two start on the Settings screen.
 pub fn download_backup(tab: BrowserTab) -> Text {
