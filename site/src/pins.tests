@@ -1,5 +1,5 @@
 // Undo frees the id of whatever it takes back, and the next person or item gets it.
-import test_tabs { css, open_tab }
+import test_tabs { BrowserTab, css, open_tab }
 import ./steps { log_item, press_if_offered }
 
 with test_tabs
@@ -13,4 +13,106 @@ test "an item's dialog doesn't return the next item to get its number" {
   press_if_offered(form, "Return to sender")
   expect other.texts(css("#today .badge"))[0] == "Held"
   expect form.is_visible("This item is no longer in the register.")
+}
+
+type Newcomer = person | company | item
+
+// Each way in which a form can hold on to someone or something that has only just been added.
+table Hold | newcomer: Newcomer | screen: Str   | button: Str {
+  profile  | :person            | "/members/17" | "Add name"
+  pickup   | :person            | "/members/17" | "Hand over 1 item"
+  named    | :person            | "/members/3"  | "Save"
+  chosen   | :person            | "/"           | "Log it"
+  assigned | :person            | "/"           | "Save"
+  employer | :company           | "/members/3"  | "Save"
+  record   | :item              | "/"           | "Return to sender"
+  ticked   | :item              | "/members/15" | "Hand over 2 items"
+}
+
+fn add(tab: BrowserTab, newcomer: Newcomer, name: Str) {
+  if newcomer == :item { return log_item(tab, "Canal Bikes") }
+  tab.click("Members")
+  tab.click("Add someone")
+  tab.type("Name", name)
+  if newcomer == :person { tab.type("Who they are", "A member in their own right") }
+  tab.type(css("dialog input[placeholder]"), "C1")
+  tab.click("Save")
+}
+
+fn pick(tab: BrowserTab, search: Str) {
+  tab.type(search, "Nina")
+  tab.press("enter")
+}
+
+fn take_hold(tab: BrowserTab, hold: Hold) {
+  match hold {
+    :profile => tab.type("Another name", "Cole & Co")
+    :pickup | :ticked => tab.click("Start a pickup")
+    :named => {
+      tab.click("Add collector")
+      pick(tab, "Someone in the register")
+    }
+    :chosen => {
+      tab.type("What's on the label?", "The Occupier")
+      pick(tab, "Someone else")
+    }
+    :assigned => {
+      tab.click(css("#unsorted b", text: "Northlight"))
+      pick(tab, "Someone else")
+    }
+    :employer => {
+      tab.click("Edit")
+      tab.type("Company", "Nina Cole")
+    }
+    :record => tab.click(css("#today b", text: "Canal Bikes"))
+  }
+}
+
+test "whatever a form held that was then undone, it saves nothing about its successor" {
+  set_time_limit(2m)
+  (hold, is_heard) = (each(Hold.all), each(true, false))
+  (tab, other) = (open_tab("/"), open_tab("/", browser: "elsewhere"))
+  add(other, hold.newcomer, "Nina Cole")
+  tab.store(:unsent, "mailroom", other.stored(:unsent, "mailroom"))
+  tab.visit(hold.screen)
+  take_hold(tab, hold)
+
+  other.click("Undo")
+  add(other, hold.newcomer, "Hana Sato")
+  if hold == :pickup {
+    other.click("Desk")
+    log_item(other, "Hana Sato")
+  }
+
+  after = other.stored(:unsent, "mailroom") else panic("nothing was saved")
+  tab.store(:unsent, "mailroom", after, is_heard: is_heard)
+  for _ in 0..2 { press_if_offered(tab, hold.button) }
+
+  // The label is still logged, but for nobody.
+  if hold == :chosen {
+    expect tab.is_visible("No. 22 is in the unsorted tray.")
+  } else {
+    expect tab.stored(:unsent, "mailroom") == after
+  }
+
+  if hold == :pickup { expect tab.count(css("dialog .collector")) == 0 }
+}
+
+test "a form for someone new still saves when a later change is undone" {
+  (form, other) = (open_tab("/members/17"), open_tab("/"))
+  add(other, :person, "Nina Cole")
+  take_hold(form, :profile)
+  add(other, :person, "Hana Sato")
+  other.click("Undo")
+  form.click("Add name")
+  expect form.texts(css("h1, #names b")) == ["Nina Cole", "Cole & Co"]
+}
+
+test "Undo is still offered once another tab has undone its own change" {
+  (first, second) = (open_tab("/"), open_tab("/"))
+  log_item(first, "Canal Bikes")
+  log_item(second, "DataHawk")
+  second.click("Undo")
+  first.click("Undo")
+  expect first.texts(css("#today b"))[0] == "Peggy Doyle"
 }
