@@ -147,3 +147,16 @@ test "a tab that hadn't heard of a restore says why it saved nothing, and can th
   tab.click("Save")
   expect tab.texts(css("#addresses b")) == ["3 Quay Street"]
 }
+
+test "a register from before editions opens, and its forms don't save to a sample in its place" {
+  form = open_tab("/settings")
+  form.store(:unsent, "mailroom", download_backup(form).replace("Samuel Okafor", "Hana Sato"))
+  form.visit(sams_page)
+  expect form.texts(css("h1, .alert")) == ["Hana Sato"]
+  fill_in(form, :address)
+  form.store(:unsent, "mailroom", "not a register")
+  other = open_tab("/")
+  log_item(other, "Canal Bikes")
+  press_if_offered(form, "Save")
+  expect form.texts(css("h1, #addresses b")) == ["Samuel Okafor"]
+}

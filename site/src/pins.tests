@@ -95,7 +95,7 @@ test "whatever a form held that was then undone, it saves nothing about its succ
     expect tab.stored(:unsent, "mailroom") == after
   }
 
-  if hold == :pickup { expect tab.count(css("dialog .collector")) == 0 }
+  if hold == :pickup { expect not tab.texts(css(".collector b")).has("Hana Sato") }
 }
 
 test "a form for someone new still saves when a later change is undone" {

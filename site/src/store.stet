@@ -13,6 +13,8 @@ import ./sample
 
 pub data SavedView { name: Text, search: Text = "", filter: Text = "", sort: Text = "" }
 
+pub type Subject = contact(ContactId) | item(ItemId)
+
 pub data Saved is Json {
   register: Register,
   views: List<SavedView> = [],
@@ -21,6 +23,8 @@ pub data Saved is Json {
   is_warning_answered: Bool = false,
   // This is new whenever the whole register is replaced, after which an id may be someone else's.
   edition: Text = "",
+  // The new people and items that Undo has taken back, whose ids are then used again.
+  undone: List<Subject> = [],
 }
 
 const slot_key = "mailroom"
@@ -30,7 +34,8 @@ pub var today = read_clock()
 var first_visit = Saved {
   register: sample.register(read_clock()),
   is_sample: true,
-  edition: "sample",
+  // If the sample has to stand in for what was saved, that's a replacement too.
+  edition: if Storage.get(:unsent, slot_key) is none { "" } else { "stand-in" },
 }
 
 live slot = storage.slot(slot_key, @first_visit, area: :unsent, shows_notice: false)
@@ -108,10 +113,11 @@ pub fn change(make: pure fn(edit Register, Date) -> Text fails Refusal) -> ignor
 }
 
 pub fn change_saved(make: pure fn(edit Saved) -> Text fails Refusal) -> ignorable Bool {
-  // Forms close when their tab hears of a new edition, but a tab that was asleep may not have.
-  seen = copy @edition
+  // Forms let go of ids when their tab hears of these, but a tab that was asleep may not have.
+  (seen_edition, seen_undone) = copy (@edition, @saved.undone)
   (before, news) = write((edit it) => {
-    if it.edition != seen { fail Refusal.replaced }
+    if it.edition != seen_edition { fail Refusal.replaced }
+    if it.undone != seen_undone { fail Refusal.out_of_date }
     (copy it, make(edit it))
   }) catch refusal {
     toasts.show(refusal.message, kind: :error)
@@ -149,6 +155,11 @@ pub fn dismiss_warning() {
   })
 }
 
+fn added_since(before: Register, now: Register) -> List<Subject> {
+  contacts = now.directory.ids()[before.directory.contacts.size..].map(id => Subject.contact(id))
+  contacts + now.item_ids()[before.items.size..].map(id => Subject.item(id))
+}
+
 // Undo does nothing once another tab has saved, since it would erase that tab's work.
 action offer_undo(news: Text, before: Saved, after: Saved) {
   restart if running
@@ -156,10 +167,12 @@ action offer_undo(news: Text, before: Saved, after: Saved) {
   if not await toasts.show_with_button(news, "Undo", kind: :success) { return }
   fresh = page.uuid()
   is_undone = write((edit it) => {
-    if (Saved { ..it, edition: after.edition }) != after { return false }
-    it = Saved {
-      ..before,
-      edition: if before.edition == after.edition { it.edition } else { fresh },
+    if (Saved { ..it, edition: after.edition, undone: after.undone }) != after { return false }
+    it = if before.edition == after.edition {
+      added = added_since(before.register, it.register)
+      Saved { ..before, edition: it.edition, undone: it.undone + added }
+    } else {
+      Saved { ..before, edition: fresh }
     }
 
     true

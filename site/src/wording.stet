@@ -77,7 +77,10 @@ pub fn revival(ids: [ItemId]) -> Text {
 
   numbers = ids[..min(ids.size, most_numbers)].map(id => "{id + 1}")
   last = numbers[numbers.size - 1]
-  if ids.size == 1 { return "1 item that has left would be waiting again, No. {last}." }
+  if ids.size == 1 {
+    return "1 item that has left would be waiting again, No. {last}."
+  }
+
   listed = "Nos. {numbers[..numbers.size - 1].join(", ")} and {last}."
   count = "{ids.size.with_commas()} items that have left would be waiting again"
   if ids.size > most_numbers { return "{count}. The first {most_numbers} are {listed}" }

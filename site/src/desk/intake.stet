@@ -1,7 +1,7 @@
 // The envelope on which a new item's label is typed.
 import locale
 import ../parts { KindIcon }
-import ../rules/contacts { ContactId }
+import ../pins { Pin, pin_contact }
 import ../rules/matching { automatic_match }
 import ../rules/plans { Kind }
 import ../sample
@@ -11,7 +11,7 @@ import ../wording
 import ./ranking { Ranking, read_label, shortlist }
 import ./verdict { Verdict }
 
-type Choice = automatic | by_hand(ContactId?)
+type Choice = automatic | by_hand(Pin?)
 
 // These outlast the screen, so that a half-typed label survives a trip to add its addressee.
 var label = ""
@@ -23,7 +23,7 @@ live ranked = shortlist(@label)
 
 live recipient = match @choice {
   :automatic => automatic_match(store.directory, read_label(@label))
-  :by_hand(chosen) => chosen
+  :by_hand(chosen) => chosen?.id()
 }
 
 // A choice was made for the old words, and mustn't carry over to the new ones.
@@ -45,15 +45,15 @@ task clear_on_replacement {
 
 fn move_choice(step: Int) {
   at = @ranked.find_where(found => found.id == @recipient) else -1
-  if @ranked.get(at + step) is some(next) { @choice = :by_hand(next.id) }
+  if @ranked.get(at + step) is some(next) { @choice = :by_hand(pin_contact(next.id)) }
 }
 
 fn log_item() {
   if @label.is_blank() { return }
-  (written, from, sort, chosen) = copy (@label, @sender, @kind, @choice)
+  (written, from, sort, chosen, owner) = copy (@label, @sender, @kind, @choice, @recipient)
   is_logged = store.change((edit book, day) => {
     id = book.receive(written.trim(), from.trim(), sort, day)
-    if chosen is :by_hand(owner) { book.assign(id, owner) }
+    if chosen is :by_hand(_) { book.assign(id, owner) }
     wording.whereabouts(book, id)
   })
 
@@ -76,7 +76,7 @@ pub view Intake() {
         ranked={@ranked}
         selected={@recipient}
         group="recipient"
-        on.pick={@choice = :by_hand(value)}
+        on.pick={@choice = :by_hand(pin_contact(value))}
       />
     }
   </form>

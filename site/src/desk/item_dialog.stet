@@ -1,6 +1,7 @@
 // One item's record, where its recipient can be corrected while it's still here.
 import widgets/dialog { Dialog }
 import ../parts { ItemLine }
+import ../pins { Pin, pin, pin_contact }
 import ../rules/contacts { ContactId }
 import ../rules/items { Item, ItemId }
 import ../store
@@ -8,11 +9,11 @@ import ../wording
 import ./ranking { Ranking, shortlist }
 import ./verdict { Verdict }
 
-var open_id: ItemId? = none
+var opened: (ItemId, Pin)? = none
 
-pub fn open(id: ItemId) { @open_id = id }
+pub fn open(id: ItemId) { @opened = (id, pin(:item(id))) }
 
-fn close() { @open_id = none }
+fn close() { @opened = none }
 
 task close_on_replacement {
   restart on store.edition
@@ -34,9 +35,10 @@ fn send_back(id: ItemId) {
 }
 
 pub view ItemDialog() {
-  if @open_id is some(id) {
+  if @opened is some((id, pinned)) {
+    found = if pinned.id() is none { none } else { store.book.items.get(id) }
     <Dialog class="roomy" aria-label="Item {id + 1}" on.close={close()}>
-      if store.book.items.get(id) is some(item) {
+      if found is some(item) {
         <h2><ItemLine id={id}/></h2>
         <ol class="history">
           for line in wording.history(store.book, item) { <li>{line}</li> }
@@ -44,7 +46,7 @@ pub view ItemDialog() {
       } else {
         <p>"This item is no longer in the register."</p>
       }
-      if store.book.items.get(id) is some(item) and item.is_waiting() {
+      if found is some(item) and item.is_waiting() {
         <Correction key={id} id={id} item={item}/>
       } else {
         <footer><button on.click={close()}>"Close"</button></footer>
@@ -54,10 +56,16 @@ pub view ItemDialog() {
 }
 
 view Correction(id: ItemId, item: Item) {
-  var chosen: ContactId? = item.recipient
+  var picked: Pin? = pin_contact(item.recipient)
+  live chosen: ContactId? = @picked?.id()
   live ranked = shortlist(item.label)
 
-  <Ranking ranked={@ranked} selected={@chosen} group="correction" on.pick={@chosen = value}/>
+  <Ranking
+    ranked={@ranked}
+    selected={@chosen}
+    group="correction"
+    on.pick={@picked = pin_contact(value)}
+  />
   <Verdict recipient={@chosen} kind={item.kind} received={item.received}/>
   <footer>
     <button class="ghost apart" on.click={send_back(id)}>"Return to sender"</button>

@@ -1,5 +1,6 @@
 // The people that a contact has named to collect their mail.
 import ../parts { ContactSearch, Who }
+import ../pins { Pin, pin_contact }
 import ../rules/contacts { Contact, ContactId }
 import ../rules/dated { Dated, Period }
 import ../rules/refusals { Refusal }
@@ -47,8 +48,9 @@ pub view Collectors(id: ContactId, entries: List<Dated<ContactId>>) {
 }
 
 view CollectorForm(id: ContactId, on.close) {
-  var chosen: ContactId? = none
+  var picked: Pin? = none
   var visitor = ""
+  live chosen: ContactId? = @picked?.id()
   live others = store.directory.people().filter(other => other != id)
 
   <EntryForm
@@ -60,10 +62,14 @@ view CollectorForm(id: ContactId, on.close) {
     if @chosen is some(person) {
       <div class="entry">
         <Who id={person}/>
-        <button type="button" class="small" on.click={@chosen = none}>"Change person"</button>
+        <button type="button" class="small" on.click={@picked = none}>"Change person"</button>
       </div>
     } else {
-      <ContactSearch label="Someone in the register" among={@others} on.pick={@chosen = value}/>
+      <ContactSearch
+        label="Someone in the register"
+        among={@others}
+        on.pick={@picked = pin_contact(value)}
+      />
       <label>"Or a new visitor's name" <input autocomplete="off" value={edit @visitor}/></label>
     }
   </EntryForm>

@@ -1,6 +1,7 @@
 // The dialog that adds a contact, or edits one's details.
 import router
 import widgets/dialog { AlertDialog }
+import ../pins { Pin, pin_contact }
 import ../rules/contacts { Contact, ContactId }
 import ../rules/plans { Plan }
 import ../rules/refusals { Refusal }
@@ -29,6 +30,8 @@ fn update(id: ContactId, opened_with: Details, edited: Contact) -> Bool {
 pub view ContactForm(editing: ContactId? = none, initial: Details = Details {}, on.close) {
   var opened_with: Details = initial
   var draft: Details = initial
+  var employer: Pin? = pin_contact(initial.employer)
+  live entered: Contact? = (Details { ..@draft, employer: @employer?.id() }).contact()
   live standings: List<Standing> = if editing is none {
     Standing.all
   } else {
@@ -38,7 +41,7 @@ pub view ContactForm(editing: ContactId? = none, initial: Details = Details {}, 
   live heading = if editing is none { "Add to the register" } else { "Edit details" }
 
   fn save() {
-    contact = @draft.contact() else return
+    contact = copy @entered else return
     is_saved = if editing is some(id) {
       update(id, copy @opened_with, contact)
     } else {
@@ -63,7 +66,7 @@ pub view ContactForm(editing: ContactId? = none, initial: Details = Details {}, 
           plan={edit @draft.plan}
           shelf={edit @draft.shelf}
         />
-        :staff => <EmployerField employer={edit @draft.employer}/>
+        :staff => <EmployerField employer={edit @employer}/>
         :visitor => <p class="muted">
           "A visitor can be named as a collector, and gets no mail here."
         </p>
@@ -75,7 +78,7 @@ pub view ContactForm(editing: ContactId? = none, initial: Details = Details {}, 
       }
       <footer>
         <button type="button" on.click={on.close()}>"Cancel"</button>
-        <button class="primary" disabled={@draft.contact() is none}>"Save"</button>
+        <button class="primary" disabled={@entered is none}>"Save"</button>
       </footer>
     </form>
   </AlertDialog>
@@ -92,10 +95,10 @@ view MembershipFields(edit plan: Plan, edit shelf: Text) {
   <label>"Shelf" <input autocomplete="off" placeholder="Such as C1" value={edit @shelf}/></label>
 }
 
-view EmployerField(edit employer: ContactId?) {
+view EmployerField(edit employer: Pin?) {
   <label>
     "Company"
-    <select value={edit @employer}>
+    <select value={@employer?.id()} on.change={@employer = pin_contact(value)}>
       <option value="">"Choose a company"</option>
       for id, contact in store.directory.contacts if not contact.is_person() key id {
         <option value="{id}">{contact.name}</option>

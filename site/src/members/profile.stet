@@ -4,6 +4,7 @@ import ../desk/verdict { Verdict }
 import ../layout { Layout }
 import ../parts { Who }
 import ../pickup/pickup
+import ../pins { pin }
 import ../rules/contacts { Contact, ContactId }
 import ../rules/status { waiting_for }
 import ../store
@@ -16,10 +17,11 @@ import ./forwarding { Addresses, Instructions }
 
 pub view Profile(id: ContactId) at "/members/{id}" in Layout {
   if store.directory.contacts.get(id) is some(contact) {
+    times_undone = pin(:contact(id)).times_undone
     <title>"{contact.name} · Mailroom"</title>
-    <Heading id={id} contact={contact}/>
+    <Heading key={times_undone} id={id} contact={contact}/>
     if contact.gets_mail() {
-      <Sections id={id} contact={contact}/>
+      <Sections key={times_undone} id={id} contact={contact}/>
     } else {
       <p class="empty">
         "To let this visitor collect someone's mail, name them on that person's page."

@@ -1,17 +1,18 @@
 // The pickup dialog, which gathers everything that one person may collect.
 import widgets/dialog { Dialog }
 import ../parts { ContactSearch, ItemLine, Who }
+import ../pins { Pin, pin, pin_contact }
 import ../rules/contacts { ContactId }
 import ../rules/gathering { gather }
 import ../rules/items { ItemId }
 import ../store
 
 var is_open = false
-var collector: ContactId? = none
+var collector: Pin? = none
 
 live people = store.directory.people()
 
-pub fn open(person: ContactId? = none) { (@is_open, @collector) = (true, person) }
+pub fn open(person: ContactId? = none) { (@is_open, @collector) = (true, pin_contact(person)) }
 
 fn close() { @is_open = false }
 
@@ -34,7 +35,7 @@ pub view PickupDialog() {
   if @is_open {
     <Dialog class="roomy" aria-label="Pickup at the desk" on.close={close()}>
       <h2>"Pickup at the desk"</h2>
-      if @collector is some(person) and @people.has(person) {
+      if @collector?.id() is some(person) and @people.has(person) {
         <Handover key={person} person={person}/>
       } else {
         <ChoosePerson/>
@@ -53,12 +54,12 @@ view ChoosePerson() {
     label="Who's collecting"
     among={@people}
     has_focus={true}
-    on.pick={@collector = value}
+    on.pick={@collector = pin_contact(value)}
   />
   if @expected.is_empty() { <p class="muted">"Nobody has mail to collect."</p> }
   <div class="expected">
     for (id, count) in @expected key id {
-      <button class="plain" on.click={@collector = id}>
+      <button class="plain" on.click={@collector = pin_contact(id)}>
         <Who id={id}/>
         <span class="badge">{count.with_noun("item", "items")}</span>
       </button>
@@ -79,9 +80,10 @@ fn entitlement(person: ContactId, owner: ContactId) -> Text {
 
 view Handover(person: ContactId) {
   // Only what was here at the start is ticked, so an item that another tab logs can't slip in.
-  var ticked = Set.of(store.book.collectable(person, store.today))
+  var ticked = Set.of(store.book.collectable(person, store.today).map(id => pin(:item(id))))
   live gathered = gather(store.book, person, store.today)
-  live chosen = store.book.collectable(person, store.today).filter(id => @ticked.has(id))
+  live chosen =
+    store.book.collectable(person, store.today).filter(id => @ticked.has(pin(:item(id))))
 
   <div class="collector">
     <Who id={person}/>
@@ -94,12 +96,13 @@ view Handover(person: ContactId) {
     <fieldset>
       <legend>"{entitlement(person, pile.owner)} · Shelf {pile.shelf}"</legend>
       for id in pile.items {
+        tick = pin(:item(id))
         <label>
           <input
             type="checkbox"
             aria-label="No. {id + 1}"
-            checked={@ticked.has(id)}
-            on.change={if checked { @ticked.add(id) } else { @ticked.swap_remove(id) }}
+            checked={@ticked.has(tick)}
+            on.change={if checked { @ticked.add(tick) } else { @ticked.swap_remove(tick) }}
           />
           <ItemLine id={id}/>
         </label>

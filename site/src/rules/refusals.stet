@@ -7,5 +7,5 @@ pub table Refusal | message: Str {
   not_theirs      | "That person may not collect all of this mail today."
   bundle_changed  | "That bundle's address or instruction has changed. Check it again."
   replaced        | "The register was replaced in another tab, so nothing was saved."
-  out_of_date     | "The register has changed since you were asked, so try again."
+  out_of_date     | "The register has changed in the meantime, so check and try again."
 }

@@ -130,5 +130,5 @@ test "a yes doesn't bring back mail whose leaving this tab hadn't heard of" {
   tab.store(:unsent, "mailroom", newer, is_heard: false)
   tab.click("Restore")
   expect tab.stored(:unsent, "mailroom") == newer
-  expect tab.is_visible("The register has changed since you were asked, so try again.")
+  expect tab.is_visible("The register has changed in the meantime, so check and try again.")
 }
