@@ -9,17 +9,6 @@ It's written in Stet, whose pages are experimental. It has been tried only in Ch
     stet test           # runs the tests, and with --scripts, those in test/ too
     stet release        # writes site/dist, for a host that serves index.html at every path
 
-## Questions for the owner
-
-The brief doesn't settle these, and each could hurt someone.
-
-1. **Should staff of a company that has left still collect its mail?** They may, for good, unless they're given a last day of their own. Their right could end with the company's instead.
-2. **Should a company's hold go on covering someone after their last day?** It stops, so mail that was held for months turns overdue overnight. It could run to the end of the grace instead.
-3. **Should a change of name keep the old one?** It doesn't, unless it's added as a past name. Rename one of two Alex Chens, and mail for either goes to the other automatically.
-4. **Should titles and the order of words count?** They don't, so "Mrs J Smith" is assigned to John Smith, and "James Martin" to Martin James. Such labels could wait for a choice instead.
-5. **Should Undo and Restore bring back mail that has left?** They do, so an item can go into a second bundle, and a printed slip's number can be used again.
-6. **Should the page stop when it can't read what's saved?** It shows the sample with a warning, which goes at the next change. The old text is then kept in the browser's storage as `mailroom.unread`, but the page has no way to download it.
-
 ## Using it
 
 - **Desk.** Type a label, with commas between its lines. The arrows pick a recipient, and Enter logs it. Write the item's number on it, and put it on the shelf that's shown.
@@ -41,7 +30,7 @@ These are proved for every register. The claims are in [site/src/rules](site/src
 | **Personal mail is handed only to its addressee, or to a collector that they named for that day.** A company's mail goes only to its named collectors, or to staff up to their own last day. A pickup gathers exactly what they're entitled to, and they're never refused it. A handover is all or nothing. | That a person's mail is recorded as theirs and not their company's, which depends on how its label is read. That the dialog draws what was gathered, hands over what's ticked, and names what has to stay. |
 | **Each item is in at most one bundle,** and is listed there once. A bundle has one recipient's mail, and goes to their own address that's valid on the day it's sent. It needs an instruction to forward on that day, and a plan that forwards each item. Everything due is packed, in bundles that are accepted if nothing has changed. | The outgoing screen and the packing slips. |
 | No item or contact is dropped, and no person becomes a company. An item's label, sender, kind and date stay as they were logged. The record of an item or a bundle that has left never changes. Removing an address or an instruction takes just that one off its list. | That the forms save what was entered, and that a valid contact is accepted. |
-| After a rename, a recipient's old name is still their present name or a past one, apart from case and accents. | That a label that was an exact match for them still is, and that no name is added needlessly. |
+| After a rename, a recipient's old name is one of their past names, unless only its case or accents changed. | That a label that was an exact match for them still is, and that no name is added needlessly. |
 | Mail is held, forwarded or marked for return by the rules below: which instruction applies, when the grace ends, and how a person's or their employer's hold stretches the limit. Held mail is overdue exactly when that limit has passed. | The terms in the table of plans, which the proofs take as given. The reasons, lists and counts that are shown. |
 | Restore and Erase replace the register only after a yes. The list of mail that a backup would bring back has exactly the items that have left, and that wait in the backup with the same number, label and day of receipt. | That the question waits for its answer, and gives that list's size and its first ten numbers. That a yes is refused if the list has changed unseen. |
 
@@ -50,7 +39,7 @@ These are proved for every register. The claims are in [site/src/rules](site/src
 **Where the proofs stop:**
 
 - Undo, Restore and Erase replace the whole register, so the rules about changes don't cover them. Nor would they cover new code that did the same, or a function in `register.stet` that isn't a method. `package.stet` lists the few files that may call `assign`.
-- The rules are told what day it is. Reading the date is only tested, and so are saving, sharing between tabs, and everything that's drawn.
+- The rules are told what day it is. Reading the date is only tested, and so are saving, sharing between tabs, forms that are left open, the warning about an unreadable register, and everything that's drawn.
 - A claim says nothing about a call that panics. The page then undoes that action.
 - The register can't tell whether the manager chose the right recipient by hand, or whether someone at the desk is who they say.
 
@@ -59,14 +48,16 @@ The scripts in [test](test) drive the built page, for what page tests can't show
 ## Where the brief was silent
 
 - **All mail for a person is personal,** including that for their side business. So it's never forwarded to their employer's address, and is held if they have none of their own.
-- **An automatic match** has to be the only exact one, and lead by 20 points in 100. Anything else waits for the manager's choice, in the unsorted tray if need be.
+- **An automatic match** has to be the only exact one, and lead by 20 points in 100. Anything else, including a near tie, waits for the manager's choice, in the unsorted tray if need be.
 - **A match is exact** if the label has a whole name, with no misspelling. An initial will do for a given name. Beside it there may only be their employer's name, or the whole of another of their own. A label of two words is read as one name, so "Sam Taylor" isn't taken for Sam of Taylor & Co.
+- **Titles and the order of words don't count in a name.** So "Mrs J Smith" is assigned to John Smith, and "James Martin" to Martin James.
 - **A new name keeps the old one as a past name,** for anyone but a visitor, so a label that was an exact match still is until one of their names is removed. Nothing is added if only case or accents changed, or if it's already a past name. A nickname counts with each surname, present or past.
 - **The building's address is ignored on a label** after the addressee, from the first line that has one of its numbers or is a whole line of it. So "George" is still a name in George Street.
 - **Of two instructions or addresses that cover a day,** the one that began later wins, and then the one that was entered later. A person's own instruction comes before their employer's. Instructions also apply to mail that's already on the shelf.
-- **A hold with a last day** stretches the plan's limit to that day, once it has begun. An open-ended one doesn't. A company's holds and other instructions cover its staff up to their own last day.
+- **A hold with a last day** stretches the plan's limit to that day, once it has begun. An open-ended one doesn't. A company's holds and other instructions cover its staff up to their own last day, and then stop. So mail that was held for months may be overdue the next morning.
 - **Overdue mail stays** until the manager returns it. Whatever is still here can be collected, even if it's marked to go.
-- **After someone leaves,** their mail is handled as usual for the plan's grace period, and is then marked for return, whatever they asked. Staff leave when their company does, but may still collect its mail unless they have a last day of their own that has passed.
+- **After someone leaves,** their mail is handled as usual for the plan's grace period, and is then marked for return, whatever they asked. Staff leave when their company does, but may go on collecting its mail up to a last day of their own, if they have one.
+- **Undo may bring back mail that has just left,** and Restore does once its warning is accepted. That mail can then go into another bundle, and a printed slip's number can be used again.
 - **Nobody is deleted** from the directory. They're given a last day instead.
 - **The four plans** are made up, and are fixed in `rules/plans.stet`:
 
