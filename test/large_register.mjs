@@ -35,4 +35,12 @@ await withBuiltPage(async (page) => {
   await page.visit("/");
   await page.waitFor("Unsorted tray");
   assert.match(await page.screen(), / 500 waiting 500 overdue /);
+
+  const unsent = items.map((item) => ({ ...item, fate: "waiting" }));
+  await page.visit("/settings");
+  await page.waitFor("Restore a backup");
+  await page.chooseFile(JSON.stringify({ register: { ...register, items: unsent, sent: [] } }));
+  await page.waitFor("9,500 items that have left would be waiting again. The first 10 are Nos. 1,");
+  await page.click("Restore");
+  await page.waitFor("Restored the backup.");
 });
