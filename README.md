@@ -70,7 +70,7 @@ The scripts in [test](test) drive the built page, for what page tests can't show
 
 The register is one value in this browser's storage, shared by its tabs. That has room for about 5 MB, and 10,000 items take about 2. The page warns if a save fails, and refuses an edit to someone's details if another tab has changed them since the form opened. If two tabs save within a few milliseconds of each other, one change may be lost.
 
-**A form saves only to the person or item that it was opened for.** Restore, Erase and the Undo of either close every form and dialog, in every tab, and clear a half-typed label. A tab that was asleep and missed one refuses its next change, and says why. Other changes leave a form usable. If Undo takes back a new person or item, a form lets go of them, and doesn't pass on to the next one to get their number. A tab that missed such an Undo refuses its next change too.
+**A form saves only to the person or item that it was opened for.** Restore, Erase and the Undo of either close every open form, in every tab, and clear a half-typed label. A tab that was asleep and missed one refuses its next change, and says why. Other changes leave a form usable. If Undo takes back a new person or item, a form lets go of them, and doesn't pass on to the next one to get their number. A tab that missed such an Undo refuses its next change too.
 
 **If what's saved can't be read,** the page opens on the sample, and a tab that was already open goes on with what it had. A warning stays on every screen until a backup is restored or it's dismissed, and Undo of either brings it back. The warning and Settings offer each unread text as a download, exactly as it was saved. That text is never deleted, so if there's no room for a copy of it, no change can be saved.
 
