@@ -14,11 +14,27 @@ It's written in Stet, whose pages are experimental. It has been tried only in Ch
 - **Desk.** Type a label, with commas between its lines. The arrows pick a recipient, and Enter logs it. Write the item's number on it, and put it on the shelf that's shown.
 - **Pickup.** Choose who's at the desk to gather all that they may collect, and to see what has to stay on those shelves.
 - **Shelves.** Each pigeonhole shows its mail: red is overdue, amber is due within three days, green is held, and blue is to be forwarded or returned. A view such as *Overdue shelves* lights up the shelves to visit, and you can save your own.
-- **Outgoing.** Send today's bundles, print their slips, and record returns.
-- **Members.** Keep each one's names, plan, dated instructions, addresses and collectors.
+- **Messages.** Open each one in your email program, or copy it, and then mark it as sent.
+- **Outgoing.** Send today's bundles, print their slips, and record returns, one at a time or all at once.
+- **Members.** Keep each one's names, email address, plan, dated instructions, addresses and collectors.
 - **Settings.** Set the building's address, and download or restore a backup. Before a restore, it says which mail that has left would be waiting again.
 
 The latest change can be undone from its notice. Ctrl+K or ⌘K finds a person, and lists the other shortcuts.
+
+## Messages and returns
+
+**The page sends nothing itself, and can't know whether a message arrived.** It knows only that you marked one as sent, and counts a warning's seven days from then.
+
+- **Anyone who gets mail may have an email address.** It needs one @ with text on both sides, and no spaces, commas or semicolons. Without one, their message can still be copied and marked. It never goes to an employer or a collector.
+- **Each recipient with something to be told has one message,** about their own held mail, including what's due soon, overdue or can't be forwarded. It lists each item once, oldest first. A company's message never mentions its staff's mail.
+- **New mail** is an item that isn't overdue, and that no message has told them of. It gives the day that it's held until.
+- **A final warning** is for an overdue item with no warning that counts. It gives the first day on which it may be returned: seven days from today, or the day after their grace ends if that's sooner.
+- **Only an item's latest warning can count,** and only if it went to its present recipient, after the day that it's now held until. So a corrected recipient, or a hold that reaches the warning's day, calls for a fresh one.
+- **A message that has changed since it was last opened or copied can't be marked,** until it's opened or copied again. A warning usually changes overnight, since its date does.
+- **An item's history keeps each message about it:** the day, whether it was a warning, and the recipient's name and address as they were then.
+- **From the seventh day after a warning that counts,** an overdue item joins *To return*, and is still overdue on the shelves. *Return all* returns the list that was shown, with one Undo. If any of it may no longer go back, none does.
+- **Unsorted mail, and mail that's marked for return** by an instruction or the end of the grace, goes back without a warning. Any other item can be returned only by recording that its recipient refused it. A warning never delays a pickup or a bundle.
+- **Registers and backups from before messages** open with no email addresses and nobody told, so their overdue mail needs a warning too.
 
 ## The rules that it keeps
 
@@ -55,7 +71,7 @@ The scripts in [test](test) drive the built page, for what page tests can't show
 - **The building's address is ignored on a label** after the addressee, from the first line that has one of its numbers or is a whole line of it. So "George" is still a name in George Street.
 - **Of two instructions or addresses that cover a day,** the one that began later wins, and then the one that was entered later. A person's own instruction comes before their employer's. Instructions also apply to mail that's already on the shelf.
 - **A hold with a last day** stretches the plan's limit to that day, once it has begun. An open-ended one doesn't. A company's holds and other instructions cover its staff up to their own last day, and then stop. So mail that was held for months may be overdue the next morning.
-- **Overdue mail stays** until the manager returns it. Whatever is still here can be collected, even if it's marked to go.
+- **Overdue mail stays** until the manager returns it, even once its warning has run out. Whatever is still here can be collected, even if it's marked to go.
 - **After someone leaves,** their mail is handled as usual for the plan's grace period, and is then marked for return, whatever they asked. Staff leave when their company does, but may go on collecting its mail up to a last day of their own, if they have one.
 - **Undo may bring back mail that has just left,** and Restore does once its warning is accepted. That mail can then go into another bundle, and a printed slip's number can be used again.
 - **Nobody is deleted** from the directory. They're given a last day instead.
