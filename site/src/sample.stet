@@ -1,7 +1,8 @@
 // The made-up coworking space that a first visit opens on. Its dates are counted from that day, so
 // there's always something overdue, something to forward and somebody about to move.
+import text_search { fold }
 import time { Date }
-import ./rules/contacts { Alias, Contact, ContactId, Membership }
+import ./rules/contacts { Alias, Contact, ContactId, EmailAddress, Membership }
 import ./rules/dated { Dated, Period }
 import ./rules/items { ItemId }
 import ./rules/plans { Kind, Plan }
@@ -35,16 +36,20 @@ fn Builder.build(edit self) {
   @add_waiting_mail()
 }
 
+fn email_of(name: Str) -> EmailAddress? {
+  EmailAddress.of("{fold(name).replace(" ", ".")}@example.com")
+}
+
 fn company(name: Str, plan: Plan, shelf: Str, aliases: List<Alias> = []) -> Contact {
-  Contact { name, role: :company(Membership { plan, shelf }), aliases }
+  Contact { name, role: :company(Membership { plan, shelf }), email: email_of(name), aliases }
 }
 
 fn individual(name: Str, plan: Plan, shelf: Str, aliases: List<Alias> = []) -> Contact {
-  Contact { name, role: :individual(Membership { plan, shelf }), aliases }
+  Contact { name, role: :individual(Membership { plan, shelf }), email: email_of(name), aliases }
 }
 
 fn staff(name: Str, employer: ContactId, aliases: List<Alias> = []) -> Contact {
-  Contact { name, role: :staff(employer), aliases }
+  Contact { name, role: :staff(employer), email: email_of(name), aliases }
 }
 
 fn nickname(name: Str) -> Alias { Alias { name, kind: :nickname } }
@@ -79,6 +84,7 @@ fn Builder.add_fernwood(edit self) {
   leo = @add(Contact { name: "Leo Marsh", role: :visitor })
   priya = @add(Contact {
     ..staff("Priya Nair", studio, aliases: [past("Priya Raman")]),
+    email: none,
     collectors: [@during(-30, none, leo)],
   })
 

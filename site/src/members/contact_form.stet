@@ -23,7 +23,13 @@ fn add(contact: Contact) -> Bool {
 fn update(id: ContactId, opened_with: Details, edited: Contact) -> Bool {
   store.change_contact(id, "Saved {edited.name}.", (edit contact) => {
     if details_of(contact) != opened_with { fail Refusal.contact_changed }
-    contact = Contact { ..contact, name: edited.name, role: edited.role, last_day: edited.last_day }
+    contact = Contact {
+      ..contact,
+      name: edited.name,
+      role: edited.role,
+      email: edited.email,
+      last_day: edited.last_day,
+    }
   })
 }
 
@@ -72,6 +78,21 @@ pub view ContactForm(editing: ContactId? = none, initial: Details = Details {}, 
         </p>
       }
       if @draft.standing != :visitor {
+        <label>
+          "Email address, if they have one"
+          <input
+            inputmode="email"
+            autocomplete="off"
+            spellcheck="false"
+            aria-invalid={@draft.has_bad_email()}
+            value={edit @draft.email}
+          />
+        </label>
+        if @draft.has_bad_email() {
+          <p class="danger" role="status">
+            "An address needs one @ with text on both sides, and no spaces, commas or semicolons."
+          </p>
+        }
         <label>
           "Last day, if they're leaving" <input type="date" value={edit @draft.last_day}/>
         </label>

@@ -9,6 +9,7 @@ const alexs_page = "/members/6"
 const kestrels_page = "/members/9"
 const alexandras_page = "/members/10"
 const danas_page = "/members/13"
+const owens_page = "/members/15"
 
 fn rename(tab: BrowserTab, name: Str) {
   tab.click("Edit")
@@ -77,4 +78,39 @@ test "no name is gained by a change of accents or of shelf, or by a visitor" {
   tab.type("Search", "leo")
   expect tab.texts(css("tbody b")) == ["Leo March"]
   expect tab.texts(css("tbody td"))[1] == ""
+}
+
+const email_field = "Email address, if they have one"
+
+test "an email address is refused unless it's one address, and a blank removes it" {
+  tab = open_tab(owens_page)
+  expect tab.texts(css("#email")) == ["owen.pryce@example.com"]
+  tab.click("Edit")
+  for bad in ["owen", "owen@example.com, dana@example.com"] {
+    tab.type(email_field, bad)
+    expect tab.is_disabled("Save") and tab.has_text(css("dialog .danger"), "needs one @")
+  }
+
+  tab.type(email_field, " Owen@bikes.example ")
+  tab.click("Save")
+  expect tab.texts(css("#email")) == ["Owen@bikes.example"]
+  rename(tab, "Owen Ash")
+  expect tab.texts(css("#email")) == ["Owen@bikes.example"]
+  tab.click("Edit")
+  tab.type(email_field, "")
+  tab.click("Save")
+  expect tab.count(css("#email, dialog")) == 0
+}
+
+test "someone new is added with their email address, unless they turn out to be a visitor" {
+  (standing, kept) = each(("A member in their own right", 1), ("A visitor who only collects", 0))
+  tab = open_tab("/members")
+  tab.click("Add someone")
+  tab.type("Name", "Nina Cole")
+  tab.type(css("dialog input[placeholder]"), "C1")
+  tab.type(email_field, "nina@example.com")
+  tab.type("Who they are", standing)
+  tab.click("Save")
+  expect tab.texts(css("h1")) == ["Nina Cole"]
+  expect tab.count(css("#email", text: "nina@example.com")) == kept
 }

@@ -1,6 +1,6 @@
-// A contact's name and role, as they are while their form is being filled in.
+// A contact's name, role and email address, as they are while their form is being filled in.
 import time { Date }
-import ../rules/contacts { Contact, ContactId, Membership, Role }
+import ../rules/contacts { Contact, ContactId, EmailAddress, Membership, Role }
 import ../rules/plans { Plan }
 
 pub table Standing | title: Str {
@@ -16,6 +16,7 @@ pub data Details {
   plan: Plan = :resident,
   shelf: Text = "",
   employer: ContactId? = none,
+  email: Text = "",
   last_day: Date? = none,
 }
 
@@ -40,6 +41,7 @@ pub fn details_of(contact: Contact) -> Details {
     plan: contact.own_membership()?.plan else :resident,
     shelf: contact.own_membership()?.shelf else "",
     employer: contact.employer(),
+    email: contact.email else "",
     last_day: contact.last_day,
   }
 }
@@ -56,8 +58,13 @@ fn Details.role(self) -> Role? {
   }
 }
 
+fn Details.email_address(self) -> EmailAddress? { EmailAddress.of(Text(@email.trim())) }
+
+pub fn Details.has_bad_email(self) -> Bool { not @email.is_blank() and @email_address() is none }
+
 pub fn Details.contact(self) -> Contact? {
   if @name.is_blank() { return none }
-  last_day = if @standing == :visitor { none } else { @last_day }
-  Contact { name: @name.trim(), role: try @role(), last_day }
+  if @standing == :visitor { return Contact { name: @name.trim(), role: :visitor } }
+  if @has_bad_email() { return none }
+  Contact { name: @name.trim(), role: try @role(), email: @email_address(), last_day: @last_day }
 }

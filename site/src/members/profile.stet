@@ -40,6 +40,7 @@ view Heading(id: ContactId, contact: Contact) {
     <hgroup>
       <h1>{contact.name}</h1>
       <p>{wording.affiliation(store.directory, id, store.today)}</p>
+      if contact.email is some(address) { <p id="email">{address}</p> }
     </hgroup>
     if contact.is_person() {
       <button on.click={pickup.open(person: id)}>"Start a pickup"</button>

@@ -180,7 +180,7 @@ test "a form that was left open doesn't erase a last day from another tab" {
   expect other.texts(css("legend")) == ["Their own mail · Shelf A1"]
 }
 
-type Detail = name | plan | shelf | employer | last_day
+type Detail = name | plan | shelf | employer | email | last_day
 
 fn save_a_new(tab: BrowserTab, detail: Detail) {
   match detail {
@@ -191,6 +191,7 @@ fn save_a_new(tab: BrowserTab, detail: Detail) {
       tab.type("Who they are", "Staff of a company")
       tab.type("Company", "Kestrel Analytics")
     }
+    :email => tab.type("Email address, if they have one", "robin@example.com")
     :last_day => tab.type("Last day, if they're leaving", "2027-04-01")
   }
 

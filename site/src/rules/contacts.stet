@@ -27,9 +27,19 @@ pub table Instruction | title: Str {
   send_back           | "Return to sender"
 }
 
+// A comma or a semicolon would let one contact's address reach a second person.
+pub type EmailAddress = Text where is_email_address(it)
+
+fn is_email_address(text: Str) -> Bool {
+  (mailbox, some(domain)) = text.cut('@') else return false
+  if mailbox.is_empty() or domain.is_empty() or domain.has('@') { return false }
+  not text.chars.any(char => char.is_space() or char is ',' | ';')
+}
+
 pub data Contact is Json {
   name: Text,
   role: Role,
+  email: EmailAddress? = none,
   last_day: Date? = none,
   aliases: List<Alias> = [],
   instructions: List<Dated<Instruction>> = [],

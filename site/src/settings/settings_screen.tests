@@ -69,6 +69,7 @@ test "a backup that's damaged, or refers to what isn't in it, is refused" {
     (`"value":1}`, `"value":99}`),
     (`"value":1}`, `"value":0}`),
     (`"until":"2027-03-05"`, `"until":"2020-03-05"`),
+    (`"owen.pryce@example.com"`, `"owen@example.com,dana@example.com"`),
   )
   tab = open_tab("/settings")
   tab.click("Download a backup")
