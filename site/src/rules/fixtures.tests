@@ -54,4 +54,10 @@ pub fn register_of(people: [Contact]) -> Register {
   book
 }
 
+// Marks someone's message as sent on that day.
+pub fn tell(edit book: Register, owner: ContactId, number: Int) {
+  message = book.message_for(owner, day(number)) else panic("they have no message")
+  book.mark_sent(message, day(number))
+}
+
 pub fn directory_of(people: [Contact]) -> Directory { register_of(people).directory }

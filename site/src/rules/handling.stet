@@ -14,7 +14,7 @@ pub type Handling =
   | forward(address: Text)
   | send_back(reason: ReturnReason)
 
-const end_of_calendar = Date { year: 9999, month: 12, day: 31 }
+pub const end_of_calendar = Date { year: 9999, month: 12, day: 31 }
 
 // Only a contact's own addresses count. An employer's would put personal mail in a colleague's
 // hands.

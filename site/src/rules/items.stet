@@ -12,6 +12,9 @@ pub type Fate =
   | forwarded(bundle: BundleId)
   | returned(day: Date)
 
+// A message that was sent about an item. The name and the address are as they were that day.
+pub data Notice { day: Date, recipient: ContactId, name: Text, email: Text?, is_warning: Bool }
+
 pub data Item {
   label: Text,
   sender: Text,
@@ -20,6 +23,7 @@ pub data Item {
   recipient: ContactId?,
   was_chosen_by_hand: Bool = false,
   fate: Fate = :waiting,
+  notices: List<Notice> = [],
 }
 
 // One recipient's mail, packed to go to one address.

@@ -9,6 +9,7 @@ import ./handling { Handling, address_on, decide, instruction_on, is_address_on,
 import ./items { Bundle, BundleId, Item, ItemId, SentBundle, is_settled, settle }
 import ./labels { Label }
 import ./matching { automatic_match, is_clear_match, is_sole_best_fit }
+import ./messages { Message, is_recorded, lines_for, news_of, record }
 import ./plans { Kind, forwards }
 import ./refusals { Refusal }
 
@@ -24,6 +25,10 @@ pub type Register {
     if item.recipient is some(id) { @directory.is_recipient(id) }
   }
   claim every record in @sent { @directory.is_recipient(record.bundle.recipient) }
+  // allow(slow-guard): the inner loop is only over one item's notices.
+  claim every item in @items {
+    every notice in item.notices { @directory.is_recipient(notice.recipient) }
+  }
   // Mail that was collected was somebody's, and a person took it.
   claim every item in @items {
     if item.fate is :collected(by, _) {
@@ -68,6 +73,16 @@ pub type Register {
   // Even while an item waits, its label, sender, kind and date stay as they were logged.
   claim every pub method {
     every id, was in old @items { id < @items.size and is_logged_alike(@items[id], was) }
+  }
+  // Only marking a message as sent adds to an item's notices, and no edit changes one.
+  claim every pub method except [mark_sent] {
+    every id, item in @items {
+      if id < old @items.size {
+        item.notices == (old @items)[id].notices
+      } else {
+        item.notices.is_empty()
+      }
+    }
   }
   // Nobody is deleted, and no person becomes a company, whose staff could then take their mail.
   claim every pub method {
@@ -281,6 +296,58 @@ pub fn Register.hand_over(edit self, ids: [ItemId], collector: ContactId, day: D
   if not ids.all(id => @is_waiting(id)) { fail Refusal.already_gone }
   if not ids.all(id => @may_release(id, collector, day)) { fail Refusal.not_theirs }
   settle(edit @items, ids, :collected(collector, day))
+}
+
+// Those who have a message to be sent, in the directory's order.
+pub fn Register.to_be_told(self, day: Date) -> List<ContactId> {
+  claim every owner in 0..@directory.contacts.size {
+    result.has(owner) == (@message_for(owner, day) is not none)
+  }
+
+  claim every at in 1..result.size { result[at - 1] < result[at] }
+
+  var has_news = List.filled(@directory.contacts.size, false)
+  for item in @items {
+    if item.recipient is some(owner) and news_of(@directory, item, day) is not none {
+      has_news[owner] = true
+    }
+  }
+
+  @directory.ids().filter(owner => has_news[owner])
+}
+
+// Returns none if they have nothing to be told.
+pub fn Register.message_for(self, owner: ContactId, day: Date) -> Message? {
+  claim (result is none) == lines_for(@directory, @items, owner, day).is_empty()
+  claim if result is some(message) { message.lines == lines_for(@directory, @items, owner, day) }
+
+  // Nobody learns of another's mail, whether that's their employer, their staff or their collector.
+  claim if result is some(message) {
+    message.recipient == owner
+      and message.name == @directory.contacts[owner].name
+      and message.email == @directory.contacts[owner].email
+      and every line in message.lines { @items[line.id].recipient == owner }
+  }
+
+  lines = lines_for(@directory, @items, owner, day)
+  if lines.is_empty() { return none }
+  contact = @directory.contacts[owner]
+  Message {
+    recipient: owner,
+    name: contact.name,
+    email: contact.email,
+    lines,
+    house_address: @house_address,
+  }
+}
+
+// The message is checked again here, since it may have been written yesterday, or in another tab.
+pub fn Register.mark_sent(edit self, message: Message, day: Date) {
+  claim succeeds == ((old self).message_for(message.recipient, day) == message)
+  claim if fails { identical(self, old self) } else { is_recorded(old @items, @items, message, day) }
+
+  if @message_for(message.recipient, day) != message { fail Refusal.out_of_date }
+  record(edit @items, message, day)
 }
 
 // Anything that's still here may be returned, since it's the manager who gives up on overdue mail.

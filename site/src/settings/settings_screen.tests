@@ -53,7 +53,9 @@ test "a backup from before the checks were tightened is restored whole" {
   choose_backup(tab, first_version_backup.utf8_lossy())
   tab.click("Restore")
   tab.click("Download a backup")
-  expect tab.downloads()[0].body == first_version_backup.trim()
+  (saved, nobody_told) = (tab.downloads()[0].text(), `,"notices":[]`)
+  expect saved.split_text(nobody_told).list().size == saved.split_text(`"fate"`).list().size
+  expect saved.replace(nobody_told, "").bytes == first_version_backup.trim()
 }
 
 test "a backup that's damaged, or refers to what isn't in it, is refused" {

@@ -1,0 +1,43 @@
+// Which final warning counts, and when the item that it's about may go back.
+import time { Date }
+import ./contacts { ContactId }
+import ./directory { Directory }
+import ./handling { accepted_until, end_of_calendar, is_past_grace }
+import ./items { Item }
+
+pub const days_of_notice = 7
+
+// Whether the notice `at` is the item's latest warning, and went to its present recipient.
+pub spec fn is_their_latest_warning(item: Item, at: Int) -> Bool {
+  notice = item.notices.get(at) else return false
+  is_latest = every later in at + 1..item.notices.size { not item.notices[later].is_warning }
+  notice.is_warning and is_latest and item.recipient == notice.recipient
+}
+
+// Returns the day of the warning that counts, if there is one.
+pub fn counting_warning(item: Item, held_until: Date) -> Date? {
+  claim every at, notice in item.notices {
+    if is_their_latest_warning(item, at) and held_until < notice.day { result == notice.day }
+  }
+
+  claim if result is some(day) {
+    held_until < day and any at in 0..item.notices.size {
+      is_their_latest_warning(item, at) and item.notices[at].day == day
+    }
+  }
+
+  latest = item.notices[try item.notices.find_last_where(notice => notice.is_warning)]
+  if item.recipient == latest.recipient and held_until < latest.day { latest.day } else { none }
+}
+
+// The first day on which someone's overdue mail may be returned, given the day of its warning.
+pub fn returnable_from(known: Directory, owner: ContactId, warned_on: Date) -> Date {
+  claim every day: Date {
+    is_week_up = day.day_number() - warned_on.day_number() >= 7
+    day == end_of_calendar or (result <= day) == (is_week_up or is_past_grace(known, owner, day))
+  }
+
+  after_notice = warned_on.plus_days(days_of_notice) else end_of_calendar
+  after_grace = accepted_until(known, owner)?.plus_days(1) else return after_notice
+  if after_grace < after_notice { after_grace } else { after_notice }
+}
