@@ -20,6 +20,12 @@
 }
 
 .shell > header { background: var(--paper) }
+
+/* Between a phone and a laptop, the bar has room for the screens' names but not their icons. */
+@media (48rem < width < 60rem) {
+  .shell > header nav svg { display: none }
+}
+
 h1 { font-size: 1.9rem }
 
 /* A sheet of paper lying on the desk. */

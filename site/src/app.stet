@@ -5,6 +5,7 @@ import ./desk/desk
 import ./layout { Layout }
 import ./members/members
 import ./members/profile
+import ./messages/messages_screen
 import ./outgoing/outgoing
 import ./settings/backups
 import ./settings/settings_screen

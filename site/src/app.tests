@@ -14,14 +14,26 @@ test "every screen fits a phone, even with a very long label" {
   tab = open_tab("/")
   tab.resize(360, 740)
   log_item(tab, "W".repeat(120))
-  for address in ["/", "/shelves", "/outgoing", "/members", "/members/12", "/settings"] {
+  for address in [
+    "/", "/shelves", "/messages", "/outgoing", "/members", "/members/12", "/settings",
+  ] {
     tab.visit(address)
     expect not tab.overflows_horizontally(css("html"))
   }
 }
 
+test "the bar has room for Pickup at every width" {
+  set_time_limit(2m)
+  tab = open_tab("/messages")
+  for width in [360, 640, 768, 769, 800, 959, 960] {
+    tab.resize(width, 740)
+    button = tab.bounding_box("Pickup")
+    expect button.x + button.width <= F64(width)
+  }
+}
+
 test "random use never breaks the page" {
   set_time_limit(3m)
-  tab = open_tab(each("/", "/shelves", "/outgoing", "/members/3", "/settings"))
+  tab = open_tab(each("/", "/shelves", "/messages", "/outgoing", "/members/3", "/settings"))
   tab.run_random_steps(60)
 }

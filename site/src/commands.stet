@@ -6,13 +6,14 @@ import ./rules/contacts { ContactId }
 import ./store
 import ./wording
 
-type Target = desk | shelves | overdue | outgoing | members | pickup | palette | contact(ContactId)
+type Target = desk | shelves | overdue | messages | outgoing | members | pickup | palette | contact(ContactId)
 
 const with_keys: List<Command<Target>> = [
   Command { id: :desk, label: "Log an item", keys: "n" },
   Command { id: :pickup, label: "Start a pickup", keys: "p" },
   Command { id: :shelves, label: "Go to the shelves", keys: "g s" },
   Command { id: :overdue, label: "Go to overdue shelves", keys: "g d" },
+  Command { id: :messages, label: "Go to the messages", keys: "g e" },
   Command { id: :outgoing, label: "Go to outgoing mail", keys: "g o" },
   Command { id: :members, label: "Go to the members", keys: "g m" },
   Command { id: :palette, label: "Find", keys: "mod+k" },
@@ -35,6 +36,7 @@ fn run(target: Target) {
     }
     :shelves => router.push("/shelves")
     :overdue => router.push("/shelves?filter=status:overdue&sort=shelf")
+    :messages => router.push("/messages")
     :outgoing => router.push("/outgoing")
     :members => router.push("/members")
     :pickup => pickup.open()

@@ -25,6 +25,9 @@ pub view Layout(children: view()) {
         <a href="/shelves" aria-current={current("shelves")}>
           <Icon name={icons.layout_grid}/>"Shelves"
         </a>
+        <a href="/messages" aria-current={current("messages")}>
+          <Icon name={icons.at_sign}/>"Messages"
+        </a>
         <a href="/outgoing" aria-current={current("outgoing")}>
           <Icon name={icons.send}/>"Outgoing"
         </a>

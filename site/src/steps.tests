@@ -23,3 +23,43 @@ pub fn choose_backup(tab: BrowserTab, contents: Str) {
   tab.add_file("backup.json", "application/json", contents.bytes)
   tab.type(css("input[type=file]"), "backup.json")
 }
+
+pub fn mark_as_sent(tab: BrowserTab, name: Str) {
+  tab.click("Messages")
+  tab.click("Mark as sent to {name}")
+}
+
+// The lines of someone's message that are about an item, which are none if they have no message.
+pub fn told(tab: BrowserTab, name: Str) -> List<Text> {
+  tab.click("Messages")
+  if not tab.is_visible(role(:button, "Copy for {name}")) { return [] }
+  text = tab.texts(css("[aria-label='Message for {name}'] .text"))[0]
+  text.split_text(" - ").list()[1..].map(line => "{line.cut(')').0})")
+}
+
+pub fn open_item(tab: BrowserTab, number: Int) {
+  tab.visit("/shelves?filter=history:yes")
+  tab.click(css("tbody button", showing: "No. {number} ·"))
+}
+
+// An item's history, after the lines that say when it came and whose it is.
+pub fn later_history(tab: BrowserTab, number: Int) -> List<Text> {
+  open_item(tab, number)
+  lines = tab.texts(css(".history li"))[2..]
+  tab.press("escape")
+  lines
+}
+
+pub fn correct_recipient(tab: BrowserTab, number: Int, name: Str) {
+  open_item(tab, number)
+  tab.type("Someone else", name)
+  tab.press("enter")
+  tab.click("Save")
+}
+
+pub fn edit_details(tab: BrowserTab, page: Href, field: Str, value: Str) {
+  tab.visit(page)
+  tab.click("Edit")
+  tab.type(field, value)
+  tab.click("Save")
+}

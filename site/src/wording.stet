@@ -56,6 +56,12 @@ pub fn history(book: Register, item: Item) -> List<Text> {
     lines.push("{how} to {book.directory.name(owner)}.")
   }
 
+  for notice in item.notices {
+    what = if notice.is_warning { "Final warning" } else { "Notice of new mail" }
+    address = if notice.email is some(email) { " at {email}" } else { "" }
+    lines.push("{what} sent to {notice.name}{address} on {locale.date(notice.day)}.")
+  }
+
   lines.push(match item.fate {
     :waiting => return lines
     :collected(by, day) => "Collected by {book.directory.name(by)} on {locale.date(day)}."

@@ -33,6 +33,7 @@ pub view Desk() at "/" in Layout {
 view Totals() {
   live waiting = store.book.items.count(item => item.is_waiting())
   live overdue = with_status(store.book, :overdue, store.today).size
+  live messages = store.book.to_be_told(store.today).size
   live to_forward = with_status(store.book, :to_forward, store.today).size
   live to_return = with_status(store.book, :to_return, store.today).size
 
@@ -41,6 +42,7 @@ view Totals() {
     <a href="/shelves?filter=status:overdue&sort=shelf">
       <b class.danger={@overdue > 0}>"{@overdue}"</b>" overdue"
     </a>
+    <a href="/messages"><b>"{@messages}"</b>if @messages == 1 { " message" } else { " messages" }</a>
     <a href="/outgoing"><b>"{@to_forward}"</b>" to forward"</a>
     <a href="/outgoing"><b>"{@to_return}"</b>" to return"</a>
   </div>

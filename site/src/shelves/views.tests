@@ -6,7 +6,8 @@ fn views(tab: BrowserTab) -> List<Text> { tab.texts(css(".view [aria-pressed]"))
 
 test "the desk's overdue count leads to the overdue shelves" {
   tab = open_tab("/")
-  expect tab.texts(css(".totals a")) == ["18 waiting", "3 overdue", "4 to forward", "1 to return"]
+  expect tab.texts(css(".totals a"))
+    == ["18 waiting", "3 overdue", "10 messages", "4 to forward", "1 to return"]
   tab.click(css(".totals .danger"))
   expect views(tab) == ["All waiting 18", "Overdue shelves 3", "Due soon 1", "Parcels 3"]
   expect tab.texts(css(".view [aria-pressed=true]")) == ["Overdue shelves 3"]
