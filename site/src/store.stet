@@ -7,6 +7,7 @@ import time { Date }
 import widgets/toasts
 import ./rules/contacts { Contact, ContactId }
 import ./rules/items { ItemId }
+import ./rules/messages { Message }
 import ./rules/refusals { Refusal }
 import ./rules/register { Register }
 import ./sample
@@ -25,6 +26,8 @@ pub data Saved is Json {
   edition: Text = "",
   // The new people and items that Undo has taken back, whose ids are then used again.
   undone: List<Subject> = [],
+  // Each recipient's message as it was last opened or copied, until it's marked as sent.
+  drafts: Map<ContactId, Message> = Map(),
 }
 
 const slot_key = "mailroom"
@@ -103,12 +106,16 @@ fn write<R: Owned, E>(make: pure fn(edit Saved) -> R fails E) -> R fails E {
   @slot.change(make)
 }
 
+// The clock is read again for a change, since a computer that has just woken may show yesterday.
+fn check_the_date() -> Date {
+  @today = read_clock()
+  @today
+}
+
 // Makes a change to the register, and announces the sentence that it returns, with an Undo. If the
 // change is refused, this says why, saves nothing and returns false.
 pub fn change(make: pure fn(edit Register, Date) -> Text fails Refusal) -> ignorable Bool {
-  // The clock is read again, since a computer that has just woken may still show yesterday.
-  day = read_clock()
-  @today = day
+  day = check_the_date()
   change_saved((edit it) => make(edit it.register, day))
 }
 
@@ -148,6 +155,26 @@ pub fn send_back(ids: [ItemId]) -> ignorable Bool {
   })
 }
 
+// This is saved, since the message may be marked after a reload, or in another tab. It isn't a
+// change to the register, so it has no Undo, and doesn't get in the way of one.
+pub fn keep_draft(message: Message) {
+  write((edit it) => it.drafts[message.recipient] = copy message)
+}
+
+pub fn mark_sent(shown: Message) {
+  day = check_the_date()
+  change_saved((edit it) => {
+    draft = copy it.drafts.get(shown.recipient)
+    if draft is not none and draft != it.register.message_for(shown.recipient, day) {
+      fail Refusal.message_changed
+    }
+
+    it.register.mark_sent(shown, day)
+    _ = it.drafts.swap_remove(shown.recipient)
+    "Marked the message for {shown.name} as sent."
+  })
+}
+
 pub fn dismiss_warning() {
   change_saved((edit it) => {
     it.is_warning_answered = true
@@ -167,7 +194,9 @@ action offer_undo(news: Text, before: Saved, after: Saved) {
   if not await toasts.show_with_button(news, "Undo", kind: :success) { return }
   fresh = page.uuid()
   is_undone = write((edit it) => {
-    if (Saved { ..it, edition: after.edition, undone: after.undone }) != after { return false }
+    kept = Saved { ..it, edition: after.edition, undone: after.undone, drafts: after.drafts }
+    if kept != after { return false }
+    drafts = copy it.drafts
     it = if before.edition == after.edition {
       added = added_since(before.register, it.register)
       Saved { ..before, edition: it.edition, undone: it.undone + added }
@@ -175,6 +204,7 @@ action offer_undo(news: Text, before: Saved, after: Saved) {
       Saved { ..before, edition: fresh }
     }
 
+    for recipient, draft in drafts { it.drafts[recipient] = draft }
     true
   })
 

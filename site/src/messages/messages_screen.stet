@@ -10,22 +10,17 @@ import ../store
 import ./letter
 
 const page_size = 25
+const middle_button = 1
 
 action copy_text(message: Message) {
   queue if running
 
   if await Clipboard.write(letter.body(message)) {
+    store.keep_draft(message)
     toasts.show("Copied the message for {message.name}.")
   } else {
     toasts.show("This browser wouldn't copy it. Select its text, and copy that.", kind: :error)
   }
-}
-
-fn mark_sent(message: Message) {
-  store.change((edit book, day) => {
-    book.mark_sent(message, day)
-    "Marked the message for {message.name} as sent."
-  })
 }
 
 pub view Messages() at "/messages" in Layout {
@@ -70,7 +65,7 @@ view MessageCard(id: ContactId) {
     </div>
     <div class="draft">
       <h2 class.danger={message.lines.any(line => line.is_warning())}>{letter.subject(message)}</h2>
-      <p class="text">{letter.body(message)}</p>
+      <p class="text" on.copy={store.keep_draft(message)}>{letter.body(message)}</p>
     </div>
   </article>
 }
@@ -83,7 +78,13 @@ view Buttons(message: Message) {
   }
   <div class="row">
     if link is some(href) {
-      <a class="button small" aria-label="Open in email for {message.name}" href={href}>
+      <a
+        class="button small"
+        aria-label="Open in email for {message.name}"
+        href={href}
+        on.click={store.keep_draft(message)}
+        on.auxclick={if event.button == middle_button { store.keep_draft(message) }}
+      >
         <Icon name={icons.mail}/>"Open in email"
       </a>
     }
@@ -93,7 +94,7 @@ view Buttons(message: Message) {
     <button
       class="small primary"
       aria-label="Mark as sent to {message.name}"
-      on.click={mark_sent(message)}
+      on.click={store.mark_sent(message)}
     >
       "Mark as sent"
     </button>

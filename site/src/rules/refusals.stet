@@ -6,6 +6,7 @@ pub table Refusal | message: Str {
   already_gone    | "Some of that mail has already left the desk."
   not_theirs      | "That person may not collect all of this mail today."
   bundle_changed  | "That bundle's address or instruction has changed. Check it again."
+  message_changed | "That message has changed since you last opened or copied it, so do that again."
   replaced        | "The register was replaced in another tab, so nothing was saved."
   out_of_date     | "The register has changed in the meantime, so check and try again."
 }

@@ -42,7 +42,11 @@ pub fn replace_everything(backup: Backup?, warned_of: [ItemId]) {
     if it.register.revived_by(next.register) != warned_of { fail Refusal.out_of_date }
     (it.register, it.views, it.is_sample) = copy (next.register, next.views, next.is_sample)
     it.edition = copy edition
-    if backup is none { return "The register is empty." }
+    if backup is none {
+      it.drafts.clear()
+      return "The register is empty."
+    }
+
     it.is_warning_answered = true
     "Restored the backup."
   })
