@@ -39,6 +39,7 @@ table Form      | screen: Str  | button: Str {
   label         | "/"          | "Log it"
   correction    | "/"          | "Save"
   send_back     | "/"          | "Return to sender"
+  refusal | "/" | "Return as refused"
   saved_view    | "/shelves"   | "Save"
   house_address | "/settings"  | "Save"
   restore       | "/settings"  | "Restore"
@@ -72,6 +73,7 @@ fn fill_in(tab: BrowserTab, form: Form) {
       tab.click(css("#unsorted b", text: "Northlight"))
       tab.click(css(".candidate b", text: "Northlight Films"))
     }
+    :refusal => tab.click(css("#today b", text: "Peggy Doyle"))
     :saved_view => {
       tab.click("Save this view")
       tab.type("Name", "Mine")

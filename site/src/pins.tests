@@ -10,12 +10,12 @@ test "an item's dialog doesn't return the next item to get its number" {
   form.click(css("#today b", text: "Canal Bikes"))
   other.click("Undo")
   log_item(other, "DataHawk")
-  press_if_offered(form, "Return to sender")
+  press_if_offered(form, "Return as refused")
   expect other.texts(css("#today .badge"))[0] == "Held"
   expect form.is_visible("This item is no longer in the register.")
 }
 
-type Newcomer = person | company | item
+type Newcomer = person | company | item | stray
 
 // Each way in which a form can hold on to someone or something that has only just been added.
 table Hold | newcomer: Newcomer | screen: Str   | button: Str {
@@ -25,12 +25,14 @@ table Hold | newcomer: Newcomer | screen: Str   | button: Str {
   chosen   | :person            | "/"           | "Log it"
   assigned | :person            | "/"           | "Save"
   employer | :company           | "/members/3"  | "Save"
-  record   | :item              | "/"           | "Return to sender"
+  record   | :item              | "/"           | "Return as refused"
+  unsorted | :stray             | "/"           | "Return to sender"
   ticked   | :item              | "/members/15" | "Hand over 2 items"
 }
 
 fn add(tab: BrowserTab, newcomer: Newcomer, name: Str) {
   if newcomer == :item { return log_item(tab, "Canal Bikes") }
+  if newcomer == :stray { return log_item(tab, "The Occupier") }
   tab.click("Members")
   tab.click("Add someone")
   tab.type("Name", name)
@@ -65,6 +67,7 @@ fn take_hold(tab: BrowserTab, hold: Hold) {
       tab.type("Company", "Nina Cole")
     }
     :record => tab.click(css("#today b", text: "Canal Bikes"))
+    :unsorted => tab.click(css("#today b", text: "The Occupier"))
   }
 }
 

@@ -7,6 +7,7 @@ import ./rules/handling { Handling }
 import ./rules/items { Item, ItemId }
 import ./rules/plans { Kind, Plan, forwards }
 import ./rules/register { Register }
+import ./rules/warnings { counting_warning, returnable_from }
 
 // Tells two people of one name apart.
 pub fn affiliation(known: Directory, id: ContactId, today: Date) -> Text {
@@ -43,6 +44,22 @@ pub fn reason(known: Directory, id: ContactId, kind: Kind, handling: Handling) -
   }
 }
 
+// What an item is waiting for, if it may not be returned yet.
+pub fn wait(known: Directory, owner: ContactId, item: Item, handling: Handling, today: Date) -> Text {
+  :hold(until, _) = handling else return "It's waiting to be forwarded."
+  if today <= until {
+    return "It's waiting to be collected until {locale.date(until)}, and then needs a final warning."
+  }
+
+  warned = counting_warning(item, until) else {
+    return "It's overdue, and is waiting for its final warning to be sent."
+  }
+
+  first = returnable_from(known, owner, warned)
+  "It's waiting for the warning of {locale.date(warned)} to run out, and may be returned from "
+    + "{locale.date(first)}."
+}
+
 pub fn whereabouts(book: Register, id: ItemId) -> Text {
   owner = book.items[id].recipient else return "No. {id + 1} is in the unsorted tray."
   shelf = book.directory.membership(owner).shelf
@@ -66,6 +83,10 @@ pub fn history(book: Register, item: Item) -> List<Text> {
     :waiting => return lines
     :collected(by, day) => "Collected by {book.directory.name(by)} on {locale.date(day)}."
     :returned(day) => "Returned to its sender on {locale.date(day)}."
+    :refused(day) => {
+      owner = item.recipient else panic("only a recipient can refuse an item")
+      "Refused by {book.directory.name(owner)}, and returned to its sender on {locale.date(day)}."
+    }
     :forwarded(number) => {
       sent = book.sent[number]
       "Sent in bundle {number + 1} on {locale.date(sent.day)}, to {sent.bundle.address}."

@@ -34,6 +34,15 @@ fn send_back(id: ItemId) {
   if store.send_back([id]) { close() }
 }
 
+fn record_refusal(id: ItemId, by: ContactId) {
+  is_saved = store.change((edit book, day) => {
+    book.record_refusal(id, by, day)
+    "Returned No. {id + 1}, which {book.directory.name(by)} refused."
+  })
+
+  if is_saved { close() }
+}
+
 pub view ItemDialog() {
   if @opened is some((id, pinned)) {
     found = if pinned.id() is none { none } else { store.book.items.get(id) }
@@ -59,7 +68,9 @@ view Correction(id: ItemId, item: Item) {
   var picked: Pin? = pin_contact(item.recipient)
   live chosen: ContactId? = @picked?.id()
   live ranked = shortlist(item.label)
+  live may_return = store.book.may_send_back(id, store.today)
 
+  if not @may_return { <Waiting id={id} item={item}/> }
   <Ranking
     ranked={@ranked}
     selected={@chosen}
@@ -68,10 +79,24 @@ view Correction(id: ItemId, item: Item) {
   />
   <Verdict recipient={@chosen} kind={item.kind} received={item.received}/>
   <footer>
-    <button class="ghost apart" on.click={send_back(id)}>"Return to sender"</button>
+    if @may_return {
+      <button class="ghost apart" on.click={send_back(id)}>"Return to sender"</button>
+    } else if item.recipient is some(owner) {
+      <button class="ghost apart" on.click={record_refusal(id, owner)}>"Return as refused"</button>
+    }
     <button on.click={close()}>"Cancel"</button>
     <button class="primary" disabled={@chosen == item.recipient} on.click={assign(id, @chosen)}>
       "Save"
     </button>
   </footer>
+}
+
+view Waiting(id: ItemId, item: Item) {
+  owner = item.recipient else return
+  handling = store.book.handling(id, store.today) else return
+
+  <p id="wait">
+    "{wording.wait(store.directory, owner, item, handling, store.today)} "
+    "For now, it can go back only if {store.directory.name(owner)} refuses it."
+  </p>
 }

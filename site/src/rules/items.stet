@@ -11,6 +11,7 @@ pub type Fate =
   | collected(by: ContactId, day: Date)
   | forwarded(bundle: BundleId)
   | returned(day: Date)
+  | refused(day: Date)  // Its recipient wouldn't take it, so it was returned.
 
 // A message that was sent about an item. The name and the address are as they were that day.
 pub data Notice { day: Date, recipient: ContactId, name: Text, email: Text?, is_warning: Bool }

@@ -12,6 +12,7 @@ import ./matching { automatic_match, is_clear_match, is_sole_best_fit }
 import ./messages { Message, is_recorded, lines_for, news_of, record }
 import ./plans { Kind, forwards }
 import ./refusals { Refusal }
+import ./warnings { is_free_to_go, may_return }
 
 // An item's id is its position, and so is a bundle's.
 pub type Register {
@@ -36,6 +37,9 @@ pub type Register {
         and by < @directory.contacts.size
         and @directory.contacts[by].is_person()
     }
+  }
+  claim every item in @items {
+    if item.fate is :refused(_) { item.recipient is not none }
   }
   // A forwarded item is listed exactly once by its bundle, which went to its own recipient.
   // allow(slow-guard): the inner loop is only over one bundle.
@@ -107,6 +111,21 @@ pub type Register {
     every id, item in @items {
       had_left = id < old @items.size and not (old @items)[id].is_waiting()
       had_left or is_properly_released(old @directory, item)
+    }
+  }
+  // Someone's mail goes back only if it's marked for return, if it's overdue a week after a warning
+  // that counts, or if they refused it.
+  claim every pub method {
+    every id, item in @items {
+      if item.fate is :returned(day) {
+        (old @items).get(id) is some(was)
+          and (was == item or is_free_to_go(old @directory, was, day))
+      }
+    }
+  }
+  claim every pub method except [record_refusal] {
+    every id, item in @items {
+      if item.fate is :refused(_) { (old @items).get(id) == item }
     }
   }
   // A label that fits two members equally is never assigned automatically. Only `assign` may mark a
@@ -344,20 +363,45 @@ pub fn Register.message_for(self, owner: ContactId, day: Date) -> Message? {
 // The message is checked again here, since it may have been written yesterday, or in another tab.
 pub fn Register.mark_sent(edit self, message: Message, day: Date) {
   claim succeeds == ((old self).message_for(message.recipient, day) == message)
-  claim if fails { identical(self, old self) } else { is_recorded(old @items, @items, message, day) }
+  claim if fails {
+    identical(self, old self)
+  } else {
+    is_recorded(old @items, @items, message, day)
+  }
 
   if @message_for(message.recipient, day) != message { fail Refusal.out_of_date }
   record(edit @items, message, day)
 }
 
-// Anything that's still here may be returned, since it's the manager who gives up on overdue mail.
+pub fn Register.may_send_back(self, id: ItemId, day: Date) -> Bool {
+  claim result
+    == (@items.get(id) is some(item)
+      and item.fate is :waiting
+      and is_free_to_go(@directory, item, day))
+
+  @is_waiting(id) and may_return(@directory, @items[id], day)
+}
+
+// Returns all of the items, or none.
 pub fn Register.send_back(edit self, ids: [ItemId], day: Date) {
-  claim succeeds == (every id in ids { (old self).is_waiting(id) })
+  claim succeeds == (every id in ids { (old self).may_send_back(id, day) })
   claim if fails { identical(self, old self) }
   claim if succeeds { is_settled(old @items, @items, ids, :returned(day)) }
 
   if not ids.all(id => @is_waiting(id)) { fail Refusal.already_gone }
+  if not ids.all(id => @may_send_back(id, day)) { fail Refusal.not_returnable }
   settle(edit @items, ids, :returned(day))
+}
+
+// Returns an item because its recipient refused it. Nobody else's refusal will do.
+pub fn Register.record_refusal(edit self, id: ItemId, by: ContactId, day: Date) {
+  claim succeeds == ((old self).is_waiting(id) and (old @items)[id].recipient == by)
+  claim if fails { identical(self, old self) }
+  claim if succeeds { is_settled(old @items, @items, [id], :refused(day)) }
+
+  if not @is_waiting(id) { fail Refusal.already_gone }
+  if @items[id].recipient != by { fail Refusal.out_of_date }
+  settle(edit @items, [id], :refused(day))
 }
 
 // The claims' own account of `belongs_in`, so that one slip can't change both.

@@ -31,10 +31,12 @@ test "one item that isn't theirs stops the whole handover" {
 test "an item leaves only once" {
   var book = morning_post()
   book.hand_over([2], sam, day(5))
-  book.send_back([0], day(5))
+  book.record_refusal(0, priya, day(5))
+  book.send_back([3], day(5))
   expect book.items.map(item => item.fate)
-    == [:returned(day(5)), :waiting, :collected(sam, day(5)), :waiting]
-  gone: ItemId = each(0, 2)
+    == [:refused(day(5)), :waiting, :collected(sam, day(5)), :returned(day(5))]
+  gone: ItemId = each(0, 2, 3)
+  expect book.record_refusal(gone, priya, day(5)) fails Refusal.already_gone
   expect book.hand_over([gone], priya, day(5)) fails Refusal.already_gone
   expect book.send_back([gone], day(5)) fails Refusal.already_gone
   expect book.assign(gone, dana) fails Refusal.already_gone
@@ -160,4 +162,9 @@ test "a saved register can't be read if an item was collected without being anyo
 
 test "a saved register can't be read if an item was collected by a company" {
   expect not is_readable_with(`"collected":[2`, `"collected":[0`)
+}
+
+test "a saved register can't be read if an item was refused without being anyone's" {
+  expect is_readable_with(`"fate":"waiting"`, `"fate":{"returned":"2027-03-09"}`)
+  expect not is_readable_with(`"fate":"waiting"`, `"fate":{"refused":"2027-03-09"}`)
 }

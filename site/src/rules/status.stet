@@ -32,7 +32,7 @@ pub fn status_of(book: Register, id: ItemId, day: Date) -> Status {
   claim (result == :to_return) == (handling is some(:send_back(_)))
   claim (result == :collected) == (item.fate is :collected(_, _))
   claim (result == :forwarded) == (item.fate is :forwarded(_))
-  claim (result == :returned) == (item.fate is :returned(_))
+  claim (result == :returned) == (item.fate is :returned(_) | :refused(_))
 
   // The manager may give up on overdue mail, so it's never mail that the desk promised to keep.
   claim if result == :overdue {
@@ -42,7 +42,7 @@ pub fn status_of(book: Register, id: ItemId, day: Date) -> Status {
   match book.items[id].fate {
     :collected(_, _) => :collected
     :forwarded(_) => :forwarded
-    :returned(_) => :returned
+    :returned(_) | :refused(_) => :returned
     :waiting => match (book.handling(id, day) else return :unsorted) {
       :forward(_) => :to_forward
       :send_back(_) => :to_return

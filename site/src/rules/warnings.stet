@@ -1,11 +1,14 @@
 // Which final warning counts, and when the item that it's about may go back.
 import time { Date }
 import ./contacts { ContactId }
+import ./dated { days_between }
 import ./directory { Directory }
-import ./handling { accepted_until, end_of_calendar, is_past_grace }
+import ./handling {
+  accepted_until, decide, end_of_calendar, instruction_on, is_past_grace, may_stay,
+}
 import ./items { Item }
 
-pub const days_of_notice = 7
+const days_of_notice = 7
 
 // Whether the notice `at` is the item's latest warning, and went to its present recipient.
 pub spec fn is_their_latest_warning(item: Item, at: Int) -> Bool {
@@ -40,4 +43,37 @@ pub fn returnable_from(known: Directory, owner: ContactId, warned_on: Date) -> D
   after_notice = warned_on.plus_days(days_of_notice) else end_of_calendar
   after_grace = accepted_until(known, owner)?.plus_days(1) else return after_notice
   if after_grace < after_notice { after_grace } else { after_notice }
+}
+
+// The claims' own account of `may_return`, so that one slip can't change both.
+pub spec fn is_free_to_go(known: Directory, item: Item, day: Date) -> Bool {
+  owner = item.recipient else return true
+  if not known.is_recipient(owner) { return false }
+  if is_past_grace(known, owner, day) or instruction_on(known, owner, day) == :send_back {
+    return true
+  }
+
+  is_overdue = decide(known, owner, item.kind, item.received, day) is :hold(_, _)
+    and not may_stay(known, owner, item.received, day, day)
+
+  is_overdue and any at, notice in item.notices {
+    is_their_latest_warning(item, at)
+      and not may_stay(known, owner, item.received, day, notice.day)
+      and day.day_number() - notice.day.day_number() >= 7
+  }
+}
+
+// Whether an item that's waiting may go back without its recipient having refused it.
+pub fn may_return(known: Directory, item: Item, day: Date) -> Bool {
+  proved require if item.recipient is some(owner) { known.is_recipient(owner) }
+  claim result == is_free_to_go(known, item, day)
+
+  owner = item.recipient else return true
+  match decide(known, owner, item.kind, item.received, day) {
+    :send_back(_) => true
+    :forward(_) => false
+    :hold(until, _) => {
+      counting_warning(item, until) is some(warned) and days_between(warned, day) >= days_of_notice
+    }
+  }
 }

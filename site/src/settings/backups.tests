@@ -35,7 +35,7 @@ test "the question names the mail that a restore would bring back" {
   expect download_backup(tab) == before
 }
 
-type Outcome = waiting | collected | forwarded | returned
+type Outcome = waiting | collected | forwarded | returned | refused
 
 data Piece {
   outcome: Outcome,
@@ -46,7 +46,7 @@ data Piece {
 
 fn backup_of(pieces: [Piece]) -> Text {
   var people = everyone()
-  people[fernwood].instructions = [during(1, none, :forward)]
+  people[fernwood].instructions = [during(1, none, :forward), during(10, none, :send_back)]
   people[fernwood].addresses = [during(1, none, "9 Mill Lane")]
   var book = register_of(people)
   for piece in pieces {
@@ -56,7 +56,8 @@ fn backup_of(pieces: [Piece]) -> Text {
       :waiting => {}
       :collected => book.hand_over([id], priya, day(2))
       :forwarded => _ = book.send_bundle(bundle, day(2))
-      :returned => book.send_back([id], day(2))
+      :returned => book.send_back([id], day(10))
+      :refused => book.record_refusal(id, fernwood, day(2))
     }
   }
 
@@ -91,9 +92,9 @@ test "an item counts only if it has left, and waits in the backup with the same 
     }
   }
 
-  expect numbers == [17, 18, 33, 34, 49, 50]
+  expect numbers == [21, 22, 41, 42, 61, 62, 81, 82]
   expect warning(now, backed_up)
-    == "6 items that have left would be waiting again, Nos. 17, 18, 33, 34, 49 and 50."
+    == "8 items that have left would be waiting again, Nos. 21, 22, 41, 42, 61, 62, 81 and 82."
 }
 
 test "the question counts them all, and gives the numbers of the first ten" {

@@ -1,4 +1,5 @@
-import test_tabs { css, open_tab }
+import test_tabs { css, open_tab, wait }
+import ../steps { mark_as_sent }
 
 with test_tabs
 
@@ -26,7 +27,11 @@ test "a click on a pigeonhole lists what's in it, even if that's nothing" {
 }
 
 test "an overdue item that's returned moves into the history" {
-  tab = open_tab("/shelves?search=moth")
+  tab = open_tab("/")
+  mark_as_sent(tab, "Dana Whitfield")
+  wait(7 * 24h)
+  tab.visit("/shelves?search=moth")
+  expect tab.texts(css("tbody .badge")) == ["Overdue"]
   tab.click(css("tbody button"))
   tab.click("Return to sender")
   expect tab.count(css("tbody b")) == 0
@@ -36,7 +41,8 @@ test "an overdue item that's returned moves into the history" {
   expect tab.texts(css(".history li")) == [
     "Received on Feb 3, 2027.",
     "Matched automatically to Dana Whitfield.",
-    "Returned to its sender on Mar 1, 2027.",
+    "Final warning sent to Dana Whitfield at dana.whitfield@example.com on Mar 1, 2027.",
+    "Returned to its sender on Mar 8, 2027.",
   ]
 }
 
