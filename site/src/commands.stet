@@ -6,7 +6,16 @@ import ./rules/contacts { ContactId }
 import ./store
 import ./wording
 
-type Target = desk | shelves | overdue | messages | outgoing | members | pickup | palette | contact(ContactId)
+type Target =
+  | desk
+  | shelves
+  | overdue
+  | messages
+  | outgoing
+  | members
+  | pickup
+  | palette
+  | contact(ContactId)
 
 const with_keys: List<Command<Target>> = [
   Command { id: :desk, label: "Log an item", keys: "n" },

@@ -39,7 +39,7 @@ table Form      | screen: Str  | button: Str {
   label         | "/"          | "Log it"
   correction    | "/"          | "Save"
   send_back     | "/"          | "Return to sender"
-  refusal | "/" | "Return as refused"
+  refusal       | "/"          | "Return as refused"
   saved_view    | "/shelves"   | "Save"
   house_address | "/settings"  | "Save"
   restore       | "/settings"  | "Restore"

@@ -44,16 +44,34 @@ pub fn reason(known: Directory, id: ContactId, kind: Kind, handling: Handling) -
   }
 }
 
+pub fn reason_to_return(
+  known: Directory,
+  owner: ContactId,
+  item: Item,
+  handling: Handling,
+) -> Text {
+  if handling is :hold(until, _) and counting_warning(item, until) is some(warned) {
+    return "It's overdue, and a final warning was sent on {locale.date(warned)}."
+  }
+
+  reason(known, owner, item.kind, handling)
+}
+
 // What an item is waiting for, if it may not be returned yet.
-pub fn wait(known: Directory, owner: ContactId, item: Item, handling: Handling, today: Date) -> Text {
+pub fn wait(
+  known: Directory,
+  owner: ContactId,
+  item: Item,
+  handling: Handling,
+  today: Date,
+) -> Text {
   :hold(until, _) = handling else return "It's waiting to be forwarded."
   if today <= until {
     return "It's waiting to be collected until {locale.date(until)}, and then needs a final warning."
   }
 
-  warned = counting_warning(item, until) else {
-    return "It's overdue, and is waiting for its final warning to be sent."
-  }
+  warned = counting_warning(item, until)
+    else return "It's overdue, and is waiting for its final warning to be sent."
 
   first = returnable_from(known, owner, warned)
   "It's waiting for the warning of {locale.date(warned)} to run out, and may be returned from "

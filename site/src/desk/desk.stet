@@ -1,7 +1,7 @@
 // The front desk, where mail is logged.
 import locale
 import ../layout { Layout }
-import ../rules/status { with_status }
+import ../rules/status { due_back, with_status }
 import ../store
 import ./intake { Intake }
 import ./tray { Tray }
@@ -35,14 +35,16 @@ view Totals() {
   live overdue = with_status(store.book, :overdue, store.today).size
   live messages = store.book.to_be_told(store.today).size
   live to_forward = with_status(store.book, :to_forward, store.today).size
-  live to_return = with_status(store.book, :to_return, store.today).size
+  live to_return = due_back(store.book, store.today).size
 
   <div class="totals">
     <a href="/shelves"><b>"{@waiting}"</b>" waiting"</a>
     <a href="/shelves?filter=status:overdue&sort=shelf">
       <b class.danger={@overdue > 0}>"{@overdue}"</b>" overdue"
     </a>
-    <a href="/messages"><b>"{@messages}"</b>if @messages == 1 { " message" } else { " messages" }</a>
+    <a href="/messages">
+      <b>"{@messages}"</b>if @messages == 1 { " message" } else { " messages" }
+    </a>
     <a href="/outgoing"><b>"{@to_forward}"</b>" to forward"</a>
     <a href="/outgoing"><b>"{@to_return}"</b>" to return"</a>
   </div>

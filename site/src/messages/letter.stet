@@ -16,8 +16,10 @@ pub fn body(message: Message) -> Text {
   new = message.lines.filter(line => not line.is_warning())
   var paragraphs: List<Text> = ["Hello {message.name},"]
   if not overdue.is_empty() {
-    paragraphs.push("This mail is still waiting for you, and we can't keep it much longer. "
-      + "This is a final warning before it goes back:")
+    paragraphs.push(
+      "This mail is still waiting for you, and we can't keep it much longer. "
+        + "This is a final warning before it goes back:"
+    )
     paragraphs.push(overdue.map(line => bullet(line)).join("\n"))
   }
 

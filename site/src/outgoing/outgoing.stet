@@ -3,7 +3,7 @@ import ../desk/item_dialog
 import ../layout { Layout }
 import ../parts { ItemLine }
 import ../rules/items { Bundle, ItemId }
-import ../rules/status { stuck, with_status }
+import ../rules/status { due_back, stuck }
 import ../store
 import ../wording
 import ./sent { AddressLabel, SentBundles }
@@ -23,16 +23,16 @@ action send(bundle: Bundle) {
   await sleep(double_click_time)
 }
 
-action send_back(id: ItemId) {
+action send_back(ids: List<ItemId>) {
   skip if running
 
-  store.send_back([id])
+  store.send_back(ids)
   await sleep(double_click_time)
 }
 
 pub view Outgoing() at "/outgoing" in Layout {
   live bundles = store.book.bundles_due(store.today)
-  live returns = with_status(store.book, :to_return, store.today)
+  live returns = due_back(store.book, store.today)
   live held_back = stuck(store.book, store.today)
 
   <title>"Outgoing · Mailroom"</title>
@@ -47,17 +47,7 @@ pub view Outgoing() at "/outgoing" in Layout {
     for bundle in @bundles key bundle.recipient { <BundleCard bundle={bundle}/> }
   </div>
   <div class="columns">
-    <section id="returns" class="paper">
-      <h2>"To return"</h2>
-      if @returns.is_empty() { <p class="muted">"Nothing has to go back."</p> }
-      for id in @returns {
-        <Explained id={id}>
-          <button class="small" aria-label="Return No. {id + 1}" on.click={send_back(id)}>
-            "Return"
-          </button>
-        </Explained>
-      }
-    </section>
+    <Returns shown={@returns}/>
     <section id="stuck" class="paper">
       <h2>"Can't be forwarded"</h2>
       if @held_back.is_empty() { <p class="muted">"Nothing is held back."</p> }
@@ -71,6 +61,26 @@ pub view Outgoing() at "/outgoing" in Layout {
     </section>
   </div>
   <SentBundles/>
+}
+
+// A view's parameter holds what was last drawn, so Return all takes nothing that wasn't shown.
+view Returns(shown: List<ItemId>) {
+  <section id="returns" class="paper">
+    <header>
+      <h2>"To return"</h2>
+      if not shown.is_empty() {
+        <button class="small" on.click={send_back(shown)}>"Return all"</button>
+      }
+    </header>
+    if shown.is_empty() { <p class="muted">"Nothing has to go back."</p> }
+    for id in shown {
+      <Explained id={id} is_going_back={true}>
+        <button class="small" aria-label="Return No. {id + 1}" on.click={send_back([id])}>
+          "Return"
+        </button>
+      </Explained>
+    }
+  </section>
 }
 
 view BundleCard(bundle: Bundle) {
@@ -90,14 +100,19 @@ view BundleCard(bundle: Bundle) {
   </article>
 }
 
-view Explained(id: ItemId, children: view()) {
+view Explained(id: ItemId, is_going_back: Bool = false, children: view()) {
   handling = store.book.handling(id, store.today) else return
   item = store.book.items[id]
   owner = item.recipient else return
+  reason = if is_going_back {
+    wording.reason_to_return(store.directory, owner, item, handling)
+  } else {
+    wording.reason(store.directory, owner, item.kind, handling)
+  }
 
   <div class="explained">
     <ItemLine id={id}/>
     children()
-    <p class="reason">{wording.reason(store.directory, owner, item.kind, handling)}</p>
+    <p class="reason">{reason}</p>
   </div>
 }

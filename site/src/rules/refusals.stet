@@ -5,7 +5,7 @@ pub table Refusal | message: Str {
   contact_changed | "Their details have changed in the meantime, so start again."
   already_gone    | "Some of that mail has already left the desk."
   not_theirs      | "That person may not collect all of this mail today."
-  not_returnable | "Some of that mail may not be returned yet, so none of it was."
+  not_returnable  | "Some of that mail may not be returned yet, so none of it was."
   bundle_changed  | "That bundle's address or instruction has changed. Check it again."
   message_changed | "That message has changed since you last opened or copied it, so do that again."
   replaced        | "The register was replaced in another tab, so nothing was saved."

@@ -5,6 +5,7 @@ import ./dated { days_between }
 import ./handling { may_stay }
 import ./items { ItemId }
 import ./register { Register }
+import ./warnings { is_free_to_go }
 
 const warning_days = 3
 
@@ -55,6 +56,18 @@ pub fn status_of(book: Register, id: ItemId, day: Date) -> Status {
 
 pub fn with_status(book: Register, wanted: Status, day: Date) -> List<ItemId> {
   book.item_ids().filter(id => status_of(book, id, day) == wanted)
+}
+
+// The list of what's to be returned. Unsorted mail may go back too, but waits for the manager.
+pub fn due_back(book: Register, day: Date) -> List<ItemId> {
+  claim every id, item in book.items {
+    is_someones = item.fate is :waiting and item.recipient is not none
+    result.has(id) == (is_someones and is_free_to_go(book.directory, item, day))
+  }
+
+  claim every id in result { book.may_send_back(id, day) }
+
+  book.item_ids().filter(id => book.may_send_back(id, day) and book.items[id].recipient is not none)
 }
 
 // The items that are held although there's an instruction to forward them.

@@ -1,0 +1,121 @@
+// The list of mail to return, as warnings run out.
+import test_tabs { BrowserTab, css, open_tab, wait }
+import ../steps { correct_recipient, edit_details, mark_as_sent, told }
+
+with test_tabs
+
+const dana = "Dana Whitfield"
+const danas_page = "/members/13"
+
+fn with_dana_warned() -> BrowserTab {
+  tab = open_tab("/")
+  mark_as_sent(tab, dana)
+  tab
+}
+
+// The numbers on the list, which the Desk's count has to agree with.
+fn to_return(tab: BrowserTab) -> Text {
+  tab.click("Desk")
+  count = tab.texts(css(".totals a"))[4]
+  tab.click("Outgoing")
+  numbers = tab.texts(css("#returns small")).map(line => Text(line.split(' ').list()[1]))
+  expect count == "{numbers.size} to return"
+  numbers.join(" ")
+}
+
+fn hold_danas_mail(tab: BrowserTab, first: Str, last: Str) {
+  tab.visit(danas_page)
+  tab.click("Add instruction")
+  tab.type("First day", first)
+  tab.type("Last day, if it ends", last)
+  tab.click("Save")
+}
+
+test "warned mail joins the list on the seventh day, and Return all has one Undo" {
+  set_time_limit(2m)
+  tab = with_dana_warned()
+  wait(6 * 24h)
+  expect to_return(tab) == "16"
+  wait(24h)
+  expect to_return(tab) == "6 7 16"
+  warned = "It's overdue, and a final warning was sent on Mar 1, 2027."
+  expect tab.texts(css("#returns .reason")) == [warned, warned, "They left more than 90 days ago."]
+  tab.click("Return all")
+  expect tab.is_visible("Returned 3 items.") and not tab.is_visible("Return all")
+  expect to_return(tab) == "" and tab.is_visible("Nothing has to go back.")
+  tab.click("Undo")
+  expect to_return(tab) == "6 7 16"
+
+  tab.visit(danas_page)
+  expect tab.texts(css("#waiting .badge")) == ["Overdue", "Overdue"]
+  tab.click("Start a pickup")
+  tab.click("Hand over 2 items")
+  expect to_return(tab) == "16"
+}
+
+test "a hold that reaches the warning's day calls for a fresh warning, and a fresh week" {
+  set_time_limit(2m)
+  tab = with_dana_warned()
+  hold_danas_mail(tab, "2027-03-02", "2027-03-10")
+  wait(7 * 24h)
+  expect to_return(tab) == "16" and told(tab, dana) == []
+  wait(3 * 24h)
+  expect told(tab, dana) == [
+    "No. 6, a parcel from Brass Fittings Direct (may be returned from March 18, 2027)",
+    "No. 7, a letter from HMRC (may be returned from March 18, 2027)",
+  ]
+  mark_as_sent(tab, dana)
+  wait(6 * 24h)
+  expect to_return(tab) == "16"
+  wait(24h)
+  expect to_return(tab) == "6 7 16"
+}
+
+test "an item whose recipient was corrected doesn't go back on the first one's warning" {
+  set_time_limit(2m)
+  tab = with_dana_warned()
+  correct_recipient(tab, 7, "owen")
+  expect told(tab, "Owen Pryce") == [
+    "No. 7, a letter from HMRC (may be returned from March 8, 2027)",
+    "No. 8, a packet from Spoke & Chain (held until March 3, 2027)",
+  ]
+  wait(7 * 24h)
+  expect to_return(tab) == "6 16"
+}
+
+test "mail goes back when the grace ends, as its warning says, whether or not that was sent" {
+  set_time_limit(2m)
+  tab = open_tab("/")
+  edit_details(tab, danas_page, "Last day, if they're leaving", "2027-02-18")
+  expect told(tab, dana) == [
+    "No. 6, a parcel from Brass Fittings Direct (may be returned from March 5, 2027)",
+    "No. 7, a letter from HMRC (may be returned from March 5, 2027)",
+  ]
+  if each(true, false) { mark_as_sent(tab, dana) }
+  wait(3 * 24h)
+  expect to_return(tab) == "16"
+  wait(24h)
+  expect to_return(tab) == "6 7 16" and told(tab, dana) == []
+}
+
+test "Return all leaves what joined the list unseen" {
+  set_time_limit(2m)
+  (tab, elsewhere) = (open_tab("/outgoing"), open_tab("/", browser: "elsewhere"))
+  edit_details(elsewhere, danas_page, "Last day, if they're leaving", "2027-01-01")
+  tab.store(:unsent, "mailroom", elsewhere.stored(:unsent, "mailroom"), is_heard: false)
+  tab.click("Return all")
+  expect tab.is_visible("Returned 1 item.") and to_return(tab) == "6 7"
+}
+
+test "Return all returns nothing if some of the list has been put on hold unseen" {
+  set_time_limit(2m)
+  (tab, elsewhere) = (with_dana_warned(), open_tab("/", browser: "elsewhere"))
+  wait(7 * 24h)
+  expect to_return(tab) == "6 7 16"
+  elsewhere.store(:unsent, "mailroom", tab.stored(:unsent, "mailroom"))
+  hold_danas_mail(elsewhere, "2027-03-08", "2027-03-20")
+  tab.store(:unsent, "mailroom", elsewhere.stored(:unsent, "mailroom"), is_heard: false)
+  tab.click("Return all")
+  expect tab.is_visible("Some of that mail may not be returned yet, so none of it was.")
+  expect to_return(tab) == "16"
+}
