@@ -1,4 +1,7 @@
+import json
 import test_tabs { css, open_tab, wait }
+import ../rules/contacts { Contact, Membership }
+import ../rules/fixtures { register_of }
 import ../steps { mark_as_sent }
 
 with test_tabs
@@ -52,4 +55,26 @@ test "a forwarded item's record names its bundle and where it went" {
   expect tab.is_visible(
     "Sent in bundle 1 on Feb 22, 2027, to 4 Exchange Square, Manchester M3 1BD."
   )
+}
+
+test "with 55 shelves the search is in view, and the last shelf can still be chosen" {
+  set_time_limit(2m)
+  members = List.filled_by(55, at => Contact {
+    name: "Member {at + 1}",
+    role: :individual(Membership { plan: :resident, shelf: "A{at + 1}" }),
+  })
+
+  tab = open_tab("/shelves")
+  tab.store(:unsent, "mailroom", json.encode(store.Saved { register: register_of(members) }))
+  expect tab.count(css(".pigeonhole")) == 55
+
+  // A narrow window has the screens' bar along its bottom.
+  for (width, height, bar) in [(1280, 800, 0), (1366, 640, 0), (768, 1024, 56), (360, 640, 56)] {
+    tab.resize(width, height)
+    search = tab.bounding_box("Search")
+    expect search.y + search.height <= F64(height - bar)
+  }
+
+  tab.click(css(".plate b", text: "A55"))
+  expect tab.texts(css(".pigeonhole[aria-pressed=true] b")) == ["A55"]
 }

@@ -10,6 +10,11 @@
   box-shadow: var(--lift);
 }
 
+/* A large wall scrolls, so that the search under it stays in view. */
+@media screen {
+  .wall { max-height: min(44dvh, 26rem); overflow-y: auto }
+}
+
 .pigeonhole { display: grid; grid-template-columns: minmax(0, 1fr); gap: 0.3rem; padding: 0; transition: opacity 150ms }
 .pigeonhole[aria-pressed="true"] { outline: 3px solid var(--blue-ink); outline-offset: 2px }
 .dimmed { opacity: 0.35 }
