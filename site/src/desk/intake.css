@@ -69,7 +69,7 @@
 .postage-stamp :global(svg) { width: 1.7rem; height: 1.7rem }
 
 .hints { display: grid; gap: 0.75rem }
-.hints button {
+.hints .row button {
   border: 1px dashed var(--input);
   background: var(--paper);
   font-family: var(--font-typed);
