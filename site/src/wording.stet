@@ -3,7 +3,7 @@ import locale
 import time { Date }
 import ./rules/contacts { ContactId }
 import ./rules/directory { Directory }
-import ./rules/handling { Handling }
+import ./rules/handling { Handling, accepted_until }
 import ./rules/items { Item, ItemId }
 import ./rules/plans { Kind, Plan, forwards }
 import ./rules/register { Register }
@@ -67,7 +67,9 @@ pub fn wait(
 ) -> Text {
   :hold(until, _) = handling else return "It's waiting to be forwarded."
   if today <= until {
-    return "It's waiting to be collected until {locale.date(until)}, and then needs a final warning."
+    is_last_day = accepted_until(known, owner) == until
+    next = if is_last_day { "when their grace ends" } else { "and then needs a final warning" }
+    return "It's waiting to be collected until {locale.date(until)}, {next}."
   }
 
   warned = counting_warning(item, until)

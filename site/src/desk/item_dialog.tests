@@ -1,5 +1,5 @@
 import test_tabs { BrowserTab, css, open_tab, wait }
-import ../steps { later_history, mark_as_sent, open_item, told }
+import ../steps { edit_details, later_history, mark_as_sent, open_item, told }
 
 with test_tabs
 
@@ -35,6 +35,14 @@ test "an item that has had its warning gives the day from which it may be return
   expect ways_back(tab) == ["Return as refused"]
   wait(24h)
   expect ways_back(tab) == ["Return to sender"] and tab.count(css("#wait")) == 0
+}
+
+test "an item that's held until the grace ends isn't said to need a warning" {
+  set_time_limit(2m)
+  tab = open_tab("/")
+  edit_details(tab, "/members/15", "Last day, if they're leaving", "2027-02-16")
+  tab.click(css("#waiting b", text: "Canal Bikes"))
+  expect tab.has_text(css("#wait"), "collected until Mar 2, 2027, when their grace ends.")
 }
 
 test "a refused item is returned, says so in its history, and leaves its message" {
