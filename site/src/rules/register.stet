@@ -317,16 +317,26 @@ pub fn Register.hand_over(edit self, ids: [ItemId], collector: ContactId, day: D
   settle(edit @items, ids, :collected(collector, day))
 }
 
+// Whether there's something to tell them of any of the first `count` items.
+spec fn Register.has_news_for(self, owner: Int, day: Date, count: Int) -> Bool {
+  any id, item in @items {
+    id < count and item.recipient == owner and news_of(@directory, item, day) is not none
+  }
+}
+
 // Those who have a message to be sent, in the directory's order.
 pub fn Register.to_be_told(self, day: Date) -> List<ContactId> {
   claim every owner in 0..@directory.contacts.size {
-    result.has(owner) == (@message_for(owner, day) is not none)
+    result.has(owner) == @has_news_for(owner, day, @items.size)
   }
 
   claim every at in 1..result.size { result[at - 1] < result[at] }
 
   var has_news = List.filled(@directory.contacts.size, false)
-  for item in @items {
+  for id, item in @items {
+    invariant has_news.size == @directory.contacts.size
+    invariant every owner, is_found in has_news { is_found == @has_news_for(owner, day, id) }
+
     if item.recipient is some(owner) and news_of(@directory, item, day) is not none {
       has_news[owner] = true
     }
@@ -337,7 +347,7 @@ pub fn Register.to_be_told(self, day: Date) -> List<ContactId> {
 
 // Returns none if they have nothing to be told.
 pub fn Register.message_for(self, owner: ContactId, day: Date) -> Message? {
-  claim (result is none) == lines_for(@directory, @items, owner, day).is_empty()
+  claim (result is not none) == @has_news_for(owner, day, @items.size)
   claim if result is some(message) { message.lines == lines_for(@directory, @items, owner, day) }
 
   // Nobody learns of another's mail, whether that's their employer, their staff or their collector.

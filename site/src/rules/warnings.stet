@@ -77,3 +77,28 @@ pub fn may_return(known: Directory, item: Item, day: Date) -> Bool {
     }
   }
 }
+
+// Someone who comes before the day that their warning gave finds their mail still here, unless
+// there's an instruction to return it.
+pub proof fn a_warning_keeps_its_word(known: Directory, item: Item, at: Size, day: Date) {
+  require is_their_latest_warning(item, at) and known.is_recipient(item.notices[at].recipient)
+
+  spec warning = item.notices[at]
+  claim if may_return(known, item, day) returns true {
+    returnable_from(known, warning.recipient, warning.day) <= day
+      or instruction_on(known, warning.recipient, day) == :send_back
+  }
+}
+
+// Mail that no instruction or departure sends back stays for as long as nobody is warned of it.
+pub proof fn nobody_loses_mail_unwarned(known: Directory, item: Item, owner: ContactId, day: Date) {
+  require item.recipient == owner and known.is_recipient(owner)
+  require known.last_day(owner) is none and instruction_on(known, owner, day) != :send_back
+  claim if may_return(known, item, day) returns true {
+    any notice in item.notices {
+      notice.is_warning
+        and notice.recipient == owner
+        and notice.day.day_number() + 7 <= day.day_number()
+    }
+  }
+}
