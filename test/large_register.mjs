@@ -44,3 +44,37 @@ await withBuiltPage(async (page) => {
   await page.click("Restore");
   await page.waitFor("Restored the backup.");
 });
+
+// Every item has had two messages, but for the last member's. It all has to fit, and survive a reload.
+const untold = memberCount - 1;
+const toldContacts = contacts.map((contact, id) => ({ ...contact, email: `member.${id}@example.com` }));
+const toldItems = items.map((item, id) => {
+  const recipient = id % memberCount;
+  const { name, email } = toldContacts[recipient];
+  const notice = (day, is_warning) => ({ day, recipient, name, email, is_warning });
+  const notices = recipient === untold ? [] : [notice("2020-01-01", false), notice("2020-03-01", true)];
+  return { ...item, label: name, recipient, fate: "waiting", notices };
+});
+
+await withBuiltPage(async (page) => {
+  const told = { ...register, directory: { contacts: toldContacts }, items: toldItems, sent: [] };
+  await page.visit("/settings");
+  await page.waitFor("Restore a backup");
+  await page.chooseFile(JSON.stringify({ register: told }));
+  await page.waitFor("replaces everything");
+  await page.click("Restore");
+  await page.waitFor("Restored the backup.");
+  await page.visit("/");
+  await page.waitFor("10000 overdue 1 message 0 to forward 9980 to return");
+
+  await page.click("Messages");
+  await page.waitFor(`Hello Member ${untold},`);
+  await page.click("Mark as sent");
+  await page.waitFor("There's nothing to tell anyone today.");
+  await page.click("Outgoing");
+  await page.waitFor("Return all");
+  await page.click("Return all");
+  await page.waitFor("Nothing has to go back.");
+  await page.visit("/");
+  await page.waitFor("20 waiting 20 overdue 0 messages 0 to forward 0 to return");
+});

@@ -28,6 +28,15 @@ async function mailIsNotHandedToAFormerCollector(page) {
   await page.waitFor("Hand over 2 items");
 }
 
+async function aWarningWithAnOldDateIsNotMarked(page) {
+  await page.visit("/messages");
+  await page.waitFor("may be returned from March 8");
+  await page.setDay(sixthDay);
+  await page.click("Mark as sent");
+  await page.waitFor("The register has changed in the meantime");
+  await page.waitFor("City Council (may be returned from March 13");
+}
+
 async function thePageCatchesUpWhenItGetsTheFocus(page) {
   await page.visit("/outgoing");
   await page.waitFor("Send bundle");
@@ -39,6 +48,7 @@ async function thePageCatchesUpWhenItGetsTheFocus(page) {
 for (const check of [
   aBundleIsNotSentToTheOldAddress,
   mailIsNotHandedToAFormerCollector,
+  aWarningWithAnOldDateIsNotMarked,
   thePageCatchesUpWhenItGetsTheFocus,
 ]) {
   await withBuiltPage(async (page) => {

@@ -58,6 +58,20 @@ test "a backup from before the checks were tightened is restored whole" {
   expect saved.replace(nobody_told, "").bytes == first_version_backup.trim()
 }
 
+test "a register from before messages opens with no email addresses, and nobody told" {
+  tab = open_tab("/settings")
+  if each(true, false) {
+    tab.store(:unsent, "mailroom", first_version_backup.utf8_lossy())
+  } else {
+    choose_backup(tab, first_version_backup.utf8_lossy())
+    tab.click("Restore")
+  }
+
+  tab.click("Messages")
+  expect tab.count(css(".message"), showing: "They have no email address.") == 9
+  expect tab.count(css(".message")) == 9 and tab.count(css(".alert")) == 0
+}
+
 test "a backup that's damaged, or refers to what isn't in it, is refused" {
   (good, bad) = each(
     (`"items"`, `"things"`),
