@@ -13,7 +13,7 @@ It's written in Stet, whose pages are experimental. It has been tried only in Ch
 
 - **Desk.** Type a label, with commas between its lines. The arrows pick a recipient, and Enter logs it. Write the item's number on it, and put it on the shelf that's shown.
 - **Pickup.** Choose who's at the desk to gather all that they may collect, and to see what has to stay on those shelves.
-- **Shelves.** Each pigeonhole shows its mail: red is overdue, amber is due within three days, green is held, and blue is to be forwarded or returned. A view such as *Overdue shelves* lights up the shelves to visit, and you can save your own.
+- **Shelves.** Each pigeonhole shows its mail: red is overdue, amber is due within three days, green is held, and blue is to be forwarded or returned. A view such as *Overdue shelves* lights up the shelves to visit, and you can save your own. A large wall scrolls, so that the search stays in view.
 - **Messages.** Open each one in your email program, or copy it, and then mark it as sent.
 - **Outgoing.** Send today's bundles, print their slips, and record returns, one at a time or all at once.
 - **Members.** Keep each one's names, email address, plan, dated instructions, addresses and collectors.
@@ -30,7 +30,9 @@ The latest change can be undone from its notice. Ctrl+K or ⌘K finds a person, 
 - **New mail** is an item that isn't overdue, and that no message has told them of. It gives the day that it's held until.
 - **A final warning** is for an overdue item with no warning that counts. It gives the first day on which it may be returned: seven days from today, or the day after their grace ends if that's sooner.
 - **Only an item's latest warning can count,** and only if it went to its present recipient, after the day that it's now held until. So a corrected recipient, or a hold that reaches the warning's day, calls for a fresh one.
-- **A message that has changed since it was last opened or copied can't be marked,** until it's opened or copied again. A warning usually changes overnight, since its date does.
+- **A message that has changed since it was last opened or copied can't be marked,** until it's opened or copied again. That holds across tabs and reloads. A warning usually changes overnight, since its date does. One that was never opened or copied can be marked as it's shown, as after a phone call.
+- **A warning's date doesn't allow for an instruction to return that has yet to begin,** or for a last day that's entered later. Either can send the mail back sooner.
+- **Some messages have to be copied.** An address with a character such as < can't be opened from the page, and an email program may cut a very long message short.
 - **An item's history keeps each message about it:** the day, whether it was a warning, and the recipient's name and address as they were then.
 - **From the seventh day after a warning that counts,** an overdue item joins *To return*, and is still overdue on the shelves. *Return all* returns the list that was shown, with one Undo. If any of it may no longer go back, none does.
 - **Unsorted mail, and mail that's marked for return** by an instruction or the end of the grace, goes back without a warning. Any other item can be returned only by recording that its recipient refused it. A warning never delays a pickup or a bundle.
@@ -38,26 +40,28 @@ The latest change can be undone from its notice. Ctrl+K or ⌘K finds a person, 
 
 ## The rules that it keeps
 
-These are proved for every register. The claims are in [site/src/rules](site/src/rules), starting from `register.stet`. What the first five rows forbid is claimed of all the register's methods, including any that's added later.
+These are proved for every register. The claims are in [site/src/rules](site/src/rules), starting from `register.stet`. What the first six rows forbid is claimed of all the register's methods, including any that's added later.
 
 | Proved | Only tested |
 |-|-|
 | **A label that fits two members equally is never assigned automatically.** A new item gets a recipient if, and only if, theirs is the only exact match, and scores at least 20 more than every other. Any other recipient comes from `assign`, and is marked as chosen by hand. | How a label is read and scored, and what counts as exact. So it's only tested that two members who share a name tie. That the desk calls `assign` only for the manager's choice. |
 | **Personal mail is handed only to its addressee, or to a collector that they named for that day.** A company's mail goes only to its named collectors, or to staff up to their own last day. A pickup gathers exactly what they're entitled to, and they're never refused it. A handover is all or nothing. | That a person's mail is recorded as theirs and not their company's, which depends on how its label is read. That the dialog draws what was gathered, hands over what's ticked, and names what has to stay. |
 | **Each item is in at most one bundle,** and is listed there once. A bundle has one recipient's mail, and goes to their own address that's valid on the day it's sent. It needs an instruction to forward on that day, and a plan that forwards each item. Everything due is packed, in bundles that are accepted if nothing has changed. | The outgoing screen and the packing slips. |
-| No item or contact is dropped, and no person becomes a company. An item's label, sender, kind and date stay as they were logged. The record of an item or a bundle that has left never changes. Removing an address or an instruction takes just that one off its list. | That the forms save what was entered, and that a valid contact is accepted. |
+| **Someone's mail goes back only if it's marked for return, is overdue with a warning that counts and is at least seven days old, or is recorded as refused by them.** A return of such mail, or of unsorted mail, is never turned down, and is all or nothing. The list to return has exactly the mail with a recipient that may go back unrefused. | That Outgoing draws that list, and *Return all* passes on what was drawn. That a refusal is recorded only from its button. What an item's dialog says it's waiting for. |
+| No item or contact is dropped, and no person becomes a company. An item's label, sender, kind and date stay as they were logged. The record of an item or a bundle that has left never changes, and nor does that of a message. Removing an address or an instruction takes just that one off its list. | That the forms save what was entered, and that a valid contact is accepted. |
 | After a rename, a recipient's old name is one of their past names, unless only its case or accents changed. | That a label that was an exact match for them still is, and that no name is added needlessly. |
 | Mail is held, forwarded or marked for return by the rules below: which instruction applies, when the grace ends, and how a person's or their employer's hold stretches the limit. Held mail is overdue exactly when that limit has passed. | The terms in the table of plans, which the proofs take as given. The reasons, lists and counts that are shown. |
+| **A message lists only its own recipient's mail, and has their own email address or none.** It has each item that's new to them or needs a warning, once and oldest first, with the date that the rules give. A message can be marked only if it's the one that's due that day, and is then recorded on just its items. While the directory stays as it is, only an instruction or a refusal sends their mail back before the day that its warning gave. | A message's words, its link and its copy. Which email addresses are accepted. That one which has changed since it was opened or copied is refused. |
 | Restore and Erase replace the register only after a yes. The list of mail that a backup would bring back has exactly the items that have left, and that wait in the backup with the same number, label and day of receipt. | That the question waits for its answer, and gives that list's size and its first ten numbers. That a yes is refused if the list has changed unseen. |
 
-**Checked each time a saved register or a backup is read:** every id refers to something, each forwarded item and its bundle name each other once and have the same recipient, and collected mail has a recipient and was taken by a person. If not, it's refused whole. Past matches, handovers and addresses aren't checked again, since the names, collectors and addresses may have been edited since.
+**Checked each time a saved register or a backup is read:** every id refers to something, each forwarded item and its bundle name each other once and have the same recipient, collected mail has a recipient and was taken by a person, refused mail has a recipient, and each contact's email address is well formed. If not, it's refused whole. Past matches, handovers, returns and addresses aren't checked again, since the names, collectors and addresses may have been edited since.
 
 **Where the proofs stop:**
 
 - Undo, Restore and Erase replace the whole register, so the rules about changes don't cover them. Nor would they cover new code that did the same, or a function in `register.stet` that isn't a method. `package.stet` lists the few files that may call `assign`.
 - The rules are told what day it is. Reading the date is only tested, and so are saving, sharing between tabs, forms that are left open, the warning about an unreadable register, and everything that's drawn.
 - A claim says nothing about a call that panics. The page then undoes that action.
-- The register can't tell whether the manager chose the right recipient by hand, or whether someone at the desk is who they say.
+- The register can't tell whether the manager chose the right recipient by hand, whether someone at the desk is who they say, or whether a message was really sent or an item really refused. Mail that the manager moves to the unsorted tray has no recipient, so it can go back unwarned.
 
 The scripts in [test](test) drive the built page, for what page tests can't show: the restore question's timing, a computer that wakes on a later day, and 10,000 items. They need node, and Chromium on the PATH.
 
@@ -84,7 +88,7 @@ The scripts in [test](test) drive the built page, for what page tests can't show
 | Private office | 45 days | everything | 365 days |
 | Virtual office | 21 days | everything | 30 days |
 
-The register is one value in this browser's storage, shared by its tabs. That has room for about 5 MB, and 10,000 items take about 2. The page warns if a save fails, and refuses an edit to someone's details if another tab has changed them since the form opened. If two tabs save within a few milliseconds of each other, one change may be lost.
+The register is one value in this browser's storage, shared by its tabs. That has room for about 5 MB, and 10,000 items take about 2. A message about each of them takes about 1 more. The page warns if a save fails, and refuses an edit to someone's details if another tab has changed them since the form opened. If two tabs save within a few milliseconds of each other, one change may be lost.
 
 **A form saves only to the person or item that it was opened for.** Restore, Erase and the Undo of either close every open form, in every tab, and clear a half-typed label. A tab that was asleep and missed one refuses its next change, and says why. Other changes leave a form usable. If Undo takes back a new person or item, a form lets go of them, and doesn't pass on to the next one to get their number. A tab that missed such an Undo refuses its next change too.
 
@@ -92,9 +96,10 @@ The register is one value in this browser's storage, shared by its tabs. That ha
 
 ## Stet's parts
 
-It uses the starter's look, data_table, dialog, toasts, menus, tooltips, shortcuts, combobox, uploads, avatar and icons. These might have fitted, and were left:
+It uses the starter's look, data_table and its pagination, dialog, toasts, menus, tooltips, shortcuts, combobox, uploads, avatar and icons. These might have fitted, and were left:
 
 - **combobox, for the ranking.** Its always-open list starts with the first option active, so Enter would settle a tie. The ranking is radio buttons, and the searches for a person are comboboxes.
 - **MultiSelect, for names and collectors.** Each needs a kind or dates as it's entered.
+- **data_table, for the messages.** Each is a letter to read, with no columns.
 - **tabs, for saved views.** Often no view is selected, and your own views each have a delete button.
 - **tree_view, panes and sortable.** The directory is two levels deep and needs columns, and nothing is resized or put in order by hand.
