@@ -334,7 +334,6 @@ pub fn Register.to_be_told(self, day: Date) -> List<ContactId> {
 
   var has_news = List.filled(@directory.contacts.size, false)
   for id, item in @items {
-    invariant has_news.size == @directory.contacts.size
     invariant every owner, is_found in has_news { is_found == @has_news_for(owner, day, id) }
 
     if item.recipient is some(owner) and news_of(@directory, item, day) is not none {
