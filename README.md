@@ -15,11 +15,23 @@ It's written in Stet, whose pages are experimental. It has been tried only in Ch
 - **Pickup.** Choose who's at the desk to gather all that they may collect, and to see what has to stay on those shelves.
 - **Shelves.** Each pigeonhole shows its mail: red is overdue, amber is due within three days, green is held, and blue is to be forwarded or returned. A view such as *Overdue shelves* lights up the shelves to visit, and you can save your own. A large wall scrolls, so that the search stays in view.
 - **Messages.** Open each one in your email program, or copy it, and then mark it as sent.
-- **Outgoing.** Send today's bundles, print their slips, and record returns, one at a time or all at once.
-- **Members.** Keep each one's names, email address, plan, dated instructions, addresses and collectors.
+- **Outgoing.** Send today's bundles, print their slips, and record returns, one at a time or all at once. Each bundle and each return gives its shelf.
+- **Members.** Keep each one's names, email address, plan, dated instructions, addresses and collectors, and remove their remembered labels.
 - **Settings.** Set the building's address, and download or restore a backup. Before a restore, it says which mail that has left would be waiting again.
 
 The latest change can be undone from its notice. Ctrl+K or ⌘K finds a person, and lists the other shortcuts.
+
+## Remembered labels
+
+Once you've chosen a recipient by hand, on the Desk or in an item's dialog, you can tick *Remember this label*. It starts unticked for each item, and is saved with the choice, under the same Undo. Nothing else remembers a label. If you forgot to tick it, open the item while it's still here.
+
+- **A remembered label counts as their own name does:** as an exact match that scores 100. The ranking says that it was remembered, and so does the history of an item that it matches, even after the label is moved or removed.
+- **So it doesn't settle a tie.** If it's also an exact match for someone else, or scores over 80 for them, the Desk still asks, and the notice warns of that. "Alex Chen" and "Northlight" go on asking in the sample.
+- **It's the whole label that's remembered,** with any title, "Ltd", "c/o" or building's address. Case, accents, punctuation and spacing don't count, but its words and their order do. Any punctuation but an apostrophe ends a word, so "K.Nair" is "K Nair", and "KNair" is another label. One with no letters or digits can't be remembered.
+- **A company can have a label that has a title or says "Private",** though its name alone never matches one. That mail is then the company's, and its staff may collect it.
+- **A label is remembered for one recipient at most.** Remembering it for someone else moves it, and the notice says from whom. Choosing someone else without the tick leaves it where it was.
+- **Remembering, moving or removing a label changes no other label's match,** and no other item that's already logged, even one in the unsorted tray with the same label.
+- **A recipient's page lists their labels,** and each can be removed. Backups keep them, and older registers and backups open with none.
 
 ## Messages and returns
 
@@ -34,8 +46,8 @@ The latest change can be undone from its notice. Ctrl+K or ⌘K finds a person, 
 - **A warning's date doesn't allow for an instruction to return that has yet to begin,** or for a last day that's entered later. Either can send the mail back sooner.
 - **Some messages have to be copied.** An address with a character such as < can't be opened from the page, and an email program may cut a very long message short.
 - **An item's history keeps each message about it:** the day, whether it was a warning, and the recipient's name and address as they were then.
-- **From the seventh day after a warning that counts,** an overdue item joins *To return*, and is still overdue on the shelves. *Return all* returns the list that was shown, with one Undo. If any of it may no longer go back, none does.
-- **Unsorted mail, and mail that's marked for return** by an instruction or the end of the grace, goes back without a warning. Any other item can be returned only by recording that its recipient refused it. A warning never delays a pickup or a bundle.
+- **From the seventh day after a warning that counts,** an overdue item joins *To return*, and is still overdue on the shelves and in its dialog. *Return all* returns the list that was shown, with one Undo. If any of it may no longer go back, none does.
+- **Unsorted mail, and mail that's marked for return** by an instruction or the end of the grace, goes back without a warning. That includes mail that you've moved to the unsorted tray. Any other item can be returned only by recording that its recipient refused it. A warning never delays a pickup or a bundle.
 - **Registers and backups from before messages** open with no email addresses and nobody told, so their overdue mail needs a warning too.
 
 ## The rules that it keeps
