@@ -114,5 +114,8 @@ view Explained(id: ItemId, is_going_back: Bool = false, children: view()) {
     <ItemLine id={id}/>
     children()
     <p class="reason">{reason}</p>
+    if is_going_back {
+      <p class="shelf">"From shelf {store.directory.membership(owner).shelf}"</p>
+    }
   </div>
 }

@@ -119,3 +119,12 @@ test "Return all returns nothing if some of the list has been put on hold unseen
   expect tab.is_visible("Some of that mail may not be returned yet, so none of it was.")
   expect to_return(tab) == "16"
 }
+
+test "the list gives each item's shelf, which for staff is their employer's" {
+  tab = with_dana_warned()
+  tab.click("Outgoing")
+  expect tab.texts(css("#returns .shelf")) == ["From shelf A1"]
+  wait(7 * 24h)
+  expect to_return(tab) == "6 7 16"
+  expect tab.texts(css("#returns .shelf")) == ["From shelf B1", "From shelf B1", "From shelf A1"]
+}
