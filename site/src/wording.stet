@@ -23,8 +23,9 @@ pub fn affiliation(known: Directory, id: ContactId, today: Date) -> Text {
 }
 
 // What to do with an item.
-pub fn order(handling: Handling) -> Text {
+pub fn order(handling: Handling, today: Date) -> Text {
   match handling {
+    :hold(until, _) if until < today => "Its hold ended on {locale.date(until)}"
     :hold(until, _) => "Hold until {locale.date(until)}"
     :forward(address) => "Forward to {address}"
     :send_back(_) => "Return to sender"

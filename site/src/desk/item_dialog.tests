@@ -71,3 +71,25 @@ test "choosing Decide later, without saving it, doesn't let someone's mail go ba
   tab.click("Decide later")
   expect ways_back(tab) == ["Return as refused"]
 }
+
+fn stamped(tab: BrowserTab) -> List<Text> { tab.texts(css("dialog .stamp, dialog .verdict b")) }
+
+test "an overdue item is stamped as overdue, and only a held one in green" {
+  set_time_limit(2m)
+  tab = open_tab("/")
+  open_item(tab, 7)
+  expect stamped(tab) == ["Overdue", "Shelf B1 · Its hold ended on Feb 24, 2027"]
+  expect tab.count(css("dialog .hold")) == 0
+  open_item(tab, 10)
+  expect stamped(tab) == ["Hold", "Shelf A1 · Hold until Mar 25, 2027"]
+  expect tab.count(css("dialog .hold")) == 1
+}
+
+test "the stamp changes on the day after the hold's last" {
+  tab = open_tab("/members/15")
+  tab.click(css("#waiting b", text: "Canal Bikes"))
+  wait(2 * 24h)
+  expect stamped(tab) == ["Hold", "Shelf B3 · Hold until Mar 3, 2027"]
+  wait(24h)
+  expect stamped(tab) == ["Overdue", "Shelf B3 · Its hold ended on Mar 3, 2027"]
+}

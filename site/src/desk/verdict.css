@@ -14,7 +14,7 @@
 }
 .hold { color: var(--green-ink) }
 .forward { color: var(--blue-ink) }
-.return { color: var(--red-ink) }
+.return, .overdue { color: var(--red-ink) }
 
 @media (prefers-reduced-motion: no-preference) {
   .stamp { animation: stamp-down 140ms ease-in }

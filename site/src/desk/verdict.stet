@@ -12,12 +12,13 @@ pub view Verdict(recipient: ContactId?, kind: Kind, received: Date) {
       handling = decide(store.directory, id, kind, received, store.today)
       sort = if store.directory.contacts[id].is_person() { "Personal" } else { "Company" }
       match handling {
+        :hold(until, _) if until < store.today => <span class="stamp overdue">"Overdue"</span>
         :hold(_, _) => <span class="stamp hold">"Hold"</span>
         :forward(_) => <span class="stamp forward">"Forward"</span>
         :send_back(_) => <span class="stamp return">"Return"</span>
       }
       <p>
-        <b>"Shelf {store.directory.membership(id).shelf} · {wording.order(handling)}"</b>
+        <b>"Shelf {store.directory.membership(id).shelf} · {wording.order(handling, store.today)}"</b>
         <small>"{sort} mail. {wording.reason(store.directory, id, kind, handling)}"</small>
       </p>
     } else {
