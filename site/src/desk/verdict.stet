@@ -18,7 +18,9 @@ pub view Verdict(recipient: ContactId?, kind: Kind, received: Date) {
         :send_back(_) => <span class="stamp return">"Return"</span>
       }
       <p>
-        <b>"Shelf {store.directory.membership(id).shelf} · {wording.order(handling, store.today)}"</b>
+        <b>
+          "Shelf {store.directory.membership(id).shelf} · {wording.order(handling, store.today)}"
+        </b>
         <small>"{sort} mail. {wording.reason(store.directory, id, kind, handling)}"</small>
       </p>
     } else {
