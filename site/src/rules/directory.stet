@@ -1,11 +1,25 @@
-// Everyone that the desk knows, and who may collect whose mail.
+// Everyone that the desk knows, the labels that are remembered for them, and who may collect whose
+// mail.
 import json { Json }
 import time { Date }
 import ./contacts { Contact, ContactId, Membership }
+import ./labels { label_key }
 import ./refusals { Refusal }
 
+pub data Remembered { written: Text, recipient: ContactId }
+
 // A contact's id is its position. Nobody is ever removed, since mail goes on coming for them.
-pub type Directory { pub readonly contacts: List<Contact> = [] }
+pub type Directory {
+  pub readonly contacts: List<Contact> = [],
+  // Each is kept under its `label_key`, so a label has one recipient at most. Keys aren't worked
+  // out again on reading, or a change in how Stet folds accents could make a register unreadable.
+  pub readonly labels: Map<Text, Remembered> = Map(),
+}
+  claim every whole, label in @labels {
+    not whole.is_empty()
+      and label.recipient < @contacts.size
+      and @contacts[label.recipient].gets_mail()
+  }
   // allow(slow-guard): the inner loop is only over one contact's collectors.
   claim every contact in @contacts { has_known_links(@contacts, contact) }
 
@@ -45,6 +59,35 @@ pub fn Directory.update(edit self, id: ContactId, take contact: Contact) {
   if contact.is_person() != @contacts[id].is_person() { fail Refusal.role_changed }
   if contact.gets_mail() != @contacts[id].gets_mail() { fail Refusal.role_changed }
   @contacts[id] = contact.keeping_name(@contacts[id].name)
+}
+
+pub fn Directory.remembered_for(self, whole: Str) -> ContactId? { @labels.get(whole)?.recipient }
+
+// Whether everything is as it was, apart from who has this one label.
+pub spec fn differs_only_in(known: Directory, was: Directory, whole: Str) -> Bool {
+  identical(known.contacts, was.contacts) and every other: Text {
+    other == whole or known.labels.get(other) == was.labels.get(other)
+  }
+}
+
+// If someone else had the label, it moves.
+pub fn Directory.remember(edit self, written: Str, recipient: ContactId) {
+  require @is_recipient(recipient) and not label_key(written).is_empty()
+
+  claim @labels.get(label_key(written)) == Remembered { written, recipient }
+  claim differs_only_in(self, old self, label_key(written))
+
+  @labels[label_key(written)] = Remembered { written, recipient }
+}
+
+// It's refused unless the label is still theirs, since another tab may have moved it.
+pub fn Directory.forget(edit self, whole: Str, recipient: ContactId) {
+  claim succeeds == ((old self).remembered_for(whole) == recipient)
+  claim if fails { identical(self, old self) } else { not @labels.has(whole) }
+  claim differs_only_in(self, old self, whole)
+
+  if @remembered_for(whole) != recipient { fail Refusal.out_of_date }
+  @labels.swap_remove(whole)
 }
 
 pub fn Directory.ids(self) -> List<ContactId> { List.filled_by(@contacts.size, id => id) }

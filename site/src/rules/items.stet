@@ -23,6 +23,8 @@ pub data Item {
   received: Date,
   recipient: ContactId?,
   was_chosen_by_hand: Bool = false,
+  // Whom its label was remembered for when it was logged.
+  remembered_for: ContactId? = none,
   fate: Fate = :waiting,
   notices: List<Notice> = [],
 }

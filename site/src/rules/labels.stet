@@ -2,8 +2,9 @@
 import text_search
 import unicode
 
-// `is_for_a_person` says that the label has a title, or is marked as private.
-pub data Label { words: List<Text>, is_for_a_person: Bool }
+// `is_for_a_person` says that the label has a title, or is marked as private. `whole` is its
+// `label_key`.
+pub data Label { words: List<Text>, is_for_a_person: Bool, whole: Text }
 
 const personal_marks = "mr mrs ms miss mx dr prof private personal confidential"
 const filler = "the and of for at attn attention fao care ltd limited llp llc inc plc gmbh co"
@@ -14,8 +15,19 @@ const abbreviations = "c/o t/a"
 fn is_among(word: Str, listed: Str) -> Bool { listed.split(' ').any(other => other == word) }
 
 // Case, accents and apostrophes are dropped, so "O'Néill" and "ONEILL" are the same word.
+fn plainly(text: Str) -> Text { text_search.fold(text).replace("'", "").replace("’", "") }
+
+// What a label is remembered by: all of its words in order, even those that name nobody. It's empty
+// if the label has no letters or digits.
+pub fn label_key(text: Str) -> Text {
+  unicode
+    .split_where(plainly(text), c => not unicode.is_word_char(c))
+    .filter(word => word.chars.any(c => unicode.is_letter(c) or unicode.is_digit(c)))
+    .join(" ")
+}
+
 fn all_words(text: Str) -> List<Text> {
-  plain = text_search.fold(text).replace("'", "").replace("’", "")
+  plain = plainly(text)
   var words = List<Text>()
   for piece in unicode.split_where(plain, c => c != '/' and not unicode.is_word_char(c)) {
     if is_among(piece, abbreviations) { continue }
@@ -45,8 +57,10 @@ fn could_begin_address(words: [Text], house_address: Str) -> Bool {
 // Commas stand for the label's line breaks. The building's own address is left out, once a name has
 // come before it. Only whole lines are, so that "Canal Bikes" keeps its name in Canal Street.
 pub fn Label.read(text: Str, house_address: Str) -> Label {
+  claim result.whole == label_key(text)
+
   house = all_words(house_address)
-  var label = Label { words: [], is_for_a_person: false }
+  var label = Label { words: [], is_for_a_person: false, whole: label_key(text) }
   var has_address_begun = false
   for line in text.split(',') {
     words = all_words(line)

@@ -7,7 +7,10 @@ expect name_words("Ольга 王") == ["ольга", "王"]
 expect name_words(" – ,, ").is_empty()
 
 expect Label.read("Canal Bikes, 12 Canal Street, LEEDS", house).words == ["canal", "bikes"]
-expect Label.read("Dr. Nair", house) == Label { words: ["nair"], is_for_a_person: true }
+
+expect Label.read("Dr. Nair", house)
+  == Label { words: ["nair"], is_for_a_person: true, whole: "dr nair" }
+
 expect Label.read("PRIVATE, Fernwood", "").is_for_a_person
 expect not Label.read("Fernwood", "").is_for_a_person
 
@@ -18,7 +21,8 @@ test "the building's address may be written in part, or without its commas" {
 
 test "a title or a mark of privacy says that a label is for a person, and isn't part of a name" {
   mark = each("Mr", "Mrs", "Ms", "Miss", "Mx", "Dr", "Prof.", "Private", "Personal", "Confidential")
-  expect Label.read("{mark} Birch", "") == Label { words: ["birch"], is_for_a_person: true }
+  label = Label.read("{mark} Birch", "")
+  expect label.words == ["birch"] and label.is_for_a_person
 }
 
 test "a legal form doesn't tell two companies apart" {
@@ -45,8 +49,26 @@ test "a label reads the same with the building's address on it, whoever it's for
     for label in labels {
       for from in 0..=namesake_lines.size {
         written = "{label}, {namesake_lines[from..].join(", ")}"
-        expect Label.read(written, address) == Label.read(label, "")
+        expect Label.read(written, address)
+          == Label { ..Label.read(label, ""), whole: label_key(written) }
       }
     }
   }
 }
+
+test "case, accents, punctuation and spacing don't count in a remembered label" {
+  written = each("Zoë K O'Neill, Flat 2", "  ZOE  K.O’NEILL -- flat/2 ", "(zoe k oneill) flat #2!")
+  expect label_key(written) == "zoe k oneill flat 2"
+}
+
+test "every word of a remembered label counts, and so does their order" {
+  labels = [
+    "Ann Amos", "Amos Ann", "Anna Mos", "Ann Ann Amos", "Ms Ann Amos", "The Ann Amos",
+    "Ann Amos Ltd", "Ann c/o Amos", "Ann t/a Amos", "Ann Amos, Flat 2", "Ann Amos, Flat 3",
+    "Ann Amos, Leeds",
+  ]
+  expect Set.of(labels.map(label => Label.read(label, house).whole)).size == labels.size
+}
+
+expect label_key(each("", "???", " – ,/'_ ", "❤\u{fe0f}", "\u{301}")) == ""
+expect label_key(each("7", "王", "The", "c/o")) != ""

@@ -9,8 +9,15 @@ pub const clear_lead = 20
 
 // `score` is the percentage of the label that this contact accounts for. It ignores the rest of
 // their name, so "Northlight" fits Northlight Films and Northlight Capital Partners equally.
-// `is_exact` says that the label has a whole name of theirs, spelled right, and nothing else.
-pub data Candidate { key id: ContactId, score: Int, alias: Alias?, is_exact: Bool }
+// `is_exact` says that the label has a whole name of theirs, spelled right, and nothing else. A
+// label that's remembered for them counts as such a name.
+pub data Candidate {
+  key id: ContactId,
+  score: Int,
+  alias: Alias?,
+  is_exact: Bool,
+  is_remembered: Bool = false,
+}
 
 data KnownName { name: Name, alias: Alias? }
 
@@ -65,10 +72,10 @@ fn is_rest_theirs(
     })
 }
 
-fn best_fit(known: Directory, id: ContactId, label: Label) -> Candidate? {
-  contact = known.contacts[id]
+fn best_fit(contacts: [Contact], id: ContactId, label: Label) -> Candidate? {
+  contact = contacts[id]
   own = known_names(contact)
-  employers = if contact.employer() is some(at) { known_names(known.contacts[at]) } else { [] }
+  employers = if contact.employer() is some(at) { known_names(contacts[at]) } else { [] }
   all_names = own + employers
   is_right_sort = contact.is_person() or not label.is_for_a_person
   fits = own.filter_map(first => {
@@ -97,7 +104,11 @@ pub fn candidate(known: Directory, id: ContactId, label: Label) -> Candidate? {
   claim if result is some(found) { found.id == id and known.is_recipient(id) }
 
   if not known.is_recipient(id) { return none }
-  Candidate { ..try best_fit(known, id, label), id }
+  if known.remembered_for(label.whole) == id {
+    return Candidate { id, score: 100, alias: none, is_exact: true, is_remembered: true }
+  }
+
+  Candidate { ..try best_fit(known.contacts, id, label), id }
 }
 
 // Lists everyone that the label might be for, with the likeliest first.
@@ -117,7 +128,7 @@ pub fn rank(known: Directory, label: Label) -> List<Candidate> {
     if candidate(known, id, label) is some(found) { ranked.push(found) }
   }
 
-  ranked.sort_by(found => (-found.score, not found.is_exact))
+  ranked.sort_by(found => (-found.score, not found.is_exact, not found.is_remembered))
   ranked
 }
 

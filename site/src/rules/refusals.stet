@@ -3,6 +3,7 @@ pub table Refusal | message: Str {
   unknown_contact | "That name is no longer in the register."
   role_changed    | "A company, a recipient or a visitor can't become one of the others."
   contact_changed | "Their details have changed in the meantime, so start again."
+  not_remembered  | "A label needs a recipient, and a letter or a digit, to be remembered."
   already_gone    | "Some of that mail has already left the desk."
   not_theirs      | "That person may not collect all of this mail today."
   not_returnable  | "Some of that mail may not be returned yet, so none of it was."

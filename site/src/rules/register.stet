@@ -4,10 +4,10 @@ import json { Json }
 import text_search { fold }
 import time { Date }
 import ./contacts { Contact, ContactId }
-import ./directory { Directory }
+import ./directory { Directory, differs_only_in }
 import ./handling { Handling, address_on, decide, instruction_on, is_address_on, is_past_grace }
 import ./items { Bundle, BundleId, Item, ItemId, SentBundle, is_settled, settle }
-import ./labels { Label }
+import ./labels { Label, label_key }
 import ./matching { automatic_match, is_clear_match, is_sole_best_fit }
 import ./messages { Message, is_recorded, lines_for, news_of, record }
 import ./plans { Kind, forwards }
@@ -24,6 +24,9 @@ pub type Register {
   // Every id refers to something. These claims are also tested when a backup is read.
   claim every item in @items {
     if item.recipient is some(id) { @directory.is_recipient(id) }
+  }
+  claim every item in @items {
+    if item.remembered_for is some(id) { @directory.is_recipient(id) }
   }
   claim every record in @sent { @directory.is_recipient(record.bundle.recipient) }
   // allow(slow-guard): the inner loop is only over one item's notices.
@@ -104,7 +107,11 @@ pub type Register {
   }
   // Dealing with mail never changes anyone's names, instructions, addresses or collectors.
   claim every pub method except [add_contact, update_contact] {
-    identical(@directory, old @directory)
+    identical(@directory.contacts, old @directory.contacts)
+  }
+  // A label is remembered only with a choice by hand, whose own claims say that it takes the tick.
+  claim every pub method except [assign, forget_label] {
+    identical(@directory.labels, old @directory.labels)
   }
   // Personal mail is released only to its addressee, or to a collector they named for that day.
   claim every pub method {
@@ -149,6 +156,7 @@ spec fn is_logged_alike(item: Item, was: Item) -> Bool {
     and item.sender == was.sender
     and item.kind == was.kind
     and item.received == was.received
+    and item.remembered_for == was.remembered_for
 }
 
 spec fn is_assigned_alike(item: Item, was: Item) -> Bool {
@@ -218,23 +226,47 @@ pub fn Register.receive(edit self, label: Str, sender: Str, kind: Kind, day: Dat
   claim result == old @items.size and @items.size == result + 1
   claim @items[result].recipient == automatic_match(@directory, Label.read(label, @house_address))
   claim @items
-    == old @items
-      + [Item { label, sender, kind, received: day, recipient: @items[result].recipient }]
+    == old @items + [
+      Item {
+        label,
+        sender,
+        kind,
+        received: day,
+        recipient: @items[result].recipient,
+        remembered_for: @directory.remembered_for(label_key(label)),
+      },
+    ]
 
-  recipient = automatic_match(@directory, Label.read(label, @house_address))
-  @items.push(Item { label, sender, kind, received: day, recipient })
+  reading = Label.read(label, @house_address)
+  recipient = automatic_match(@directory, reading)
+  remembered_for = @directory.remembered_for(reading.whole)
+  @items.push(Item { label, sender, kind, received: day, recipient, remembered_for })
   @items.size - 1
 }
 
 fn Register.is_waiting(self, id: ItemId) -> Bool { id < @items.size and @items[id].is_waiting() }
 
 // Records the manager's own choice. With none, the item goes back to the unsorted tray.
-pub fn Register.assign(edit self, id: ItemId, recipient: ContactId?) {
+pub fn Register.assign(
+  edit self,
+  id: ItemId,
+  recipient: ContactId?,
+  remembers_label: Bool = false,
+) {
   spec is_known = if recipient is some(chosen) { (old @directory).is_recipient(chosen) }
-  claim succeeds == ((old self).is_waiting(id) and is_known)
+  spec whole = label_key((old @items).get(id)?.label else "")
+  spec is_memorable = if remembers_label { recipient is not none and not whole.is_empty() }
+  claim succeeds == ((old self).is_waiting(id) and is_known and is_memorable)
   claim @items.size == old @items.size and every at, was in old @items {
     is_chosen = succeeds and at == id
     @items[at] == if is_chosen { Item { ..was, recipient, was_chosen_by_hand: true } } else { was }
+  }
+
+  claim if succeeds and remembers_label {
+    @directory.remembered_for(whole) == recipient
+      and differs_only_in(@directory, old @directory, whole)
+  } else {
+    identical(@directory, old @directory)
   }
 
   if not @is_waiting(id) { fail Refusal.already_gone }
@@ -242,8 +274,21 @@ pub fn Register.assign(edit self, id: ItemId, recipient: ContactId?) {
     fail Refusal.unknown_contact
   }
 
+  if remembers_label {
+    if label_key(@items[id].label).is_empty() { fail Refusal.not_remembered }
+    @directory.remember(@items[id].label, recipient else fail Refusal.not_remembered)
+  }
+
   @items[id].recipient = recipient
   @items[id].was_chosen_by_hand = true
+}
+
+pub fn Register.forget_label(edit self, whole: Str, recipient: ContactId) {
+  claim succeeds == ((old @directory).remembered_for(whole) == recipient)
+  claim if fails { identical(self, old self) } else { not @directory.labels.has(whole) }
+  claim differs_only_in(@directory, old @directory, whole) and identical(@items, old @items)
+
+  @directory.forget(whole, recipient)
 }
 
 // Returns none for an item that has left, or that has no recipient yet.

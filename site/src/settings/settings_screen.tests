@@ -55,7 +55,9 @@ test "a backup from before the checks were tightened is restored whole" {
   tab.click("Download a backup")
   (saved, nobody_told) = (tab.downloads()[0].text(), `,"notices":[]`)
   expect saved.split_text(nobody_told).list().size == saved.split_text(`"fate"`).list().size
-  expect saved.replace(nobody_told, "").bytes == first_version_backup.trim()
+  no_labels = `,"labels":{}`
+  expect saved.contains(no_labels)
+  expect saved.replace(nobody_told, "").replace(no_labels, "").bytes == first_version_backup.trim()
 }
 
 test "a register from before messages opens with no email addresses, and nobody told" {
