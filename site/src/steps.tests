@@ -52,8 +52,7 @@ pub fn later_history(tab: BrowserTab, number: Int) -> List<Text> {
 
 pub fn correct_recipient(tab: BrowserTab, number: Int, name: Str) {
   open_item(tab, number)
-  tab.type("Someone else", name)
-  tab.press("enter")
+  choose(tab, name)
   tab.click("Save")
 }
 
@@ -62,4 +61,33 @@ pub fn edit_details(tab: BrowserTab, page: Href, field: Str, value: Str) {
   tab.click("Edit")
   tab.type(field, value)
   tab.click("Save")
+}
+
+pub const remember_box = "Remember this label"
+
+pub fn choose(tab: BrowserTab, name: Str) {
+  tab.type("Someone else", name)
+  tab.press("enter")
+}
+
+pub fn log_and_remember(tab: BrowserTab, label: Str, name: Str) {
+  tab.type("What's on the label?", label)
+  choose(tab, name)
+  tab.click(remember_box)
+  tab.click("Log it")
+}
+
+// Whom the Desk picks for a label, or "nobody" if it asks.
+pub fn picked_for(tab: BrowserTab, label: Str) -> Text {
+  tab.click("Desk")
+  tab.type("What's on the label?", label)
+  tab.texts(css(".candidate:has(:checked) b")).first() else "nobody"
+}
+
+// The line of an item's history that says whose it is.
+pub fn assignment(tab: BrowserTab, number: Int) -> Text {
+  open_item(tab, number)
+  line = tab.texts(css(".history li"))[1]
+  tab.press("escape")
+  line
 }

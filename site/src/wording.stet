@@ -5,6 +5,8 @@ import ./rules/contacts { ContactId }
 import ./rules/directory { Directory }
 import ./rules/handling { Handling, accepted_until }
 import ./rules/items { Item, ItemId }
+import ./rules/labels { Label }
+import ./rules/matching { automatic_match }
 import ./rules/plans { Kind, Plan, forwards }
 import ./rules/register { Register }
 import ./rules/warnings { counting_warning, returnable_from }
@@ -87,11 +89,25 @@ pub fn whereabouts(book: Register, id: ItemId) -> Text {
   "No. {id + 1} is on shelf {shelf}, for {book.directory.name(owner)}."
 }
 
+// Says that the item's label has just been remembered. `earlier` had it until then.
+pub fn remembering(book: Register, item: Item, earlier: ContactId?) -> Text {
+  news: Text = if earlier is some(other) and earlier != item.recipient {
+    "The label is remembered, and has moved from {book.directory.name(other)}."
+  } else {
+    "The label is remembered."
+  }
+
+  picked = automatic_match(book.directory, Label.read(item.label, book.house_address))
+  if picked is none { "{news} It fits someone else too, so the Desk will still ask." } else { news }
+}
+
 pub fn history(book: Register, item: Item) -> List<Text> {
   var lines: List<Text> = ["Received on {locale.date(item.received)}."]
   if item.recipient is some(owner) {
     how = if item.was_chosen_by_hand { "Assigned by hand" } else { "Matched automatically" }
-    lines.push("{how} to {book.directory.name(owner)}.")
+    was_remembered = not item.was_chosen_by_hand and item.remembered_for == owner
+    why = if was_remembered { ", as the label was remembered" } else { "" }
+    lines.push("{how} to {book.directory.name(owner)}{why}.")
   }
 
   for notice in item.notices {

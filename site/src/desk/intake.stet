@@ -8,6 +8,7 @@ import ../sample
 import ../settings/backups
 import ../store
 import ../wording
+import ./choice { RememberBox, can_remember, save_choice }
 import ./ranking { Ranking, read_label, shortlist }
 import ./verdict { Verdict }
 
@@ -18,6 +19,7 @@ var label = ""
 var sender = ""
 var kind = Kind.letter
 var choice = Choice.automatic
+var is_ticked = false
 
 live ranked = shortlist(@label)
 
@@ -29,7 +31,7 @@ live recipient = match @choice {
 // A choice was made for the old words, and mustn't carry over to the new ones.
 fn set_label(text: Str) {
   @label = text
-  @choice = :automatic
+  (@choice, @is_ticked) = (Choice.automatic, false)
 }
 
 fn clear() {
@@ -51,9 +53,10 @@ fn move_choice(step: Int) {
 fn log_item() {
   if @label.is_blank() { return }
   (written, from, sort, chosen, owner) = copy (@label, @sender, @kind, @choice, @recipient)
+  remembers_label = @is_ticked and can_remember(written, owner)
   is_logged = store.change((edit book, day) => {
     id = book.receive(written.trim(), from.trim(), sort, day)
-    if chosen is :by_hand(_) { book.assign(id, owner) }
+    if chosen is :by_hand(_) { return save_choice(edit book, id, owner, remembers_label) }
     wording.whereabouts(book, id)
   })
 
@@ -78,6 +81,9 @@ pub view Intake() {
         group="recipient"
         on.pick={@choice = :by_hand(pin_contact(value))}
       />
+      if @choice is :by_hand(_) {
+        <RememberBox label={@label} chosen={@recipient} is_ticked={edit @is_ticked}/>
+      }
     }
   </form>
 }

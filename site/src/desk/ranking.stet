@@ -44,6 +44,7 @@ pub view Ranking(
           on.change={on.pick(found.id)}
         />
         <Who id={found.id}/>
+        if found.is_remembered { <span class="badge">"Remembered label"</span> }
         if found.alias is some(alias) {
           <span class="badge">"{alias.kind.title}: {alias.name}"</span>
         }
