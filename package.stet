@@ -5,8 +5,8 @@ limits site
   may connect to self
 
   // These are the ways around the register's claims, so each is kept to the files that need it.
-  only site/src/desk/choice, site/src/desk/item_dialog may use site/src/rules/register.Register.assign
-  only site/src/desk/intake may use site/src/desk/choice.save_choice
+  only site/src/desk/choice may use site/src/rules/register.Register.assign
+  only site/src/desk/intake, site/src/desk/item_dialog may use site/src/desk/choice.save_choice
   only site/src/settings/backups, site/src/shelves/views may use site/src/store.change_saved
   only site/src/store may use storage.slot
 

@@ -91,3 +91,10 @@ pub fn assignment(tab: BrowserTab, number: Int) -> Text {
   tab.press("escape")
   line
 }
+
+pub fn correct_and_remember(tab: BrowserTab, number: Int, name: Str) {
+  open_item(tab, number)
+  choose(tab, name)
+  tab.click(remember_box)
+  tab.click("Save")
+}

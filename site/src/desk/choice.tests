@@ -1,5 +1,8 @@
 import test_tabs { css, open_tab }
-import ../steps { assignment, choose, log_and_remember, logged_today, picked_for, remember_box }
+import ../steps {
+  assignment, choose, correct_and_remember, log_and_remember, log_item, logged_today, open_item,
+  picked_for, remember_box,
+}
 
 with test_tabs
 
@@ -97,4 +100,77 @@ test "overruling a remembered label without the tick leaves it where it was" {
   tab.click("Log it")
   expect picked_for(tab, "Pixel Orchard") == "Amara Diallo"
   expect assignment(tab, 23) == "Assigned by hand to Owen Pryce."
+}
+
+test "a label that's remembered in an item's dialog leaves its twin in the tray" {
+  set_time_limit(2m)
+  tab = open_tab("/")
+  for _ in 0..2 { log_item(tab, "Pixel Orchard") }
+  correct_and_remember(tab, 22, "Amara")
+  expect tab.is_visible("No. 22 is on shelf B4, for Amara Diallo. The label is remembered.")
+  expect picked_for(tab, "Pixel Orchard") == "Amara Diallo"
+  expect tab.texts(css(".verdict b")) == ["Shelf B4 · Hold until Mar 31, 2027"]
+  tab.press("enter")
+  expect tab.is_visible("No. 24 is on shelf B4, for Amara Diallo.")
+  expect tab.texts(css("#unsorted small")).map(line => Text(line[..6]))
+    == ["No. 18", "No. 20", "No. 23"]
+}
+
+test "remembering a label for someone else moves it, and one Undo takes back both changes" {
+  set_time_limit(2m)
+  tab = open_tab("/")
+  log_and_remember(tab, "Pixel Orchard", "Amara")
+  log_item(tab, "pixel orchard")
+  correct_and_remember(tab, 23, "Owen")
+  expect tab.is_visible(
+    "No. 23 is on shelf B3, for Owen Pryce. "
+      + "The label is remembered, and has moved from Amara Diallo."
+  )
+  expect picked_for(tab, "Pixel Orchard") == "Owen Pryce"
+  tab.click("Undo")
+  expect picked_for(tab, "Pixel Orchard") == "Amara Diallo"
+  expect assignment(tab, 23).starts_with("Matched automatically to Amara Diallo,")
+}
+
+test "a dialog's tick goes when it's canceled, and saves nothing with Decide later" {
+  tab = open_tab("/")
+  for button in ["Cancel", "Save"] {
+    tab.click(css("#today b", text: "Peggy Doyle"))
+    expect not tab.is_visible(remember_box)
+    choose(tab, "Owen")
+    expect not tab.is_checked(remember_box)
+    tab.click(remember_box)
+    if button == "Save" { tab.click("Decide later") }
+    tab.click(button)
+  }
+
+  expect tab.is_visible("No. 21 is in the unsorted tray.")
+  expect picked_for(tab, "Peggy Doyle") == "Margaret Doyle"
+}
+
+test "a forgotten tick can be added in the item's dialog" {
+  set_time_limit(2m)
+  tab = open_tab("/")
+  tab.type("What's on the label?", "Priya K Nair")
+  tab.press("down")
+  tab.press("enter")
+  open_item(tab, 22)
+  expect tab.is_disabled("Save")
+  tab.click(remember_box)
+  tab.click("Save")
+  expect picked_for(tab, "Priya K Nair") == "Priya Nair"
+}
+
+test "if two tabs remember one label, the later one moves it, even if it hadn't heard" {
+  set_time_limit(2m)
+  (tab, elsewhere) = (open_tab("/"), open_tab("/", browser: "elsewhere"))
+  tab.type("What's on the label?", "Pixel Orchard")
+  choose(tab, "Owen")
+  tab.click(remember_box)
+  log_and_remember(elsewhere, "Pixel Orchard", "Amara")
+  newer = elsewhere.stored(:unsent, "mailroom")
+  tab.store(:unsent, "mailroom", newer, is_heard: each(true, false))
+  tab.click("Log it")
+  expect tab.screen().contains("has moved from Amara Diallo.")
+  expect picked_for(tab, "Pixel Orchard") == "Owen Pryce" and tab.count(css(".fit")) == 1
 }

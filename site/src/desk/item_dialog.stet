@@ -6,6 +6,7 @@ import ../rules/contacts { ContactId }
 import ../rules/items { Item, ItemId }
 import ../store
 import ../wording
+import ./choice { RememberBox, can_remember, save_choice }
 import ./ranking { Ranking, shortlist }
 import ./verdict { Verdict }
 
@@ -21,12 +22,8 @@ task close_on_replacement {
   close()
 }
 
-fn assign(id: ItemId, recipient: ContactId?) {
-  is_saved = store.change((edit book, _) => {
-    book.assign(id, recipient)
-    wording.whereabouts(book, id)
-  })
-
+fn assign(id: ItemId, recipient: ContactId?, remembers_label: Bool) {
+  is_saved = store.change((edit book, _) => save_choice(edit book, id, recipient, remembers_label))
   if is_saved { close() }
 }
 
@@ -66,7 +63,10 @@ pub view ItemDialog() {
 
 view Correction(id: ItemId, item: Item) {
   var picked: Pin? = pin_contact(item.recipient)
+  var is_ticked = false
   live chosen: ContactId? = @picked?.id()
+  live is_by_hand = @chosen != item.recipient or item.was_chosen_by_hand
+  live remembers_label = @is_ticked and @is_by_hand and can_remember(item.label, @chosen)
   live ranked = shortlist(item.label)
   live may_return = store.book.may_send_back(id, store.today)
 
@@ -77,6 +77,9 @@ view Correction(id: ItemId, item: Item) {
     group="correction"
     on.pick={@picked = pin_contact(value)}
   />
+  if @is_by_hand {
+    <RememberBox label={item.label} chosen={@chosen} is_ticked={edit @is_ticked}/>
+  }
   <Verdict recipient={@chosen} kind={item.kind} received={item.received}/>
   <footer>
     if @may_return {
@@ -85,7 +88,11 @@ view Correction(id: ItemId, item: Item) {
       <button class="ghost apart" on.click={record_refusal(id, owner)}>"Return as refused"</button>
     }
     <button on.click={close()}>"Cancel"</button>
-    <button class="primary" disabled={@chosen == item.recipient} on.click={assign(id, @chosen)}>
+    <button
+      class="primary"
+      disabled={@chosen == item.recipient and not @remembers_label}
+      on.click={assign(id, @chosen, @remembers_label)}
+    >
       "Save"
     </button>
   </footer>
