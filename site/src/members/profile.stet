@@ -14,6 +14,7 @@ import ./collectors { Collectors }
 import ./contact_form { ContactForm }
 import ./details { Details, details_of }
 import ./forwarding { Addresses, Instructions }
+import ./remembered { RememberedLabels }
 
 pub view Profile(id: ContactId) at "/members/{id}" in Layout {
   if store.directory.contacts.get(id) is some(contact) {
@@ -60,6 +61,7 @@ view Sections(id: ContactId, contact: Contact) {
         <Verdict recipient={id} kind={:letter} received={store.today}/>
       </section>
       <Aliases id={id} names={contact.aliases}/>
+      <RememberedLabels id={id}/>
       <Instructions id={id} entries={contact.instructions}/>
       <Addresses id={id} entries={contact.addresses}/>
       <Collectors id={id} entries={contact.collectors}/>
