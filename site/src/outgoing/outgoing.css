@@ -14,5 +14,5 @@
 .bundle footer { display: flex; align-items: center; justify-content: space-between; margin-top: auto }
 
 .explained { display: grid; grid-template-columns: minmax(0, 1fr) auto; align-items: center; gap: 0.1rem 0.5rem }
-.reason, .shelf { grid-column: 1 / -1; padding-inline-start: 1.65rem; font-size: 0.85rem }
+.reason, .shelf { grid-column: 1 / -1; margin: 0; padding-inline-start: 1.65rem; font-size: 0.85rem }
 .shelf { font-weight: 600 }
