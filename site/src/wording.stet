@@ -98,7 +98,11 @@ pub fn remembering(book: Register, item: Item, earlier: ContactId?) -> Text {
   }
 
   picked = automatic_match(book.directory, Label.read(item.label, book.house_address))
-  if picked is none { "{news} It fits someone else too, so the Desk will still ask." } else { news }
+  if picked is none {
+    "{news} It fits someone else too, so the Desk will still ask."
+  } else {
+    news
+  }
 }
 
 pub fn history(book: Register, item: Item) -> List<Text> {
