@@ -1,6 +1,6 @@
 // Ranks the likely recipients of a label, and says when one is sure enough to assign unasked.
 import ./contacts { Alias, Contact, ContactId }
-import ./directory { Directory }
+import ./directory { Directory, differs_only_in }
 import ./labels { Label, name_words }
 import ./names { Likeness, Name }
 
@@ -103,12 +103,19 @@ fn best_fit(contacts: [Contact], id: ContactId, label: Label) -> Candidate? {
 pub fn candidate(known: Directory, id: ContactId, label: Label) -> Candidate? {
   claim if result is some(found) { found.id == id and known.is_recipient(id) }
 
+  // A label counts as theirs if it's remembered for them, and only then is it said to be.
+  spec is_theirs = known.labels.get(label.whole) is some(kept) and kept.recipient == id
+  claim (result is some(found) and found.is_remembered) == is_theirs
+  claim if is_theirs {
+    result is some(found) and found.is_exact and found.score == 100
+  }
+
   if not known.is_recipient(id) { return none }
   if known.remembered_for(label.whole) == id {
     return Candidate { id, score: 100, alias: none, is_exact: true, is_remembered: true }
   }
 
-  Candidate { ..try best_fit(known.contacts, id, label), id }
+  Candidate { ..try best_fit(known.contacts, id, label), id, is_remembered: false }
 }
 
 // Lists everyone that the label might be for, with the likeliest first.
@@ -171,7 +178,37 @@ pub fn automatic_match(known: Directory, label: Label) -> ContactId? {
     if is_clear_match(known, id, label) { result == id }
   }
 
+  // Nobody else is ever picked for a label that's remembered.
+  claim if result is some(id) and known.labels.get(label.whole) is some(kept) {
+    id == kept.recipient
+  }
+
   ranked = rank(known, label)
   best = try ranked.first()
   if best.is_exact and not ranked.any(other => other.rivals(best)) { best.id } else { none }
+}
+
+// Remembering, moving or removing one label changes no other label's match.
+pub proof fn other_labels_match_alike(
+  known: Directory,
+  was: Directory,
+  changed: Str,
+  label: Label,
+) {
+  require differs_only_in(known, was, changed) and label.whole != changed
+
+  claim every id in 0..known.contacts.size {
+    candidate(known, id, label) == candidate(was, id, label)
+  }
+
+  claim if automatic_match(known, label) returns now {
+    if automatic_match(was, label) returns before { now == before }
+  }
+
+  prove every id in 0..known.contacts.size {
+    candidate(known, id, label) == candidate(was, id, label)
+  }
+
+  if automatic_match(known, label) is some(id) { prove is_clear_match(was, id, label) }
+  if automatic_match(was, label) is some(id) { prove is_clear_match(known, id, label) }
 }
