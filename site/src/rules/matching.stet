@@ -204,11 +204,4 @@ pub proof fn other_labels_match_alike(
   claim if automatic_match(known, label) returns now {
     if automatic_match(was, label) returns before { now == before }
   }
-
-  prove every id in 0..known.contacts.size {
-    candidate(known, id, label) == candidate(was, id, label)
-  }
-
-  if automatic_match(known, label) is some(id) { prove is_clear_match(was, id, label) }
-  if automatic_match(was, label) is some(id) { prove is_clear_match(known, id, label) }
 }
