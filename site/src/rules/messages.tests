@@ -97,3 +97,15 @@ test "a saved register can't be read if a message went to nobody that it knows" 
   damaged = saved.replace(`"recipient":3,"name"`, `"recipient":9,"name"`)
   expect json.try_decode<Register>(damaged) is none
 }
+
+test "a warning's date doesn't allow for an instruction to return that has yet to begin" {
+  var book = danas_letter()
+  book.update_contact(dana, Contact {
+    ..everyone()[dana],
+    instructions: [during(18, none, :send_back)],
+  })
+
+  expect news(book, dana, 16) == [:final_warning(day(23))]
+  tell(edit book, dana, 16)
+  expect not book.may_send_back(0, day(17)) and book.may_send_back(0, day(18))
+}

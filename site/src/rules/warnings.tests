@@ -71,3 +71,9 @@ test "only an item's own recipient can refuse it" {
   book.record_refusal(1, priya, day(2))
   expect book.items.map(item => item.fate) == [:waiting, :refused(day(2)), :waiting]
 }
+
+test "mail that's moved to the unsorted tray may go back unwarned" {
+  var book = post()
+  book.assign(0, none)
+  expect returnable(book, 1) == [0, 2]
+}
