@@ -78,3 +78,28 @@ await withBuiltPage(async (page) => {
   await page.visit("/");
   await page.waitFor("20 waiting 20 overdue 0 messages 0 to forward 0 to return");
 });
+
+// Every item's label is remembered.
+const labels = Object.fromEntries(
+  items.map(({ recipient }, id) => [`the editor box ${id}`, { written: `The Editor, Box ${id}`, recipient }]),
+);
+
+await withBuiltPage(async (page) => {
+  await page.visit("/settings");
+  await page.waitFor("Restore a backup");
+  await page.chooseFile(JSON.stringify({ register: { ...register, directory: { contacts, labels } } }));
+  await page.waitFor("replaces everything");
+  await page.click("Restore");
+  await page.waitFor("Restored the backup.");
+  await page.visit("/");
+  await page.waitFor("Unsorted tray");
+  await page.type("#label", "THE EDITOR BOX 9999");
+  await page.waitFor("Remembered label");
+  await page.click("Log it");
+  await page.waitFor("No. 10001 is on shelf A49, for Member 99.");
+
+  await page.visit("/members/99");
+  await page.waitFor("The Editor, Box 9999");
+  await page.evaluate(`document.querySelector("#labels button").click()`);
+  await page.waitFor("Removed the label The Editor, Box 9900.");
+});

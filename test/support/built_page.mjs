@@ -113,6 +113,11 @@ class Page {
       .find((control) => control.innerText.trim() === ${JSON.stringify(label)}).click()`);
   }
 
+  async type(selector, text) {
+    await this.evaluate(`document.querySelector(${JSON.stringify(selector)}).focus()`);
+    await this.send("Input.insertText", { text });
+  }
+
   async chooseFile(contents) {
     const file = join(this.folder, "backup.json");
     await writeFile(file, contents);
