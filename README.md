@@ -52,11 +52,12 @@ Once you've chosen a recipient by hand, on the Desk or in an item's dialog, you 
 
 ## The rules that it keeps
 
-These are proved for every register. The claims are in [site/src/rules](site/src/rules), starting from `register.stet`. What the first six rows forbid is claimed of all the register's methods, including any that's added later.
+These are proved for every register. The claims are in [site/src/rules](site/src/rules), starting from `register.stet`. What the first seven rows forbid is claimed of all the register's methods, including any that's added later.
 
 | Proved | Only tested |
 |-|-|
 | **A label that fits two members equally is never assigned automatically.** A new item gets a recipient if, and only if, theirs is the only exact match, and scores at least 20 more than every other. Any other recipient comes from `assign`, and is marked as chosen by hand. | How a label is read and scored, and what counts as exact. So it's only tested that two members who share a name tie. That the desk calls `assign` only for the manager's choice. |
+| **A label is remembered for one recipient at most, and only by a choice by hand that asks for it.** It's then an exact match for them that scores 100, and nobody else is picked for it. Remembering, moving or removing it changes no other label's scores or match, and no other item. An item keeps whom its label was remembered for when it was logged. | Which spellings are the same label. That the box starts unticked, and that the choice asks only if it's ticked. What the notice, the ranking, the history and the recipient's page say. |
 | **Personal mail is handed only to its addressee, or to a collector that they named for that day.** A company's mail goes only to its named collectors, or to staff up to their own last day. A pickup gathers exactly what they're entitled to, and they're never refused it. A handover is all or nothing. | That a person's mail is recorded as theirs and not their company's, which depends on how its label is read. That the dialog draws what was gathered, hands over what's ticked, and names what has to stay. |
 | **Each item is in at most one bundle,** and is listed there once. A bundle has one recipient's mail, and goes to their own address that's valid on the day it's sent. It needs an instruction to forward on that day, and a plan that forwards each item. Everything due is packed, in bundles that are accepted if nothing has changed. | The outgoing screen and the packing slips. |
 | **Someone's mail goes back only if it's marked for return, is overdue with a warning that counts and is at least seven days old, or is recorded as refused by them.** A return of such mail, or of unsorted mail, is never turned down, and is all or nothing. The list to return has exactly the mail with a recipient that may go back unrefused. | That Outgoing draws that list, and *Return all* passes on what was drawn. That a refusal is recorded only from its button. What an item's dialog says it's waiting for. |
@@ -66,25 +67,25 @@ These are proved for every register. The claims are in [site/src/rules](site/src
 | **A message lists only its own recipient's mail, and has their own email address or none.** It has each item that's new to them or needs a warning, once and oldest first, with the date that the rules give. A message can be marked only if it's the one that's due that day, and is then recorded on just its items. While the directory stays as it is, only an instruction or a refusal sends their mail back before the day that its warning gave. | A message's words, its link and its copy. Which email addresses are accepted. That one which has changed since it was opened or copied is refused. |
 | Restore and Erase replace the register only after a yes. The list of mail that a backup would bring back has exactly the items that have left, and that wait in the backup with the same number, label and day of receipt. | That the question waits for its answer, and gives that list's size and its first ten numbers. That a yes is refused if the list has changed unseen. |
 
-**Checked each time a saved register or a backup is read:** every id refers to something, each forwarded item and its bundle name each other once and have the same recipient, collected mail has a recipient and was taken by a person, refused mail has a recipient, and each contact's email address is well formed. If not, it's refused whole. Past matches, handovers, returns and addresses aren't checked again, since the names, collectors and addresses may have been edited since.
+**Checked each time a saved register or a backup is read:** every id refers to something, each forwarded item and its bundle name each other once and have the same recipient, collected mail has a recipient and was taken by a person, refused mail has a recipient, each remembered label has one too, and each contact's email address is well formed. If not, it's refused whole. Past matches, handovers, returns and addresses aren't checked again, since the names, collectors and addresses may have been edited since.
 
 **Where the proofs stop:**
 
-- Undo, Restore and Erase replace the whole register, so the rules about changes don't cover them. Nor would they cover new code that did the same, or a function in `register.stet` that isn't a method. `package.stet` lists the few files that may call `assign`.
+- Undo, Restore and Erase replace the whole register, so the rules about changes don't cover them. Nor would they cover new code that did the same, or a function in `register.stet` that isn't a method. `package.stet` lists the few files that may save a choice through `assign`.
 - The rules are told what day it is. Reading the date is only tested, and so are saving, sharing between tabs, forms that are left open, the warning about an unreadable register, and everything that's drawn.
 - A claim says nothing about a call that panics. The page then undoes that action.
 - The register can't tell whether the manager chose the right recipient by hand, whether someone at the desk is who they say, or whether a message was really sent or an item really refused. Mail that the manager moves to the unsorted tray has no recipient, so it can go back unwarned.
 
-The scripts in [test](test) drive the built page, for what page tests can't show: the restore question's timing, a computer that wakes on a later day, and 10,000 items. They need node, and Chromium on the PATH.
+The scripts in [test](test) drive the built page, for what page tests can't show: the restore question's timing, a computer that wakes on a later day, and 10,000 items and labels. They need node, and Chromium on the PATH.
 
 ## Where the brief was silent
 
 - **All mail for a person is personal,** including that for their side business. So it's never forwarded to their employer's address, and is held if they have none of their own.
 - **An automatic match** has to be the only exact one, and lead by 20 points in 100. Anything else, including a near tie, waits for the manager's choice, in the unsorted tray if need be.
-- **A match is exact** if the label has a whole name, with no misspelling. An initial will do for a given name. Beside it there may only be their employer's name, or the whole of another of their own. A label of two words is read as one name, so "Sam Taylor" isn't taken for Sam of Taylor & Co.
+- **A match is exact** if the label has a whole name, with no misspelling. An initial will do for a given name. Beside it there may only be their employer's name, or the whole of another of their own. A remembered label is exact too. A label of two words is read as one name, so "Sam Taylor" isn't taken for Sam of Taylor & Co.
 - **Titles and the order of words don't count in a name.** So "Mrs J Smith" is assigned to John Smith, and "James Martin" to Martin James.
 - **A new name keeps the old one as a past name,** for anyone but a visitor, so a label that was an exact match still is until one of their names is removed. Nothing is added if only case or accents changed, or if it's already a past name. A nickname counts with each surname, present or past.
-- **The building's address is ignored on a label** after the addressee, from the first line that has one of its numbers or is a whole line of it. So "George" is still a name in George Street.
+- **The building's address is ignored when names are matched,** after the addressee, from the first line that has one of its numbers or is a whole line of it. So "George" is still a name in George Street.
 - **Of two instructions or addresses that cover a day,** the one that began later wins, and then the one that was entered later. A person's own instruction comes before their employer's. Instructions also apply to mail that's already on the shelf.
 - **A hold with a last day** stretches the plan's limit to that day, once it has begun. An open-ended one doesn't. A company's holds and other instructions cover its staff up to their own last day, and then stop. So mail that was held for months may be overdue the next morning.
 - **Overdue mail stays** until the manager returns it, even once its warning has run out. Whatever is still here can be collected, even if it's marked to go.
