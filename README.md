@@ -26,7 +26,7 @@ The latest change can be undone from its notice. Ctrl+K or ⌘K finds a person, 
 Once you've chosen a recipient by hand, on the Desk or in an item's dialog, you can tick *Remember this label*. It starts unticked for each item, and is saved with the choice, under the same Undo. Nothing else remembers a label. If you forgot to tick it, open the item while it's still here.
 
 - **A remembered label counts as their own name does:** as an exact match that scores 100. The ranking says that it was remembered, and so does the history of an item that it matches, even after the label is moved or removed.
-- **So it doesn't settle a tie.** If it's also an exact match for someone else, or scores over 80 for them, the Desk still asks, and the notice warns of that. "Alex Chen" and "Northlight" go on asking in the sample.
+- **The Desk still asks if it's an exact match for someone else, or scores over 80 for them,** and the notice warns of that. "Alex Chen" and "Northlight" go on asking in the sample. It does settle a weaker tie, such as "Alex Chen, Flat 2", even with a namesake who joins later.
 - **It's the whole label that's remembered,** with any title, "Ltd", "c/o" or building's address. Case, accents, punctuation and spacing don't count, but its words and their order do. Any punctuation but an apostrophe ends a word, so "K.Nair" is "K Nair", and "KNair" is another label. One with no letters or digits can't be remembered.
 - **A company can have a label that has a title or says "Private",** though its name alone never matches one. That mail is then the company's, and its staff may collect it.
 - **A label is remembered for one recipient at most.** Remembering it for someone else moves it, and the notice says from whom. Choosing someone else without the tick leaves it where it was.
@@ -52,29 +52,33 @@ Once you've chosen a recipient by hand, on the Desk or in an item's dialog, you 
 
 ## The rules that it keeps
 
-These are proved for every register. The claims are in [site/src/rules](site/src/rules), starting from `register.stet`. What the first seven rows forbid is claimed of all the register's methods, including any that's added later.
+The left column is proved for every register. The claims are in [site/src/rules](site/src/rules), starting from `register.stet`.
 
 | Proved | Only tested |
 |-|-|
-| **A label that fits two members equally is never assigned automatically.** A new item gets a recipient if, and only if, theirs is the only exact match, and scores at least 20 more than every other. Any other recipient comes from `assign`, and is marked as chosen by hand. | How a label is read and scored, and what counts as exact. So it's only tested that two members who share a name tie. That the desk calls `assign` only for the manager's choice. |
-| **A label is remembered for one recipient at most, and only by a choice by hand that asks for it.** It's then an exact match for them that scores 100, and nobody else is picked for it. Remembering, moving or removing it changes no other label's scores or match, and no other item. An item keeps whom its label was remembered for when it was logged. | Which spellings are the same label. That the box starts unticked, and that the choice asks only if it's ticked. What the notice, the ranking, the history and the recipient's page say. |
-| **Personal mail is handed only to its addressee, or to a collector that they named for that day.** A company's mail goes only to its named collectors, or to staff up to their own last day. A pickup gathers exactly what they're entitled to, and they're never refused it. A handover is all or nothing. | That a person's mail is recorded as theirs and not their company's, which depends on how its label is read. That the dialog draws what was gathered, hands over what's ticked, and names what has to stay. |
-| **Each item is in at most one bundle,** and is listed there once. A bundle has one recipient's mail, and goes to their own address that's valid on the day it's sent. It needs an instruction to forward on that day, and a plan that forwards each item. Everything due is packed, in bundles that are accepted if nothing has changed. | The outgoing screen and the packing slips. |
-| **Someone's mail goes back only if it's marked for return, is overdue with a warning that counts and is at least seven days old, or is recorded as refused by them.** A return of such mail, or of unsorted mail, is never turned down, and is all or nothing. The list to return has exactly the mail with a recipient that may go back unrefused. | That Outgoing draws that list, and *Return all* passes on what was drawn. That a refusal is recorded only from its button. What an item's dialog says it's waiting for. |
-| No item or contact is dropped, and no person becomes a company. An item's label, sender, kind and date stay as they were logged. The record of an item or a bundle that has left never changes, and nor does that of a message. Removing an address or an instruction takes just that one off its list. | That the forms save what was entered, and that a valid contact is accepted. |
-| After a rename, a recipient's old name is one of their past names, unless only its case or accents changed. | That a label that was an exact match for them still is, and that no name is added needlessly. |
-| Mail is held, forwarded or marked for return by the rules below: which instruction applies, when the grace ends, and how a person's or their employer's hold stretches the limit. Held mail is overdue exactly when that limit has passed. | The terms in the table of plans, which the proofs take as given. The reasons, lists and counts that are shown. |
-| **A message lists only its own recipient's mail, and has their own email address or none.** It has each item that's new to them or needs a warning, once and oldest first, with the date that the rules give. A message can be marked only if it's the one that's due that day, and is then recorded on just its items. While the directory stays as it is, only an instruction or a refusal sends their mail back before the day that its warning gave. | A message's words, its link and its copy. Which email addresses are accepted. That one which has changed since it was opened or copied is refused. |
-| Restore and Erase replace the register only after a yes. The list of mail that a backup would bring back has exactly the items that have left, and that wait in the backup with the same number, label and day of receipt. | That the question waits for its answer, and gives that list's size and its first ten numbers. That a yes is refused if the list has changed unseen. |
+| **A label that fits two members equally is never assigned automatically,** where a fit is the score that the ranking shows. A new item is assigned automatically if, and only if, it has just one exact match, which leads every other by at least 20. Any other recipient is marked as chosen by hand. | How a label is read and scored, and what counts as exact. So it's only tested that two members who share a name tie. That a choice marked as by hand was really the manager's. |
+| **A label is remembered for one recipient at most, and only by a choice by hand that asks for it.** It's then an exact match for them that scores 100, even if their name fits it no better than a namesake's. Nobody else is assigned it automatically. Remembering, moving or removing it changes no other label's match, and no other item. An item keeps the record of whom its label was remembered for when it was logged. | Which spellings are the same label. That the box starts unticked, and that only a tick asks to remember. What the notice, the ranking, the history and the recipient's page say. |
+| **Mail that's recorded as a person's is handed only to them, or to a collector that they named for that day.** A company's mail goes only to its named collectors, or to staff up to their own last day. A pickup gathers exactly what someone may collect, and they're never refused it. A handover is all or nothing. | That a label for a person is matched to them, and not to their company. That the dialog shows what was gathered, hands over what's ticked, and names what has to stay. |
+| **Each item is in at most one bundle,** and is listed there once. A bundle has one recipient's mail, and goes to their own address that's valid on the day it's sent. It needs an instruction to forward on that day, and a plan that forwards each item. Everything that's due is packed, and can be sent if nothing has changed since. | The Outgoing screen and the packing slips. |
+| **Someone's mail goes back for just three reasons:** it's marked for return, it's recorded as refused by them, or it's overdue and a warning that counts is at least seven days old. *To return* lists exactly the mail that may go back for the first or the last of those. Returning that mail, or unsorted mail, is never turned down, and is all or nothing. | That Outgoing shows that list, and *Return all* takes what was shown. That only its button records a refusal. What an item's dialog says it's waiting for. |
+| **No item or contact is dropped,** and no person becomes a company. An item's label, sender, kind and date stay as they were logged. The record of a message, a sent bundle or an item that has left never changes, though slips, and a history's lines other than messages, show people's present names. Removing an address or an instruction takes just that one off its list. | That the forms save what was entered, and that a valid contact is accepted. |
+| **After a rename, a recipient's old name is one of their past names,** unless only its case or accents changed. | That a label that was an exact match for them still is, and that no name is added needlessly. |
+| **Mail is held, forwarded or marked for return by the rules in the next section:** which instruction applies, when the grace ends, and how a hold stretches the plan's limit. Held mail is overdue exactly when that limit has passed. | The terms in the table of plans, which the proofs take as given. The reasons, lists and counts that are shown. |
+| **A message lists only its own recipient's mail, and has their own email address or none.** It has each item that's new to them or needs a warning, once and oldest first, with its date as things stand that day. Only a message that's up to date can be marked as sent, and it's recorded on just its own items. | A message's words, its link and its copy. Which email addresses are accepted. That one which has changed since it was opened or copied is refused. |
+| **Mail doesn't go back before the day that its final warning gave,** unless there's an instruction to return it, it's refused, its recipient is changed, or their details or their company's are edited. | |
+| **Restore and Erase replace the register only after a yes.** Restore finds exactly the mail that has left, and would be waiting again. An item counts as the same if its number, label and day of receipt are. | That the question waits for its answer, and gives the count of that mail and its first ten numbers. That a yes is refused if that mail has changed unseen. |
 
 **Checked each time a saved register or a backup is read:** every id refers to something, each forwarded item and its bundle name each other once and have the same recipient, collected mail has a recipient and was taken by a person, refused mail has a recipient, each remembered label has one too, and each contact's email address is well formed. If not, it's refused whole. Past matches, handovers, returns and addresses aren't checked again, since the names, collectors and addresses may have been edited since.
 
 **Where the proofs stop:**
 
-- Undo, Restore and Erase replace the whole register, so the rules about changes don't cover them. Nor would they cover new code that did the same, or a function in `register.stet` that isn't a method. `package.stet` lists the few files that may save a choice through `assign`.
-- The rules are told what day it is. Reading the date is only tested, and so are saving, sharing between tabs, forms that are left open, the warning about an unreadable register, and everything that's drawn.
-- A claim says nothing about a call that panics. The page then undoes that action.
-- The register can't tell whether the manager chose the right recipient by hand, whether someone at the desk is who they say, or whether a message was really sent or an item really refused. Mail that the manager moves to the unsorted tray has no recipient, so it can go back unwarned.
+- **"Held until" isn't proved to be kept,** on the screen or in a message about new mail. It's the limit as things stand that day, and mail can go back sooner with nothing changed in the register. It doesn't allow for an instruction to return that has yet to begin. For staff who are leaving, it gives the end of their company's hold, even if that stops covering them first. That's a bug, which [REVIEWS.md](REVIEWS.md) describes.
+- **The rules protect the recipient that's recorded, who may be the wrong one.** The register can't check a choice by hand, and a remembered label repeats that choice. So private mail that's assigned to a company, or remembered for it, can be collected by its staff. Mail that's moved to the unsorted tray has no recipient, so it can go back unwarned.
+- **The register takes the manager's word** for who is at the desk, that a message was sent, and that an item was refused.
+- **Undo, Restore and Erase replace the whole register,** so the rules about changes don't cover them.
+- **The rules are told what day it is.** Reading the date is only tested. So are saving, sharing between tabs, forms that are left open, the warning about an unreadable register, and everything that's drawn.
+- **A claim says nothing about a call that panics.** The page then undoes that action.
+- **For whoever changes the code:** the claims on the `Register` type bind every method, including a new one. They don't bind a function in `register.stet` that isn't a method, or code that replaces the whole register. `package.stet` lists the few files that may save a choice by hand.
 
 The scripts in [test](test) drive the built page, for what page tests can't show: the restore question's timing, a computer that wakes on a later day, and 10,000 items and labels. They need node, and Chromium on the PATH.
 
