@@ -98,3 +98,16 @@ pub fn correct_and_remember(tab: BrowserTab, number: Int, name: Str) {
   tab.click(remember_box)
   tab.click("Save")
 }
+
+fn begin_adding(tab: BrowserTab, name: Str) {
+  tab.click("Members")
+  tab.click("Add someone")
+  tab.type("Name", name)
+}
+
+pub fn add_to_kestrel(tab: BrowserTab, name: Str) {
+  begin_adding(tab, name)
+  tab.type("Who they are", "Staff of a company")
+  tab.type(css("dialog select", showing: "Choose a company"), "Kestrel Analytics")
+  tab.click("Save")
+}

@@ -2,6 +2,7 @@ import json
 import test_tabs { BrowserTab, css, open_tab, role }
 import ../rules/contacts { Contact }
 import ../rules/fixtures { dana, everyone, register_of }
+import ../steps { add_to_kestrel, picked_for }
 
 with test_tabs
 
@@ -122,4 +123,19 @@ test "a second exact match is listed, however many guesses score more" {
   tab.store(:unsent, "mailroom", json.encode(store.Saved { register: book }))
   expect tab.is_visible("It's close, so the choice is yours.") and tab.is_checked("Decide later")
   expect tab.texts(css(".fit")) == ["100%", "80%", "80%", "80%", "75%"]
+}
+
+test "half of a hyphenated name ranks its owner, and the Desk asks" {
+  set_time_limit(3m)
+  (anna, min_jun, maria) = ("Anna Smith-Jones", "Min-jun Kim", "María García López")
+  tab = open_tab("/")
+  for name in [anna, min_jun, maria] { add_to_kestrel(tab, name) }
+  halves = [("Anna Jones", anna), ("Mrs A Jones", anna), ("Anna Smith", anna), ("Min Kim", min_jun)]
+  for (label, name) in halves {
+    expect picked_for(tab, label) == "nobody" and tab.texts(css(".candidate b"))[0] == name
+  }
+
+  for label in ["Anna Smith Jones", "A Smith-Jones"] { expect picked_for(tab, label) == anna }
+  for label in ["Min Jun Kim", "M Kim"] { expect picked_for(tab, label) == min_jun }
+  expect picked_for(tab, "María López") == maria
 }
