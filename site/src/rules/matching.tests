@@ -266,3 +266,70 @@ test "an exact match stays one, however often a person or their employer is rena
     expect before.filter(pair => not after.has(pair)) == []
   }
 }
+
+// A part of a name. `right` has the ways to write it, and `wrong` those that are someone else's.
+data Spellings { entered: Text, right: List<Text>, wrong: List<Text> }
+
+fn hyphenated_part(first: Str, second: Str, also_right: List<Text> = []) -> Spellings {
+  Spellings {
+    entered: "{first}-{second}",
+    right: ["{first}-{second}", "{first} {second}", "{first}\u{2011}{second}"] + also_right,
+    wrong: [
+      first, second, "{second}-{first}", "{second} {first}", "{first[..1]} {second}",
+      "{first} {second[..1]}", "{first}, {second}", "{first} c/o {second}",
+    ]
+      .filter(other => not also_right.has(other))
+      .map(other => Text(other)),
+  }
+}
+
+test "a hyphenated name counts only whole, in any place in any of someone's names" {
+  given = each(
+    Spellings { entered: "Kit", right: ["Kit", "K"], wrong: [] },
+    hyphenated_part("Min", "Jun", also_right: ["M", "M J", "M-J"]),
+    hyphenated_part("Anh", "The", also_right: ["A", "A The"]),
+  )
+  middle = each(
+    Spellings { entered: "", right: [""], wrong: [] },
+    hyphenated_part("Ivy", "Rose", also_right: ["", "I"]),
+  )
+  surname =
+    each(Spellings { entered: "Birch", right: ["Birch"], wrong: [] }, hyphenated_part("Oak", "Elm"))
+  name = "{given.entered} {middle.entered} {surname.entered}"
+  aliases = [Alias { name: "Zizi", kind: :nickname }]
+  known = directory_of([
+    each(
+      Contact { ..individual(name), aliases },
+      Contact { ..individual("Quentin Yew"), aliases: aliases + [Alias { name, kind: :past }] },
+    ),
+  ])
+
+  for last in surname.right + surname.wrong {
+    is_theirs = surname.right.has(last)
+    expect (automatic_match(known, Label.read("Zizi {last}", "")) == 0) == is_theirs
+    for first in given.right + given.wrong {
+      for second in middle.right + middle.wrong {
+        label = "{first} {second} {last}"
+        is_whole = is_theirs and given.right.has(first) and middle.right.has(second)
+        expect (label, automatic_match(known, Label.read(label, "")) == 0) == (label, is_whole)
+      }
+    }
+  }
+}
+
+test "a business's hyphenated name counts only whole too, by itself or beside one of its staff" {
+  spellings = hyphenated_part("Oak", "Elm")
+  known = directory_of([company(spellings.entered), Contact { name: "Kit Oak", role: :staff(0) }])
+  for written in spellings.right + spellings.wrong {
+    is_whole = spellings.right.has(written)
+    expect (automatic_match(known, Label.read(written, "")) == 0) == is_whole
+    expect (automatic_match(known, Label.read("{written}, Kit Oak", "")) == 1) == is_whole
+  }
+}
+
+test "a label's hyphenated name isn't shared out between someone and their employer" {
+  known = directory_of([company("Elm & Co"), Contact { name: "Kit Oak", role: :staff(0) }])
+  expect automatic_match(known, Label.read(each("Kit Oak-Elm", "K Elm-Oak"), "")) is none
+  dash = each(" - ", " – ", "—", "--", " c/o-")
+  expect automatic_match(known, Label.read("Kit Oak{dash}Elm", "")) == 1
+}
