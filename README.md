@@ -87,6 +87,8 @@ The scripts in [test](test) drive the built page, for what page tests can't show
 - **All mail for a person is personal,** including that for their side business. So it's never forwarded to their employer's address, and is held if they have none of their own.
 - **An automatic match** has to be the only exact one, and lead by 20 points in 100. Anything else, including a near tie, waits for the manager's choice, in the unsorted tray if need be.
 - **A match is exact** if the label has a whole name, with no misspelling. An initial will do for a given name. Beside it there may only be their employer's name, or the whole of another of their own. A remembered label is exact too. A label of two words is read as one name, so "Sam Taylor" isn't taken for Sam of Taylor & Co.
+- **A hyphenated name counts only whole,** and in its own order, with a hyphen or a space. So "Anna Jones" and "Anna Jones-Smith" rank Anna Smith-Jones, and ask. "M Kim" and "M J Kim" still do for Min-jun Kim. On a label, a hyphen with no spaces joins one name, so "Anna Smith-Jones" isn't taken for Anna Smith of Jones & Co.
+- **A whole middle name may be left out.** The first of two unhyphenated surnames is taken for a middle name, so "María López" is assigned to María García López.
 - **Titles and the order of words don't count in a name.** So "Mrs J Smith" is assigned to John Smith, and "James Martin" to Martin James.
 - **A new name keeps the old one as a past name,** for anyone but a visitor, so a label that was an exact match still is until one of their names is removed. Nothing is added if only case or accents changed, or if it's already a past name. A nickname counts with each surname, present or past.
 - **The building's address is ignored when names are matched,** after the addressee, from the first line that has one of its numbers or is a whole line of it. So "George" is still a name in George Street.

@@ -2,9 +2,19 @@
 import text_search
 import unicode
 
-// `is_for_a_person` says that the label has a title, or is marked as private. `whole` is its
-// `label_key`.
-pub data Label { words: List<Text>, is_for_a_person: Bool, whole: Text }
+pub data Label {
+  words: List<Text> = [],
+  // The `label_key` of each line, apart from the building's address.
+  lines: List<Text> = [],
+  hyphenated: List<Hyphenated> = [],
+  // Whether it has a title, or is marked as private.
+  is_for_a_person: Bool = false,
+  // The `label_key` of all of it.
+  whole: Text,
+}
+
+// A name such as Smith-Jones. `phrase` is its `label_key`, and `words` leaves out any initials.
+pub data Hyphenated { phrase: Text, words: List<Text> }
 
 const personal_marks = "mr mrs ms miss mx dr prof private personal confidential"
 const filler = "the and of for at attn attention fao care ltd limited llp llc inc plc gmbh co"
@@ -44,6 +54,29 @@ pub fn name_words(name: Str) -> List<Text> {
   all_words(name).filter(word => not is_among(word, filler) and not is_among(word, personal_marks))
 }
 
+// Splits a text into its words, but not at a hyphen. A long dash is no hyphen, though it folds to
+// one.
+fn split_keeping_hyphens(text: Str) -> List<Text> {
+  plain = plainly(text.replace("—", " ")).replace("--", " ")
+  unicode.split_where(plain, c => c != '-' and not unicode.is_word_char(c)).map(part => Text(part))
+}
+
+pub fn hyphenated_in(text: Str) -> List<Hyphenated> {
+  split_keeping_hyphens(text).filter(part => part.has('-')).map(part => Hyphenated {
+    phrase: label_key(part),
+    words: name_words(part).filter(word => word.char_count() > 1),
+  })
+}
+
+pub fn surname_in(name: Str) -> Text? {
+  split_keeping_hyphens(name).last_where(part => not name_words(part).is_empty())
+}
+
+// Whether one of its lines has these words in a row.
+pub fn Label.says(self, phrase: Str) -> Bool {
+  @lines.any(line => " {line} ".contains(" {phrase} "))
+}
+
 fn has_digit(word: Str) -> Bool { word.bytes.any(byte => byte.is_digit()) }
 
 // Streets are named after people, so it takes more than a shared word to begin the address. It
@@ -60,7 +93,7 @@ pub fn Label.read(text: Str, house_address: Str) -> Label {
   claim result.whole == label_key(text)
 
   house = all_words(house_address)
-  var label = Label { words: [], is_for_a_person: false, whole: label_key(text) }
+  var label = Label { whole: label_key(text) }
   var has_address_begun = false
   for line in text.split(',') {
     words = all_words(line)
@@ -72,6 +105,8 @@ pub fn Label.read(text: Str, house_address: Str) -> Label {
 
     if words.any(word => is_among(word, personal_marks)) { label.is_for_a_person = true }
     label.words.append(name_words(line))
+    label.lines.push(label_key(line))
+    label.hyphenated.append(hyphenated_in(line))
   }
 
   label

@@ -9,7 +9,7 @@ expect name_words(" – ,, ").is_empty()
 expect Label.read("Canal Bikes, 12 Canal Street, LEEDS", house).words == ["canal", "bikes"]
 
 expect Label.read("Dr. Nair", house)
-  == Label { words: ["nair"], is_for_a_person: true, whole: "dr nair" }
+  == Label { words: ["nair"], lines: ["dr nair"], is_for_a_person: true, whole: "dr nair" }
 
 expect Label.read("PRIVATE, Fernwood", "").is_for_a_person
 expect not Label.read("Fernwood", "").is_for_a_person

@@ -1,7 +1,7 @@
 // Ranks the likely recipients of a label, and says when one is sure enough to assign unasked.
 import ./contacts { Alias, Contact, ContactId }
 import ./directory { Directory, differs_only_in }
-import ./labels { Label, name_words }
+import ./labels { Label, surname_in }
 import ./names { Likeness, Name }
 
 // A match is only automatic if its score is at least this far ahead of every other.
@@ -31,7 +31,7 @@ fn known_names(contact: Contact) -> List<KnownName> {
     known.push(KnownName { name: Name(alias.name, is_personal), alias })
     if not is_personal or alias.kind != :nickname { continue }
     for full_name in [contact.name] + contact.past_names() {
-      if name_words(full_name).last() is some(surname) {
+      if surname_in(full_name) is some(surname) {
         known.push(KnownName { name: Name("{alias.name} {surname}", true), alias })
       }
     }
@@ -42,9 +42,9 @@ fn known_names(contact: Contact) -> List<KnownName> {
 
 // A label often has a second name, such as the employer's. Returns the points that the best of
 // these earns, which are halved if it's only partly there.
-fn second_name_points(others: [KnownName], words: [Text]) -> Int {
+fn second_name_points(label: Label, others: [KnownName], words: [Text]) -> Int {
   earned = others.filter_map(other => {
-    fit = try other.name.fit(words)
+    fit = try other.name.fit(label, words)
     points: Int = if fit.is_whole { fit.points } else { fit.points / 2 }
     some(points)
   })
@@ -65,9 +65,16 @@ fn is_rest_theirs(
 
   // "Sam Taylor" is likelier to be a stranger than Sam of Taylor & Co.
   if label.words.size == 2 { return false }
-  employers.any(other => other.name.fit(rest) is some(fit) and fit.explains_all())
+
+  // And "Anna Smith-Jones" isn't Anna Smith of Jones & Co.
+  is_shared_out = label.hyphenated.any(part => {
+    not (own + employers).any(other => part.words.all(word => other.name.words.has(word)))
+  })
+
+  if is_shared_out { return false }
+  employers.any(other => other.name.fit(label, rest) is some(fit) and fit.explains_all())
     or own.any(other => {
-      fit = other.name.fit(rest) else return false
+      fit = other.name.fit(label, rest) else return false
       fit.explains_all() and fit.is_whole and other.name.words != first.words
     })
 }
@@ -79,11 +86,11 @@ fn best_fit(contacts: [Contact], id: ContactId, label: Label) -> Candidate? {
   all_names = own + employers
   is_right_sort = contact.is_person() or not label.is_for_a_person
   fits = own.filter_map(first => {
-    fit = try first.name.fit(label.words)
+    fit = try first.name.fit(label, label.words)
 
     // Scraps of two of their own names don't add up to one.
     others = if fit.is_whole { all_names[..] } else { employers[..] }
-    extra_points = second_name_points(others, fit.rest)
+    extra_points = second_name_points(label, others, fit.rest)
     is_rest_explained = is_rest_theirs(label, first.name, fit.rest, own, employers)
     some(Candidate {
       id,

@@ -1,5 +1,6 @@
 import ./contacts { AliasKind, Membership }
 import ./fixtures { dana, day, directory_of, everyone, fernwood, priya, sam }
+import ./labels { name_words }
 
 const membership = Membership { plan: :office, shelf: "B1" }
 

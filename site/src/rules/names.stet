@@ -1,5 +1,5 @@
 // Measures how well one name accounts for the words of a label.
-import ./labels { name_words }
+import ./labels { Hyphenated, Label, hyphenated_in, name_words }
 
 // How alike a label's word and a name's word are, from the most alike down.
 pub table Likeness | points: Size {
@@ -9,10 +9,10 @@ pub table Likeness | points: Size {
   initial          | 5
 }
 
-pub data Name { written: Text, words: List<Text>, is_personal: Bool }
+pub data Name { written: Text, words: List<Text>, hyphenated: List<Hyphenated>, is_personal: Bool }
 
 pub fn Name.new(written: Str, is_personal: Bool) -> Name {
-  Name { written, words: name_words(written), is_personal }
+  Name { written, words: name_words(written), hyphenated: hyphenated_in(written), is_personal }
 }
 
 // `rest` has the label's words that the name didn't account for.
@@ -49,9 +49,18 @@ fn Name.is_enough(self, at: Size, found: Likeness?) -> Bool {
   found is not none or (@is_personal and at > 0)
 }
 
-// Pairs the name's words with the label's, in any order, and uses each word only once. Returns none
-// if they have no more than initials in common.
-pub fn Name.fit(self, label_words: [Text]) -> Fit? {
+// Whether these words have some of a hyphenated name, but not all of it in a row. Anna Jones isn't
+// Anna Smith-Jones, and nor is Anna Jones-Smith.
+fn Name.is_broken_up(self, label: Label, label_words: [Text]) -> Bool {
+  @hyphenated.any(part => {
+    count = part.words.count(word => label_words.has(word))
+    count > 0 and (count < part.words.size or not label.says(part.phrase))
+  })
+}
+
+// Pairs the name's words with these of the label's, in any order, and uses each word only once.
+// Returns none if they have no more than initials in common.
+pub fn Name.fit(self, label: Label, label_words: [Text]) -> Fit? {
   var rest: List<Text> = copy label_words
   var found: List<Likeness?> = List.filled(@words.size, none)
   for likeness in Likeness.all {
@@ -67,7 +76,7 @@ pub fn Name.fit(self, label_words: [Text]) -> Fit? {
   Fit {
     points: found.sum(likeness => likeness?.points else 0),
     is_whole: every at in 0..found.size { @is_enough(at, found[at]) },
-    is_guess: found.has(:misspelled) or found.has(:shortened),
+    is_guess: found.has(:misspelled) or found.has(:shortened) or @is_broken_up(label, label_words),
     rest,
   }
 }

@@ -1,5 +1,6 @@
 fn fit_of(name: Str, label: Str, is_personal: Bool = true) -> Fit? {
-  Name(name, is_personal).fit(name_words(label))
+  reading = Label.read(label, "")
+  Name(name, is_personal).fit(reading, reading.words)
 }
 
 expect is_one_slip_apart("nair", each("niar", "nar", "naira", "hair", "nairr"))
