@@ -111,3 +111,9 @@ pub fn add_to_kestrel(tab: BrowserTab, name: Str) {
   tab.type(css("dialog select", showing: "Choose a company"), "Kestrel Analytics")
   tab.click("Save")
 }
+
+pub fn add_company(tab: BrowserTab, name: Str) {
+  begin_adding(tab, name)
+  tab.type(css("dialog input[placeholder]"), "C1")
+  tab.click("Save")
+}

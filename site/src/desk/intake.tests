@@ -2,7 +2,7 @@ import json
 import test_tabs { BrowserTab, css, open_tab, role }
 import ../rules/contacts { Contact }
 import ../rules/fixtures { dana, everyone, register_of }
-import ../steps { add_to_kestrel, picked_for }
+import ../steps { add_company, add_to_kestrel, picked_for }
 
 with test_tabs
 
@@ -138,4 +138,27 @@ test "half of a hyphenated name ranks its owner, and the Desk asks" {
   for label in ["Anna Smith Jones", "A Smith-Jones"] { expect picked_for(tab, label) == anna }
   for label in ["Min Jun Kim", "M Kim"] { expect picked_for(tab, label) == min_jun }
   expect picked_for(tab, "María López") == maria
+}
+
+test "Care and Co are names, except in 'care of' and after a company's name" {
+  set_time_limit(2m)
+  tab = open_tab("/")
+  add_company(tab, "Bluebird Ltd")
+  for label in ["Mr Sam Care", "Mr Sam Co", "Bluebird Care Ltd"] {
+    expect picked_for(tab, label) == "nobody"
+  }
+
+  expect picked_for(tab, "Bluebird Limited") == "Bluebird Ltd"
+  expect picked_for(tab, "Kestrel Analytics & Co") == "Kestrel Analytics"
+  expect picked_for(tab, "Priya Nair, care of Fernwood Studio") == "Priya Nair"
+}
+
+test "a company is picked for its own name, even one with Care, Co or a title in it" {
+  set_time_limit(2m)
+  names: List<Text> = each(["Personal Care Ltd", "Dr Bike"], ["The Care Co"])
+  tab = open_tab("/")
+  for name in names { add_company(tab, name) }
+  for name in names {
+    expect picked_for(tab, name) == name and picked_for(tab, "Private, {name}") == "nobody"
+  }
 }
