@@ -195,6 +195,17 @@ pub fn automatic_match(known: Directory, label: Label) -> ContactId? {
   if best.is_exact and not ranked.any(other => other.rivals(best)) { best.id } else { none }
 }
 
+// Nobody's mail misses them because of the words in their name, or the building's address.
+pub proof fn own_name_is_an_exact_match(known: Directory, id: ContactId, house_address: Str) {
+  require known.is_recipient(id)
+
+  claim if Label.read(known.contacts[id].name, house_address) returns label {
+    if candidate(known, id, label) returns fit {
+      fit is some(found) and found.is_exact and found.score == 100
+    }
+  }
+}
+
 // Remembering, moving or removing one label changes no other label's match.
 pub proof fn other_labels_match_alike(
   known: Directory,

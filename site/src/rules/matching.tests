@@ -334,3 +334,77 @@ test "a label's hyphenated name isn't shared out between someone and their emplo
   dash = each(" - ", " – ", "—", "--", " c/o-")
   expect automatic_match(known, Label.read("Kit Oak{dash}Elm", "")) == 1
 }
+
+// Each of these but the first is left out of some labels.
+const slippery_words: List<Text> = [
+  "Ash", "Care", "of", "Co", "&", "The", "Ltd", "Dr", "Private", "c/o", ", Canal Street", "-",
+]
+
+test "any name of a recipient's is an exact match for them, whatever it's made of" {
+  set_time_limit(2m)
+  (first, second) = (each(slippery_words), each(slippery_words))
+  for third in slippery_words + [""] {
+    name = "{first} {second} {third}"
+    aliases = [Alias { name, kind: :past }]
+    for owner in [company(name), individual(name), Contact { ..company("Zed"), aliases }] {
+      label = Label.read(name.upper_ascii(), "12 Canal Street")
+      expect (name, automatic_match(directory_of([owner]), label) == 0) == (name, true)
+    }
+  }
+}
+
+test "a surname of Care or Co tells people apart, as any other does" {
+  (surname, other) = each(("Care", "Co"), ("Co", "Care"))
+  form = each("Sam _", "Mr Sam _", "_, Sam", "Sam _, Fernwood Studio", "Fernwood Studio, Sam _")
+  label = form.replace("_", surname)
+  colleague = Contact { name: "Sam {surname}", role: :staff(fernwood) }
+  expect match_for(label) is none
+  expect match_for(label, others: [Contact { ..colleague, name: "Sam {other}" }]) is none
+  expect match_for(label.replace("Sam", "Kit"), others: [
+    Contact { ..colleague, name: "Kit {surname}" },
+  ]) == everyone().size
+  expect match_for("Kit", others: [individual("Kit {surname}")]) is none
+  expect match_for("Fernwood Studio, attn {surname}") is none
+}
+
+test "Co is a legal form after a business's name, and only there" {
+  form = each("Co", "& Co", "and Co.", "Co Ltd", "& Co. Ltd")
+  founder = Contact { name: "Kit Oak", role: :staff(everyone().size) }
+  expect match_for("Fernwood Studio {form}") == fernwood
+  expect match_for("Moth & Lamp {form}") == dana
+  expect match_for("Sam Okafor, Fernwood {form}") == sam
+  expect match_for("Kit Oak, Oak {form}", others: [company("Oak {form}"), founder])
+    == everyone().size + 1
+  expect match_for("Birch", others: [company("Birch {form}")]) == everyone().size
+  expect match_for("Sam {form}") is none and match_for("Sam Nair {form}") is none
+
+  baker = Contact {
+    ..individual("Katherine Ash"),
+    aliases: [
+      Alias { name: "Kit", kind: :nickname },
+      Alias { name: "Kit the Baker", kind: :trading },
+    ],
+  }
+
+  expect match_for("Kit {form}", others: [baker]) is none
+}
+
+test "a title in a company's name is part of it, and any other title still makes the Desk ask" {
+  (name, without) = each(
+    ("Dr Bike", "Bike"),
+    ("Personal Care", "The Care Co"),
+    ("Elm Private Equity", "Elm Equity"),
+    ("Mr & Mrs Birch", "Mrs Birch"),
+  )
+  others = [company(name)]
+  for label in ["{name} Ltd", "The {name} Co", "{name}, 12 Canal Street"] {
+    expect match_for(label, others: others) == everyone().size
+  }
+
+  expect match_for(without, others: others) is none
+  for mark in ["Dr", "Mr", "Private", "Personal"] {
+    expect match_for("{mark}, {name}", others: others) is none
+    expect match_for("{name}, {mark}", others: others) is none
+    expect match_for("{mark}, {without}", others: others) is none
+  }
+}
