@@ -89,7 +89,9 @@ The scripts in [test](test) drive the built page, for what page tests can't show
 - **A match is exact** if the label has a whole name, with no misspelling. An initial will do for a given name. Beside it there may only be their employer's name, or the whole of another of their own. A remembered label is exact too. A label of two words is read as one name, so "Sam Taylor" isn't taken for Sam of Taylor & Co.
 - **A hyphenated name counts only whole,** and in its own order, with a hyphen or a space. So "Anna Jones" and "Anna Jones-Smith" rank Anna Smith-Jones, and ask. "M Kim" and "M J Kim" still do for Min-jun Kim. On a label, a hyphen with no spaces joins one name, so "Anna Smith-Jones" isn't taken for Anna Smith of Jones & Co.
 - **A whole middle name may be left out.** The first of two unhyphenated surnames is taken for a middle name, so "María López" is assigned to María García López.
-- **Titles and the order of words don't count in a name.** So "Mrs J Smith" is assigned to John Smith, and "James Martin" to Martin James.
+- **Titles and the order of words don't count in a name.** So "Mrs J Smith" is assigned to John Smith, and "James Martin" to Martin James. But a title or a word such as "Personal" in a business's name is part of it, next to the same word: "Dr Bike Ltd" is assigned to Dr Bike, while "Bike" and "Private, Dr Bike" ask. It adds nothing to the score, so "Personal Care Ltd" ties with any other member that has Care in its name.
+- **Care and Co are names like any other,** except in "care of", and where "Co" or "& Co" follows a business's name. So "Mr Sam Co" and "Sam & Co" both ask.
+- **Any name of a recipient's, typed as it was entered, is an exact match for them,** whatever words it has.
 - **A new name keeps the old one as a past name,** for anyone but a visitor, so a label that was an exact match still is until one of their names is removed. Nothing is added if only case or accents changed, or if it's already a past name. A nickname counts with each surname, present or past.
 - **The building's address is ignored when names are matched,** after the addressee, from the first line that has one of its numbers or is a whole line of it. So "George" is still a name in George Street.
 - **Of two instructions or addresses that cover a day,** the one that began later wins, and then the one that was entered later. A person's own instruction comes before their employer's. Instructions also apply to mail that's already on the shelf.

@@ -1,18 +1,23 @@
 const house = "The Foundry, 12 Canal Street, Leeds"
 
 expect name_words("Zoë O’NEILL-Park") == ["zoe", "oneill", "park"]
-expect name_words("The Moth & Lamp Co. Ltd") == name_words("moth and lamp")
+expect business_words("The Moth & Lamp Co. Ltd") == business_words("moth and lamp")
 expect name_words("P.Nair,c/o Fernwood") == ["p", "nair", "fernwood"]
 expect name_words("Ольга 王") == ["ольга", "王"]
 expect name_words(" – ,, ").is_empty()
 
 expect Label.read("Canal Bikes, 12 Canal Street, LEEDS", house).words == ["canal", "bikes"]
 
-expect Label.read("Dr. Nair", house)
-  == Label { words: ["nair"], lines: ["dr nair"], is_for_a_person: true, whole: "dr nair" }
+expect Label.read("Dr. Nair", house) == Label {
+  words: ["nair"],
+  lines: ["dr nair"],
+  marks: [Mark { word: "dr", before: none, after: "nair" }],
+  plain: "dr. nair",
+  whole: "dr nair",
+}
 
-expect Label.read("PRIVATE, Fernwood", "").is_for_a_person
-expect not Label.read("Fernwood", "").is_for_a_person
+expect Label.read("PRIVATE, Fernwood", "").marks.size == 1
+expect Label.read("Fernwood", "").marks.is_empty()
 
 test "the building's address may be written in part, or without its commas" {
   address = each("c/o The Foundry", "Canal Street", "12 Canal Street Leeds", "12, Canal Street")
@@ -22,7 +27,7 @@ test "the building's address may be written in part, or without its commas" {
 test "a title or a mark of privacy says that a label is for a person, and isn't part of a name" {
   mark = each("Mr", "Mrs", "Ms", "Miss", "Mx", "Dr", "Prof.", "Private", "Personal", "Confidential")
   label = Label.read("{mark} Birch", "")
-  expect label.words == ["birch"] and label.is_for_a_person
+  expect label.words == ["birch"] and label.marks.size == 1
 }
 
 test "a legal form doesn't tell two companies apart" {
@@ -50,7 +55,7 @@ test "a label reads the same with the building's address on it, whoever it's for
       for from in 0..=namesake_lines.size {
         written = "{label}, {namesake_lines[from..].join(", ")}"
         expect Label.read(written, address)
-          == Label { ..Label.read(label, ""), whole: label_key(written) }
+          == Label { ..Label.read(label, ""), plain: plainly(written), whole: label_key(written) }
       }
     }
   }

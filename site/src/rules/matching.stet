@@ -1,7 +1,7 @@
 // Ranks the likely recipients of a label, and says when one is sure enough to assign unasked.
 import ./contacts { Alias, Contact, ContactId }
 import ./directory { Directory, differs_only_in }
-import ./labels { Label, surname_in }
+import ./labels { Label, plainly, surname_in }
 import ./names { Likeness, Name }
 
 // A match is only automatic if its score is at least this far ahead of every other.
@@ -23,6 +23,8 @@ data KnownName { name: Name, alias: Alias? }
 
 // A person's nickname is tried both by itself and with each surname that they've had.
 fn known_names(contact: Contact) -> List<KnownName> {
+  claim result.size > 0 and result[0].name.plain == plainly(contact.name)
+
   var known: List<KnownName> = [
     KnownName { name: Name(contact.name, contact.is_person()), alias: none },
   ]
@@ -61,7 +63,8 @@ fn is_rest_theirs(
   own: [KnownName],
   employers: [KnownName],
 ) -> Bool {
-  if rest.is_empty() { return true }
+  // "Sam & Co" is a business that Sam may have nothing to do with.
+  if rest.is_empty() { return not (first.is_personal and label.says("and co")) }
 
   // "Sam Taylor" is likelier to be a stranger than Sam of Taylor & Co.
   if label.words.size == 2 { return false }
@@ -79,13 +82,43 @@ fn is_rest_theirs(
     })
 }
 
-fn best_fit(contacts: [Contact], id: ContactId, label: Label) -> Candidate? {
+// A bare "Co" is a legal form after a word of one of their businesses, unless `first` takes that
+// word for a person's name. So it is in "Fernwood Co", but not in "Sam Co".
+fn without_legal_form(label: Label, first: Name, names: [KnownName]) -> Label {
+  at = label.words.find("co") else return label
+  businesses = names.filter(other => not other.name.is_personal and not other.name.words.has("co"))
+  is_legal_form = businesses.flat_map(other => other.name.words).any(word => {
+    taken = if first.is_personal { first.words.count(other => other == word) } else { 0 }
+    label.says("{word} co") and label.words.count(other => other == word) > taken
+  })
+
+  if not is_legal_form { return label }
+  Label { ..label, words: label.words[..at] + label.words[at + 1..] }
+}
+
+// Whether the label has a title, or a word such as "Private", that's no part of any of these names.
+fn is_for_a_person(label: Label, names: [KnownName]) -> Bool {
+  label.marks.any(mark => not names.any(other => mark.is_one_of(other.name.marks)))
+}
+
+fn best_fit(contacts: [Contact], id: ContactId, written: Label) -> Candidate? {
+  claim if written.plain == plainly(contacts[id].name) {
+    result is some(found) and found.is_exact and found.score == 100
+  }
+
   contact = contacts[id]
   own = known_names(contact)
+
+  // A name that's typed as it was entered is theirs, even if reading it leaves none of its words.
+  if own.first_where(other => other.name.plain == written.plain) is some(same) {
+    return Candidate { id, score: 100, alias: same.alias, is_exact: true }
+  }
+
   employers = if contact.employer() is some(at) { known_names(contacts[at]) } else { [] }
   all_names = own + employers
-  is_right_sort = contact.is_person() or not label.is_for_a_person
+  is_right_sort = contact.is_person() or not is_for_a_person(written, own)
   fits = own.filter_map(first => {
+    label = without_legal_form(written, first.name, all_names)
     fit = try first.name.fit(label, label.words)
 
     // Scraps of two of their own names don't add up to one.

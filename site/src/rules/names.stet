@@ -1,5 +1,7 @@
 // Measures how well one name accounts for the words of a label.
-import ./labels { Hyphenated, Label, hyphenated_in, name_words }
+import ./labels {
+  Hyphenated, Label, Mark, business_words, hyphenated_in, marks_in, name_words, plainly,
+}
 
 // How alike a label's word and a name's word are, from the most alike down.
 pub table Likeness | points: Size {
@@ -9,10 +11,25 @@ pub table Likeness | points: Size {
   initial          | 5
 }
 
-pub data Name { written: Text, words: List<Text>, hyphenated: List<Hyphenated>, is_personal: Bool }
+// `marks` are those that are part of a business's name, as in "Dr Bike".
+pub data Name {
+  plain: Text,
+  words: List<Text>,
+  hyphenated: List<Hyphenated>,
+  marks: List<Mark>,
+  is_personal: Bool,
+}
 
 pub fn Name.new(written: Str, is_personal: Bool) -> Name {
-  Name { written, words: name_words(written), hyphenated: hyphenated_in(written), is_personal }
+  claim result.plain == plainly(written)
+
+  Name {
+    plain: plainly(written),
+    words: if is_personal { name_words(written) } else { business_words(written) },
+    hyphenated: hyphenated_in(written),
+    marks: if is_personal { [] } else { marks_in(written) },
+    is_personal,
+  }
 }
 
 // `rest` has the label's words that the name didn't account for.
@@ -73,9 +90,10 @@ pub fn Name.fit(self, label: Label, label_words: [Text]) -> Fit? {
   }
 
   if found.all(likeness => likeness is none or likeness == :initial) { return none }
+  has_words = every at in 0..found.size { @is_enough(at, found[at]) }
   Fit {
     points: found.sum(likeness => likeness?.points else 0),
-    is_whole: every at in 0..found.size { @is_enough(at, found[at]) },
+    is_whole: has_words and @marks.all(mark => mark.is_one_of(label.marks)),
     is_guess: found.has(:misspelled) or found.has(:shortened) or @is_broken_up(label, label_words),
     rest,
   }

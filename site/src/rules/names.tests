@@ -30,4 +30,4 @@ test "each word is used once, for its closest match" {
   expect fit_of("Nair", "Nair Nair")?.rest == some(["nair"])
 }
 
-expect fit_of("The Co", "The Co") is none
+expect fit_of("The Ltd", "The Ltd") is none
