@@ -1,7 +1,7 @@
 import test_tabs { css, open_tab }
 import ../steps {
-  assignment, choose, correct_and_remember, log_and_remember, log_item, logged_today, open_item,
-  picked_for, remember_box,
+  add_company, add_to_kestrel, assignment, choose, correct_and_remember, log_and_remember, log_item,
+  logged_today, open_item, picked_for, remember_box,
 }
 
 with test_tabs
@@ -173,4 +173,68 @@ test "if two tabs remember one label, the later one moves it, even if it hadn't 
   tab.click("Log it")
   expect tab.screen().contains("has moved from Amara Diallo.")
   expect picked_for(tab, "Pixel Orchard") == "Owen Pryce" and tab.count(css(".fit")) == 1
+}
+
+test "a remembered label asks if its names fit two members equally, however weakly" {
+  set_time_limit(2m)
+  (label, name, shelf) = each(
+    ("Alex Chen, Flat 2", "Alexandra Chen", "A4"),
+    ("The Director, Northlight", "Northlight Films", "A2"),
+  )
+  tab = open_tab("/")
+  log_and_remember(tab, label, name)
+  expect tab.is_visible(
+    "No. 22 is on shelf {shelf}, for {name}. The label is remembered. "
+      + "It fits someone else too, so the Desk will still ask."
+  )
+  expect picked_for(tab, label) == "nobody"
+  expect tab.is_visible("2 names fit this remembered label equally, so the choice is yours.")
+  tab.press("enter")
+  expect tab.is_visible("No. 23 is in the unsorted tray.")
+}
+
+test "a remembered label asks once a namesake joins, and stays remembered" {
+  set_time_limit(2m)
+  tab = open_tab("/")
+  log_and_remember(tab, "Priya K Nair", "Priya Nair")
+  expect picked_for(tab, "Priya K Nair") == "Priya Nair"
+  add_to_kestrel(tab, "Priya Nair")
+  expect picked_for(tab, "Priya K Nair") == "nobody"
+  tab.visit("/members/2")
+  expect tab.texts(css("h1, #labels b")) == ["Priya Nair", "Priya K Nair"]
+}
+
+test "a company's remembered label asks once the person on it joins" {
+  set_time_limit(2m)
+  label = "Jo Bloggs, Finance Director, Kestrel Analytics"
+  tab = open_tab("/")
+  log_and_remember(tab, label, "Kestrel Analytics")
+  expect picked_for(tab, label) == "Kestrel Analytics"
+  add_to_kestrel(tab, "Jo Bloggs")
+  expect picked_for(tab, label) == "nobody"
+  expect tab.texts(css(".candidate b")) == ["Kestrel Analytics", "Jo Bloggs"]
+  expect tab.is_visible("It may be someone's own mail, so the choice is yours.")
+}
+
+test "a company's remembered label asks if it says Private, but not for a title in its own name" {
+  set_time_limit(2m)
+  tab = open_tab("/")
+  log_and_remember(tab, "Private, Kestrel Analytics", "Kestrel Analytics")
+  expect tab.is_visible(
+    "No. 22 is on shelf A4, for Kestrel Analytics. The label is remembered. "
+      + "It may be someone's own mail, so the Desk will still ask."
+  )
+  expect picked_for(tab, "Private, Kestrel Analytics") == "nobody"
+  expect tab.is_visible("It may be someone's own mail, so the choice is yours.")
+  add_company(tab, "Dr Bike")
+  tab.click("Desk")
+  log_and_remember(tab, "The Manager, Dr Bike", "Dr Bike")
+  expect picked_for(tab, "The Manager, Dr Bike") == "Dr Bike"
+}
+
+test "a label that's remembered for a person is picked, even if it fits their company better" {
+  set_time_limit(2m)
+  tab = open_tab("/")
+  log_and_remember(tab, "Accounts Payable, Northlight Films", "Margaret Doyle")
+  expect picked_for(tab, "Accounts Payable, Northlight Films") == "Margaret Doyle"
 }
