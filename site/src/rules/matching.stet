@@ -139,6 +139,11 @@ fn best_fit(contacts: [Contact], id: ContactId, written: Label) -> Candidate? {
   Candidate { ..best, is_exact: fits.any(fit => fit.is_exact) }
 }
 
+// The score that the label would have for them if it weren't remembered.
+fn score_by_name(known: Directory, id: ContactId, label: Label) -> Int? {
+  if known.is_recipient(id) { best_fit(known.contacts, id, label)?.score } else { none }
+}
+
 // Returns none if the label has nothing of this contact's.
 pub fn candidate(known: Directory, id: ContactId, label: Label) -> Candidate? {
   claim if result is some(found) { found.id == id and known.is_recipient(id) }
@@ -195,6 +200,28 @@ pub spec fn is_sole_best_fit(known: Directory, id: ContactId, label: Label) -> B
   }
 }
 
+// The label's names fit two recipients equally, and nobody better.
+pub spec fn is_tied(known: Directory, label: Label) -> Bool {
+  count = known.contacts.size
+  any first in 0..count {
+    score_by_name(known, first, label) is some(top)
+      and (any second in 0..count { second != first and score_by_name(known, second, label) == top })
+      and every other in 0..count { (score_by_name(known, other, label) else top) <= top }
+  }
+}
+
+// They're a company, whose staff could collect the mail, though it may be meant for one person.
+pub spec fn may_be_a_persons(known: Directory, id: ContactId, label: Label) -> Bool {
+  company = known.contacts.get(id) else return false
+  is_matched_by_a_person = any other, person in known.contacts {
+    person.is_person()
+      and score_by_name(known, other, label) is some(score)
+      and score >= (score_by_name(known, id, label) else score)
+  }
+
+  not company.is_person() and (is_matched_by_a_person or is_for_a_person(label, known_names(company)))
+}
+
 // The README's terms for an automatic match. The lead is written out, so that it checks
 // `clear_lead`.
 pub spec fn is_clear_match(known: Directory, id: ContactId, label: Label) -> Bool {
@@ -211,6 +238,10 @@ pub fn automatic_match(known: Directory, label: Label) -> ContactId? {
   claim if result is some(id) {
     is_sole_best_fit(known, id, label) and known.is_recipient(id)
   }
+
+  // That goes by their names, so remembering it settles nothing, and gives no company a person's mail.
+  claim if result is some(id) { not is_tied(known, label) }
+  claim if result is some(id) { not may_be_a_persons(known, id, label) }
 
   // Nor is a near tie, a guess, or a label with a stranger's name on it. Any other match is.
   claim if result is some(id) { is_clear_match(known, id, label) }

@@ -120,3 +120,34 @@ test "labels are matched as a plain list of their owners says" (steps: List<Step
     expect match_for(book, "Priya Nair") == priya
   }
 }
+
+const label_lines: List<Text> = [
+  "", "Kit Birch", "Kit", "Birch Ltd", "Fernwood Studio", "Dr Bike", "Dr", "Private", "Flat 2",
+]
+
+// Nothing's remembered in `plain`, so its ranking has the scores that the rules go by.
+test "a remembered label is picked unless its own ranking, or a title, leaves a doubt" {
+  set_time_limit(2m)
+  kit = Contact { name: "Kit Birch", role: :staff(fernwood) }
+  business = Contact { ..everyone()[fernwood], aliases: [] }
+  others = [kit, Contact { ..business, name: "Dr Bike" }]
+    + each(List<Contact>(), [kit], [Contact { ..business, name: "Birch Ltd" }])
+  plain = register_of(everyone() + others)
+  (first, second) = (each(label_lines[1..]), each(label_lines))
+  label = "{first}, {second}, Box 9"
+  ranked = rank(plain.directory, Label.read(label, ""))
+  is_tied = ranked.size > 1 and ranked[0].score == ranked[1].score
+  for owner, contact in plain.directory.contacts {
+    if owner == leo { continue }
+    theirs = ranked.first_where(found => found.id == owner)?.score else 0
+    is_close = ranked.any(found => found.id != owner and (found.is_exact or found.score > 80))
+    has_person =
+      ranked.any(found => plain.directory.contacts[found.id].is_person() and found.score >= theirs)
+    has_mark =
+      [first, second].any(line => line is "Dr" | "Private" | "Dr Bike" and line != contact.name)
+    asks = is_tied or is_close or (not contact.is_person() and (has_person or has_mark))
+    var book = copy plain
+    remember(edit book, label, owner)
+    expect match_for(book, label) == if asks { none } else { some(owner) }
+  }
+}
