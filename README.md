@@ -26,9 +26,12 @@ The latest change can be undone from its notice. Ctrl+K or ⌘K finds a person, 
 Once you've chosen a recipient by hand, on the Desk or in an item's dialog, you can tick *Remember this label*. It starts unticked for each item, and is saved with the choice, under the same Undo. Nothing else remembers a label. If you forgot to tick it, open the item while it's still here.
 
 - **A remembered label counts as their own name does:** as an exact match that scores 100. The ranking says that it was remembered, and so does the history of an item that it matches, even after the label is moved or removed.
-- **The Desk still asks if it's an exact match for someone else, or scores over 80 for them,** and the notice warns of that. "Alex Chen" and "Northlight" go on asking in the sample. It does settle a weaker tie, such as "Alex Chen, Flat 2", even with a namesake who joins later.
+- **The Desk still asks if there's a doubt,** going by the scores that the label would have today if it weren't remembered. So someone who joins later can raise one. The label stays remembered, and the notice warns if the Desk will ask. It asks if:
+  - it's an exact match for someone else, or scores over 80 for them;
+  - any two recipients share the top score, as for "Alex Chen, Flat 2";
+  - it's remembered for a company, and a person scores as much or more;
+  - it's remembered for a company, and has a title or a word such as "Private" that's no part of any of that company's names.
 - **It's the whole label that's remembered,** with any title, "Ltd", "c/o" or building's address. Case, accents, punctuation and spacing don't count, but its words and their order do. Any punctuation but an apostrophe ends a word, so "K.Nair" is "K Nair", and "KNair" is another label. One with no letters or digits can't be remembered.
-- **A company can have a label that has a title or says "Private",** though its name alone never matches one. That mail is then the company's, and its staff may collect it.
 - **A label is remembered for one recipient at most.** Remembering it for someone else moves it, and the notice says from whom. Choosing someone else without the tick leaves it where it was.
 - **Remembering, moving or removing a label changes no other label's match,** and no other item that's already logged, even one in the unsorted tray with the same label.
 - **A recipient's page lists their labels,** and each can be removed. Backups keep them, and older registers and backups open with none.
@@ -56,8 +59,8 @@ The left column is proved for every register. The claims are in [site/src/rules]
 
 | Proved | Only tested |
 |-|-|
-| **A label that fits two members equally is never assigned automatically,** where a fit is the score that the ranking shows. A new item is assigned automatically if, and only if, it has just one exact match, which leads every other by at least 20. Any other recipient is marked as chosen by hand. | How a label is read and scored, and what counts as exact. So it's only tested that two members who share a name tie. That a choice marked as by hand was really the manager's. |
-| **A label is remembered for one recipient at most, and only by a choice by hand that asks for it.** It's then an exact match for them that scores 100, even if their name fits it no better than a namesake's. Nobody else is assigned it automatically. Remembering, moving or removing it changes no other label's match, and no other item. An item keeps the record of whom its label was remembered for when it was logged. | Which spellings are the same label. That the box starts unticked, and that only a tick asks to remember. What the notice, the ranking, the history and the recipient's page say. |
+| **A label whose names fit two members equally, and nobody better, is never assigned automatically, remembered or not.** Nor is one assigned automatically to a company if a person scores as much by name, or it's read as having a title or a mark of privacy that isn't in the company's names. Otherwise a new item is assigned automatically if, and only if, it has just one exact match, which leads every other by at least 20. Any other recipient is marked as chosen by hand. A recipient's present name, typed as it was entered, is an exact match for them that scores 100. | How any other label is read and scored, and what counts as exact, including hyphens, Care and Co. So it's only tested that two members who share a name tie on other spellings of it. Finding a label's titles, and which are part of a company's name. That a choice marked as by hand was really the manager's. |
+| **A label is remembered for one recipient at most, and only by a choice by hand that asks for it.** It's then an exact match for them that scores 100, and is assigned by the rule above. Nobody else is assigned it automatically. Remembering, moving or removing it changes no other label's match, and no other item. An item keeps the record of whom its label was remembered for when it was logged. | Which spellings are the same label. That the box starts unticked, and that only a tick asks to remember. What the notice, the ranking, the history and the recipient's page say. |
 | **Mail that's recorded as a person's is handed only to them, or to a collector that they named for that day.** A company's mail goes only to its named collectors, or to staff up to their own last day. A pickup gathers exactly what someone may collect, and they're never refused it. A handover is all or nothing. | That a label for a person is matched to them, and not to their company. That the dialog shows what was gathered, hands over what's ticked, and names what has to stay. |
 | **Each item is in at most one bundle,** and is listed there once. A bundle has one recipient's mail, and goes to their own address that's valid on the day it's sent. It needs an instruction to forward on that day, and a plan that forwards each item. Everything that's due is packed, and can be sent if nothing has changed since. | The Outgoing screen and the packing slips. |
 | **Someone's mail goes back for just three reasons:** it's marked for return, it's recorded as refused by them, or it's overdue and a warning that counts is at least seven days old. *To return* lists exactly the mail that may go back for the first or the last of those. Returning that mail, or unsorted mail, is never turned down, and is all or nothing. | That Outgoing shows that list, and *Return all* takes what was shown. That only its button records a refusal. What an item's dialog says it's waiting for. |
@@ -73,7 +76,7 @@ The left column is proved for every register. The claims are in [site/src/rules]
 **Where the proofs stop:**
 
 - **"Held until" isn't proved to be kept,** on the screen or in a message about new mail. It's the limit as things stand that day, and mail can go back sooner with nothing changed in the register. It doesn't allow for an instruction to return that has yet to begin. For staff who are leaving, it gives the end of their company's hold, even if that stops covering them first. That's a bug, which [REVIEWS.md](REVIEWS.md) describes.
-- **The rules protect the recipient that's recorded, who may be the wrong one.** The register can't check a choice by hand, and a remembered label repeats that choice. So private mail that's assigned to a company, or remembered for it, can be collected by its staff. Mail that's moved to the unsorted tray has no recipient, so it can go back unwarned.
+- **The rules protect the recipient that's recorded, who may be the wrong one.** The register can't check a choice by hand, and a remembered label repeats that choice. So private mail that's assigned to a company by hand can be collected by its staff. So can mail whose label is remembered for it, and names someone who isn't in the register, or who scores less than the company does. Mail that's moved to the unsorted tray has no recipient, so it can go back unwarned.
 - **The register takes the manager's word** for who is at the desk, that a message was sent, and that an item was refused.
 - **Undo, Restore and Erase replace the whole register,** so the rules about changes don't cover them.
 - **The rules are told what day it is.** Reading the date is only tested. So are saving, sharing between tabs, forms that are left open, the warning about an unreadable register, and everything that's drawn.

@@ -6,7 +6,7 @@ import ./rules/directory { Directory }
 import ./rules/handling { Handling, accepted_until }
 import ./rules/items { Item, ItemId }
 import ./rules/labels { Label }
-import ./rules/matching { automatic_match }
+import ./rules/matching { automatic_match, rank }
 import ./rules/plans { Kind, Plan, forwards }
 import ./rules/register { Register }
 import ./rules/warnings { counting_warning, returnable_from }
@@ -97,12 +97,11 @@ pub fn remembering(book: Register, item: Item, earlier: ContactId?) -> Text {
     "The label is remembered."
   }
 
-  picked = automatic_match(book.directory, Label.read(item.label, book.house_address))
-  if picked is none {
-    "{news} It fits someone else too, so the Desk will still ask."
-  } else {
-    news
-  }
+  label = Label.read(item.label, book.house_address)
+  if automatic_match(book.directory, label) is not none { return news }
+  may_be_personal = rank(book.directory, label).any(found => found.doubt is some(:may_be_personal))
+  why = if may_be_personal { "It may be someone's own mail" } else { "It fits someone else too" }
+  "{news} {why}, so the Desk will still ask."
 }
 
 pub fn history(book: Register, item: Item) -> List<Text> {

@@ -238,3 +238,14 @@ test "a label that's remembered for a person is picked, even if it fits their co
   log_and_remember(tab, "Accounts Payable, Northlight Films", "Margaret Doyle")
   expect picked_for(tab, "Accounts Payable, Northlight Films") == "Margaret Doyle"
 }
+
+test "everyone who ties for a remembered label is listed, however many they are" {
+  set_time_limit(2m)
+  tab = open_tab("/")
+  for _ in 0..4 { add_to_kestrel(tab, "Owen Pryce") }
+  tab.click("Desk")
+  log_and_remember(tab, "Owen Pryce, Flat 2", "Amara")
+  expect picked_for(tab, "Owen Pryce, Flat 2") == "nobody"
+  expect tab.is_visible("5 names fit this remembered label equally, so the choice is yours.")
+  expect tab.count(css(".candidate b", text: "Owen Pryce")) == 5
+}

@@ -9,11 +9,14 @@ const usual_rows = 4
 
 pub fn read_label(text: Str) -> Label { Label.read(text, store.book.house_address) }
 
-// The first few are listed, and so is every rival of the best, however many there are.
+// The first few are listed, and so is everyone who makes the Desk ask by rivaling the best or by
+// tying, however many there are.
 pub fn shortlist(text: Str) -> List<Candidate> {
   ranked = rank(store.directory, read_label(text))
   first_few = min(ranked.size, usual_rows)
-  ranked[..first_few] + ranked[first_few..].filter(other => other.rivals(ranked[0]))
+  ranked[..first_few] + ranked[first_few..].filter(other => {
+    other.rivals(ranked[0]) or (ranked[0].doubt is some(:tie(leaders)) and leaders.has(other.id))
+  })
 }
 
 fn finding(ranked: [Candidate]) -> Text {
@@ -22,7 +25,11 @@ fn finding(ranked: [Candidate]) -> Text {
   if tied > 1 { return "{tied} names fit equally, so the choice is yours." }
   if not best.is_exact { return "No exact match, so the choice is yours." }
   if ranked.any(other => other.rivals(best)) { return "It's close, so the choice is yours." }
-  "One clear match."
+  match best.doubt {
+    some(:tie(leaders)) => "{leaders.size} names fit this remembered label equally, so the choice is yours."
+    some(:may_be_personal) => "It may be someone's own mail, so the choice is yours."
+    none => "One clear match."
+  }
 }
 
 pub view Ranking(

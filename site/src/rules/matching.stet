@@ -7,16 +7,20 @@ import ./names { Likeness, Name }
 // A match is only automatic if its score is at least this far ahead of every other.
 pub const clear_lead = 20
 
+// Why a label that's remembered still has to be asked about.
+pub type Doubt = tie(List<ContactId>) | may_be_personal
+
 // `score` is the percentage of the label that this contact accounts for. It ignores the rest of
 // their name, so "Northlight" fits Northlight Films and Northlight Capital Partners equally.
 // `is_exact` says that the label has a whole name of theirs, spelled right, and nothing else. A
-// label that's remembered for them counts as such a name.
+// label that's remembered for them counts as such a name, and may have a `doubt`.
 pub data Candidate {
   key id: ContactId,
   score: Int,
   alias: Alias?,
   is_exact: Bool,
   is_remembered: Bool = false,
+  doubt: Doubt? = none,
 }
 
 data KnownName { name: Name, alias: Alias? }
@@ -98,12 +102,17 @@ fn without_legal_form(label: Label, first: Name, names: [KnownName]) -> Label {
 
 // Whether the label has a title, or a word such as "Private", that's no part of any of these names.
 fn is_for_a_person(label: Label, names: [KnownName]) -> Bool {
+  if names.any(other => other.name.plain == label.plain) { return false }
   label.marks.any(mark => not names.any(other => mark.is_one_of(other.name.marks)))
 }
 
 fn best_fit(contacts: [Contact], id: ContactId, written: Label) -> Candidate? {
   claim if written.plain == plainly(contacts[id].name) {
     result is some(found) and found.is_exact and found.score == 100
+  }
+
+  claim if result is some(found) and found.is_exact and not contacts[id].is_person() {
+    not is_for_a_person(written, known_names(contacts[id]))
   }
 
   contact = contacts[id]
@@ -144,6 +153,31 @@ fn score_by_name(known: Directory, id: ContactId, label: Label) -> Int? {
   if known.is_recipient(id) { best_fit(known.contacts, id, label)?.score } else { none }
 }
 
+// `owner` is whom the label is remembered for.
+fn doubt_about(known: Directory, owner: ContactId, label: Label) -> Doubt? {
+  proved require owner < known.contacts.size
+  claim (result is none)
+    == (not is_tied(known, label) and not may_be_a_persons(known, owner, label))
+
+  scores = known.ids().map(id => score_by_name(known, id, label))
+  if scores.filter_map(score => score).max() is some(top) {
+    leaders = known.ids().filter(id => scores[id] == top)
+    if leaders.size > 1 {
+      prove leaders[0] != leaders[1] and scores[leaders[0]] == top and scores[leaders[1]] == top
+      prove is_tied(known, label)
+      return :tie(leaders)
+    }
+  }
+
+  if known.contacts[owner].is_person() { return none }
+  is_matched_by_a_person = known.people().any(id => {
+    scores[id] is some(score) and score >= (scores[owner] else score)
+  })
+
+  is_marked = is_for_a_person(label, known_names(known.contacts[owner]))
+  if is_matched_by_a_person or is_marked { :may_be_personal } else { none }
+}
+
 // Returns none if the label has nothing of this contact's.
 pub fn candidate(known: Directory, id: ContactId, label: Label) -> Candidate? {
   claim if result is some(found) { found.id == id and known.is_recipient(id) }
@@ -155,12 +189,24 @@ pub fn candidate(known: Directory, id: ContactId, label: Label) -> Candidate? {
     result is some(found) and found.is_exact and found.score == 100
   }
 
-  if not known.is_recipient(id) { return none }
-  if known.remembered_for(label.whole) == id {
-    return Candidate { id, score: 100, alias: none, is_exact: true, is_remembered: true }
+  // Any other is scored by its names alone.
+  claim if not is_theirs { result?.score == score_by_name(known, id, label) }
+  claim if result is some(found) {
+    if is_theirs {
+      (found.doubt is none)
+        == (not is_tied(known, label) and not may_be_a_persons(known, id, label))
+    } else {
+      found.doubt is none
+    }
   }
 
-  Candidate { ..try best_fit(known.contacts, id, label), id, is_remembered: false }
+  if not known.is_recipient(id) { return none }
+  if known.remembered_for(label.whole) == id {
+    doubt = doubt_about(known, id, label)
+    return Candidate { id, score: 100, alias: none, is_exact: true, is_remembered: true, doubt }
+  }
+
+  Candidate { ..try best_fit(known.contacts, id, label), id, is_remembered: false, doubt: none }
 }
 
 // Lists everyone that the label might be for, with the likeliest first.
@@ -171,10 +217,18 @@ pub fn rank(known: Directory, label: Label) -> List<Candidate> {
     if candidate(known, id, label) is some(found) { result.has(found) }
   }
 
+  claim if known.labels.get(label.whole) is some(kept) {
+    any found in result { found.id == kept.recipient and found.is_exact }
+  }
+
   var ranked = List<Candidate>()
   for id in 0..known.contacts.size {
     invariant every seen in 0..id {
       if candidate(known, seen, label) is some(found) { ranked.has(found) }
+    }
+
+    invariant if known.labels.get(label.whole) is some(kept) and kept.recipient < id {
+      any found in ranked { found.id == kept.recipient and found.is_exact }
     }
 
     if candidate(known, id, label) is some(found) { ranked.push(found) }
@@ -205,7 +259,9 @@ pub spec fn is_tied(known: Directory, label: Label) -> Bool {
   count = known.contacts.size
   any first in 0..count {
     score_by_name(known, first, label) is some(top)
-      and (any second in 0..count { second != first and score_by_name(known, second, label) == top })
+      and (any second in 0..count {
+        second != first and score_by_name(known, second, label) == top
+      })
       and every other in 0..count { (score_by_name(known, other, label) else top) <= top }
   }
 }
@@ -219,13 +275,15 @@ pub spec fn may_be_a_persons(known: Directory, id: ContactId, label: Label) -> B
       and score >= (score_by_name(known, id, label) else score)
   }
 
-  not company.is_person() and (is_matched_by_a_person or is_for_a_person(label, known_names(company)))
+  not company.is_person()
+    and (is_matched_by_a_person or is_for_a_person(label, known_names(company)))
 }
 
 // The README's terms for an automatic match. The lead is written out, so that it checks
 // `clear_lead`.
 pub spec fn is_clear_match(known: Directory, id: ContactId, label: Label) -> Bool {
   best = candidate(known, id, label) else return false
+  if is_tied(known, label) or may_be_a_persons(known, id, label) { return false }
   best.is_exact and every other in 0..known.contacts.size {
     if other != id and candidate(known, other, label) is some(rival) {
       best.score - rival.score >= 20 and not rival.is_exact
@@ -239,8 +297,9 @@ pub fn automatic_match(known: Directory, label: Label) -> ContactId? {
     is_sole_best_fit(known, id, label) and known.is_recipient(id)
   }
 
-  // That goes by their names, so remembering it settles nothing, and gives no company a person's mail.
-  claim if result is some(id) { not is_tied(known, label) }
+  // That goes by their names, so remembering it settles nothing, and gives no company a person's
+  // mail.
+  claim if result is not none { not is_tied(known, label) }
   claim if result is some(id) { not may_be_a_persons(known, id, label) }
 
   // Nor is a near tie, a guess, or a label with a stranger's name on it. Any other match is.
@@ -256,7 +315,16 @@ pub fn automatic_match(known: Directory, label: Label) -> ContactId? {
 
   ranked = rank(known, label)
   best = try ranked.first()
-  if best.is_exact and not ranked.any(other => other.rivals(best)) { best.id } else { none }
+  if not best.is_exact or best.doubt is not none { return none }
+  if ranked.any(other => other.rivals(best)) { return none }
+  prove candidate(known, best.id, label) == best
+  prove best.is_remembered or known.labels.get(label.whole) is none
+  prove best.is_remembered or score_by_name(known, best.id, label) == best.score
+  prove best.is_remembered or every id in 0..known.contacts.size {
+    if id != best.id and score_by_name(known, id, label) is some(score) { score < best.score }
+  }
+
+  best.id
 }
 
 // Nobody's mail misses them because of the words in their name, or the building's address.

@@ -18,7 +18,7 @@ fn match_for(book: Register, label: Str) -> ContactId? {
 
 test "a remembered label is picked, even if none of its words is a name" {
   var book = register_of(everyone())
-  label = each("Jo Bloggs, Fernwood Studio", "Private, Fernwood Studio", "The Co", "7")
+  label = each("Jo Bloggs, Fernwood Studio", "The Co", "7")
   expect match_for(book, label) is none
   remember(edit book, label, fernwood)
   expect match_for(book, label.upper_ascii()) == fernwood
@@ -150,4 +150,15 @@ test "a remembered label is picked unless its own ranking, or a title, leaves a 
     remember(edit book, label, owner)
     expect match_for(book, label) == if asks { none } else { some(owner) }
   }
+}
+
+test "a label with a title or a mark of privacy can be picked for a person, but not for a company" {
+  var book = register_of(everyone())
+  for label in ["Private, Fernwood Studio", "Ms Bloggs"] {
+    remember(edit book, label, fernwood)
+    expect match_for(book, label) is none
+  }
+
+  remember(edit book, "Ms Bloggs", priya)
+  expect match_for(book, "Ms Bloggs") == priya
 }
