@@ -1,6 +1,6 @@
 // A tab whose changes couldn't be saved.
 import test_tabs { BrowserTab, css, open_tab }
-import ./steps { download_backup, log_item, logged_today }
+import ./steps { choose_backup, download_backup, log_item, logged_today, mark_as_sent }
 
 with test_tabs
 
@@ -50,4 +50,95 @@ test "a tab that couldn't save hands nothing to a collector who was removed in a
   first.click("Desk")
   log_item(first, "DataHawk")
   expect first.is_visible("No. 22 is on shelf A4, for Kestrel Analytics.")
+}
+
+// One change by each way that the page has to save.
+type Change = log | undo | pickup | bundle | edit_member | copy_message | mark | restore | erase
+
+fn make(tab: BrowserTab, change: Change, backup: Str) {
+  match change {
+    :log => log_item(tab, "DataHawk")
+    :undo => tab.click("Undo")
+    :pickup => {
+      call_leo(tab)
+      tab.click("Hand over 1 item")
+      tab.press("escape")
+    }
+    :bundle => {
+      tab.click("Outgoing")
+      tab.click("Send bundle to Northlight Capital")
+    }
+    :edit_member => {
+      tab.click("Members")
+      tab.click(css("tbody a", showing: "Samuel Okafor"))
+      tab.click("Remove Sam")
+    }
+    :copy_message => {
+      tab.click("Messages")
+      tab.click("Copy for Priya Nair")
+    }
+    :mark => mark_as_sent(tab, "Priya Nair")
+    :restore => {
+      tab.click("Settings")
+      choose_backup(tab, backup)
+      tab.click("Restore")
+    }
+    :erase => {
+      tab.click("Start your own register")
+      tab.click("Erase everything")
+    }
+  }
+}
+
+test "an out-of-date tab refuses every change, whether or not it heard of the other's save" {
+  set_time_limit(2m)
+  (tab, elsewhere) = (open_tab("/"), open_tab(priyas_page, browser: "elsewhere"))
+  elsewhere.click("Remove Leo Marsh")
+  newer = elsewhere.stored(:unsent, "mailroom") else panic("it wasn't saved")
+  log_with_no_room(tab)
+  tab.click("Settings")
+  before = download_backup(tab)
+  tab.click("Desk")
+  tab.store(:unsent, "mailroom", newer, is_heard: each(true, false))
+
+  make(tab, each(Change.all), newer)
+  expect tab.is_visible(refusal) and has_warning(tab, "out of date")
+  tab.click("Settings")
+  expect download_backup(tab) == before and tab.stored(:unsent, "mailroom") == newer
+}
+
+table Step     | tab: Size | has_room: Bool {
+  first_saves  | 0         | true
+  first_fails  | 0         | false
+  second_saves | 1         | true
+  second_fails | 1         | false
+}
+
+test "a tab is out of date just when another has saved since its own save failed" {
+  set_time_limit(2m)
+  tabs = [open_tab("/"), open_tab("/")]
+  var is_unsaved = [false, false], is_behind = [false, false]
+  for step in [each(Step.first_saves, Step.first_fails), each(Step.all), each(Step.all)] {
+    (tab, other) = (tabs[step.tab], 1 - step.tab)
+    count = logged_today(tab).size
+    tab.set_storage_full(not step.has_room)
+    log_item(tab, "Canal Bikes")
+    expect logged_today(tab).size == if is_behind[step.tab] { count } else { count + 1 }
+    if not is_behind[step.tab] {
+      is_unsaved[step.tab] = not step.has_room
+      if step.has_room and is_unsaved[other] { is_behind[other] = true }
+    }
+
+    for at in 0..2 { expect has_warning(tabs[at], "out of date") == is_behind[at] }
+  }
+}
+
+test "a change that changes nothing doesn't hide that a tab has unsaved work" {
+  set_time_limit(2m)
+  (first, second) = (open_tab("/messages"), open_tab(priyas_page))
+  first.set_storage_full(true)
+  for _ in 0..2 { first.click("Open in email for Owen Pryce") }
+  first.set_storage_full(false)
+  second.click("Remove Leo Marsh")
+  expect has_warning(first, "out of date")
 }
