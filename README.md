@@ -83,7 +83,7 @@ The left column is proved for every register. The claims are in [site/src/rules]
 - **A claim says nothing about a call that panics.** The page then undoes that action.
 - **For whoever changes the code:** the claims on the `Register` type bind every method, including a new one. They don't bind a function in `register.stet` that isn't a method, or code that replaces the whole register. `package.stet` lists the few files that may save a choice by hand.
 
-The scripts in [test](test) drive the built page, for what page tests can't show: the restore question's timing, a computer that wakes on a later day, and 10,000 items and labels. They need node, and Chromium on the PATH.
+The scripts in [test](test) drive the built page, for what page tests can't show: the restore question's timing, a computer that wakes on a later day, storage that's really full, and 10,000 items and labels. They need node, and Chromium on the PATH.
 
 ## Where the brief was silent
 
@@ -113,6 +113,8 @@ The scripts in [test](test) drive the built page, for what page tests can't show
 | Virtual office | 21 days | everything | 30 days |
 
 The register is one value in this browser's storage, shared by its tabs. That has room for about 5 MB, and 10,000 items take about 2. A message about each of them takes about 1 more. The page warns if a save fails, and refuses an edit to someone's details if another tab has changed them since the form opened. If two tabs save within a few milliseconds of each other, one change may be lost.
+
+**A tab that couldn't save goes on with its own changes, and saves them with the next one that there's room for.** But once another tab has saved anything, it refuses every change, including Undo and Restore, and says on every screen that it's out of date and needs a reload. Until then it shows the register as it had it, and its backup can still be downloaded. That backup lacks the other tab's work, so restoring it takes that work back.
 
 **A form saves only to the person or item that it was opened for.** Restore, Erase and the Undo of either close every open form, in every tab, and clear a half-typed label. A tab that was asleep and missed one refuses its next change, and says why. Other changes leave a form usable. If Undo takes back a new person or item, a form lets go of them, and doesn't pass on to the next one to get their number. A tab that missed such an Undo refuses its next change too.
 

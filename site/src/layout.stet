@@ -64,7 +64,12 @@ pub view Layout(children: view()) {
 
 view Notices() {
   <UnreadWarning/>
-  if store.has_save_failed {
+  if store.is_out_of_date {
+    <p class="alert danger" role="alert">
+      "This tab is out of date, and needs a reload. Its latest changes couldn't be saved, and "
+      "another tab has saved since. To keep a copy of them, download a backup in Settings first."
+    </p>
+  } else if store.has_save_failed {
     <p class="alert danger" role="alert">
       "Your latest changes couldn't be saved. Download a backup before you close this tab."
     </p>

@@ -47,6 +47,11 @@ live other_tabs = storage.watch(slot_key, on.outside_change: catch_up())
 // Each saved text that couldn't be read, oldest first.
 pub var unread_texts = read_unread_texts()
 
+// Once a save has failed, the slot keeps this tab's changes and stops taking in other tabs'. So the
+// text that they were made to is kept here, in order to tell when another tab has saved.
+var last_shared_text: Text? = none
+pub var is_out_of_date = false
+
 pub live saved = @slot.value
 pub live book = @saved.register
 pub live directory = @book.directory
@@ -93,6 +98,13 @@ fn read_unread_texts() -> List<Text> {
 }
 
 fn catch_up() {
+  text = Storage.get(:unsent, slot_key)
+  if not @slot.has_failed {
+    @last_shared_text = text
+  } else if text != @last_shared_text {
+    @is_out_of_date = true
+  }
+
   @slot.read_again()
   @unread_texts = read_unread_texts()
 }
@@ -100,11 +112,18 @@ fn catch_up() {
 // A tab that's open when the saved text is damaged goes on with the register that it had, in which
 // an earlier warning may have been answered. That's reset in a save of its own, since the slot
 // skips a save that leaves its value as it was.
-fn write<R: Owned, E>(make: pure fn(edit Saved) -> R fails E) -> R fails E {
+fn write<R: Owned>(make: pure fn(edit Saved) -> R fails Refusal) -> R fails Refusal {
   catch_up()
-  if @slot.is_unreadable { @slot.change(it => it.is_warning_answered = false) }
+  if @is_out_of_date { fail Refusal.needs_reload }
+  if @slot.is_unreadable {
+    @slot.change(it => it.is_warning_answered = false)
+    catch_up()
+  }
+
   @slot.change(make)
 }
+
+fn explain(refusal: Refusal) { toasts.show(refusal.message, kind: :error) }
 
 // The clock is read again for a change, since a computer that has just woken may show yesterday.
 fn check_the_date() -> Date {
@@ -127,7 +146,7 @@ pub fn change_saved(make: pure fn(edit Saved) -> Text fails Refusal) -> ignorabl
     if it.undone != seen_undone { fail Refusal.out_of_date }
     (copy it, make(edit it))
   }) catch refusal {
-    toasts.show(refusal.message, kind: :error)
+    explain(refusal)
     return false
   }
 
@@ -158,7 +177,7 @@ pub fn send_back(ids: [ItemId]) -> ignorable Bool {
 // This is saved, since the message may be marked after a reload, or in another tab. It isn't a
 // change to the register, so it has no Undo, and doesn't get in the way of one.
 pub fn keep_draft(message: Message) {
-  write((edit it) => it.drafts[message.recipient] = copy message)
+  write((edit it) => it.drafts[message.recipient] = copy message) catch refusal { explain(refusal) }
 }
 
 pub fn mark_sent(shown: Message) {
@@ -206,7 +225,10 @@ action offer_undo(news: Text, before: Saved, after: Saved) {
 
     for recipient, draft in drafts { it.drafts[recipient] = draft }
     true
-  })
+  }) catch refusal {
+    explain(refusal)
+    return
+  }
 
   if not is_undone {
     toasts.show("The register has changed since, so that can't be undone.", kind: :error)

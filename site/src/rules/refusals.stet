@@ -10,5 +10,6 @@ pub table Refusal | message: Str {
   bundle_changed  | "That bundle's address or instruction has changed. Check it again."
   message_changed | "That message has changed since you last opened or copied it, so do that again."
   replaced        | "The register was replaced in another tab, so nothing was saved."
+  needs_reload    | "This tab is out of date, so nothing was changed. It needs a reload."
   out_of_date     | "The register has changed in the meantime, so check and try again."
 }
