@@ -16,8 +16,10 @@ export async function withBuiltPage(steps) {
   await once(server, "listening");
   const chromium = startChromium(folder);
   const exited = once(chromium, "exit");
+  const send = connect(chromium);
+  const openPage = async () => new Page(await openTab(send), server.address().port, folder);
   try {
-    await steps(new Page(await openTab(chromium), server.address().port, folder));
+    await steps(await openPage(), openPage);
   } finally {
     chromium.kill();
     await exited;
@@ -44,8 +46,8 @@ function startChromium(folder) {
   });
 }
 
-// Returns a function that sends the tab a command of the DevTools protocol.
-async function openTab(chromium) {
+// Returns a function that sends a command of the DevTools protocol.
+function connect(chromium) {
   const replies = [];
   let unread = "";
   chromium.stdio[4].setEncoding("utf8").on("data", (piece) => {
@@ -54,14 +56,17 @@ async function openTab(chromium) {
     for (const message of messages.map((text) => JSON.parse(text))) replies[message.id]?.(message);
   });
 
-  async function send(method, params, sessionId) {
+  return async function send(method, params, sessionId) {
     const command = { id: replies.length, method, params, sessionId };
     chromium.stdio[3].write(JSON.stringify(command) + "\0");
     const { result, error } = await new Promise((resolve) => replies.push(resolve));
     if (error) throw new Error(`${method}: ${error.message}`);
     return result;
-  }
+  };
+}
 
+// Returns the same, for a new tab.
+async function openTab(send) {
   const { targetId } = await send("Target.createTarget", { url: "about:blank" });
   const { sessionId } = await send("Target.attachToTarget", { targetId, flatten: true });
   return (method, params) => send(method, params, sessionId);
