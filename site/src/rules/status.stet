@@ -54,6 +54,16 @@ pub fn status_of(book: Register, id: ItemId, day: Date) -> Status {
   }
 }
 
+// Unless something is edited, mail is neither overdue nor marked for return on or before the day
+// that it was said to be held until, and so it can't be returned.
+pub proof fn a_hold_keeps_its_word(book: Register, id: ItemId, today: Date, day: Date) {
+  require id < book.items.size
+
+  claim if book.handling(id, today) is some(:hold(until, _)) and today <= day <= until {
+    status_of(book, id, day) is not :overdue | :to_return and not book.may_send_back(id, day)
+  }
+}
+
 pub fn with_status(book: Register, wanted: Status, day: Date) -> List<ItemId> {
   book.item_ids().filter(id => status_of(book, id, day) == wanted)
 }
