@@ -42,7 +42,7 @@ Once you've chosen a recipient by hand, on the Desk or in an item's dialog, you 
 
 - **Anyone who gets mail may have an email address.** It needs one @ with text on both sides, and no spaces, commas or semicolons. Without one, their message can still be copied and marked. It never goes to an employer or a collector.
 - **Each recipient with something to be told has one message,** about their own held mail, including what's due soon, overdue or can't be forwarded. It lists each item once, oldest first. A company's message never mentions its staff's mail.
-- **New mail** is an item that isn't overdue, and that no message has told them of. It gives the day that it's held until.
+- **New mail** is an item that isn't overdue, and that no message has told them of. It gives the day that it's held until, which is kept unless something is edited.
 - **A final warning** is for an overdue item with no warning that counts. It gives the first day on which it may be returned: seven days from today, or the day after their grace ends if that's sooner.
 - **Only an item's latest warning can count,** and only if it went to its present recipient, after the day that it's now held until. So a corrected recipient, or a hold that reaches the warning's day, calls for a fresh one.
 - **A message that has changed since it was last opened or copied can't be marked,** until it's opened or copied again. That holds across tabs and reloads. A warning usually changes overnight, since its date does. One that was never opened or copied can be marked as it's shown, as after a phone call.
@@ -66,7 +66,8 @@ The left column is proved for every register. The claims are in [site/src/rules]
 | **Someone's mail goes back for just three reasons:** it's marked for return, it's recorded as refused by them, or it's overdue and a warning that counts is at least seven days old. *To return* lists exactly the mail that may go back for the first or the last of those. Returning that mail, or unsorted mail, is never turned down, and is all or nothing. | That Outgoing shows that list, and *Return all* takes what was shown. That only its button records a refusal. What an item's dialog says it's waiting for. |
 | **No item or contact is dropped,** and no person becomes a company. An item's label, sender, kind and date stay as they were logged. The record of a message, a sent bundle or an item that has left never changes, though slips, and a history's lines other than messages, show people's present names. Removing an address or an instruction takes just that one off its list. | That the forms save what was entered, and that a valid contact is accepted. |
 | **After a rename, a recipient's old name is one of their past names,** unless only its case or accents changed. | That a label that was an exact match for them still is, and that no name is added needlessly. |
-| **Mail is held, forwarded or marked for return by the rules in the next section:** which instruction applies, when the grace ends, and how a hold stretches the plan's limit. Held mail is overdue exactly when that limit has passed. | The terms in the table of plans, which the proofs take as given. The reasons, lists and counts that are shown. |
+| **Mail is held, forwarded or marked for return by the rules in the next section:** which instruction applies, when the grace ends, and how a hold stretches the plan's limit, and how a return that's to come cuts it short. Held mail is overdue exactly when that limit has passed. | The terms in the table of plans, which the proofs take as given. The reasons, lists and counts that are shown. |
+| **Unless something is edited, mail is neither overdue nor marked for return on or before its "held until" day,** and can't be returned unless it's refused. It may be forwarded sooner, on an instruction. | That the Desk, an item's dialog, Shelves and a message's words show that day. |
 | **A message lists only its own recipient's mail, and has their own email address or none.** It has each item that's new to them or needs a warning, once and oldest first, with its date as things stand that day. Only a message that's up to date can be marked as sent, and it's recorded on just its own items. | A message's words, its link and its copy. Which email addresses are accepted. That one which has changed since it was opened or copied is refused. |
 | **Mail doesn't go back before the day that its final warning gave,** unless there's an instruction to return it, it's refused, its recipient is changed, or their details or their company's are edited. | |
 | **Restore and Erase replace the register only after a yes.** Restore finds exactly the mail that has left, and would be waiting again. An item counts as the same if its number, label and day of receipt are. | That the question waits for its answer, and gives the count of that mail and its first ten numbers. That a yes is refused if that mail has changed unseen. |
@@ -75,7 +76,6 @@ The left column is proved for every register. The claims are in [site/src/rules]
 
 **Where the proofs stop:**
 
-- **"Held until" isn't proved to be kept,** on the screen or in a message about new mail. It's the limit as things stand that day, and mail can go back sooner with nothing changed in the register. It doesn't allow for an instruction to return that has yet to begin. For staff who are leaving, it gives the end of their company's hold, even if that stops covering them first. That's a bug, which [REVIEWS.md](REVIEWS.md) describes.
 - **The rules protect the recipient that's recorded, who may be the wrong one.** The register can't check a choice by hand, and a remembered label repeats that choice. So private mail that's assigned to a company by hand can be collected by its staff. So can mail whose label is remembered for it, and names someone who isn't in the register, or who scores less than the company does. Mail that's moved to the unsorted tray has no recipient, so it can go back unwarned.
 - **The register takes the manager's word** for who is at the desk, that a message was sent, and that an item was refused.
 - **Undo, Restore and Erase replace the whole register,** so the rules about changes don't cover them.
@@ -98,7 +98,8 @@ The scripts in [test](test) drive the built page, for what page tests can't show
 - **A new name keeps the old one as a past name,** for anyone but a visitor, so a label that was an exact match still is until one of their names is removed. Nothing is added if only case or accents changed, or if it's already a past name. A nickname counts with each surname, present or past.
 - **The building's address is ignored when names are matched,** after the addressee, from the first line that has one of its numbers or is a whole line of it. So "George" is still a name in George Street.
 - **Of two instructions or addresses that cover a day,** the one that began later wins, and then the one that was entered later. A person's own instruction comes before their employer's. Instructions also apply to mail that's already on the shelf.
-- **A hold with a last day** stretches the plan's limit to that day, once it has begun. An open-ended one doesn't. A company's holds and other instructions cover its staff up to their own last day, and then stop. So mail that was held for months may be overdue the next morning.
+- **A hold with a last day** stretches the plan's limit to that day, once it has begun. An open-ended one doesn't. A company's holds and other instructions cover its staff up to their own last day, and then stop. So such a hold stretches their limit no further than that day, and their mail may be overdue the next morning.
+- **Mail is held until the day before an instruction to return would apply,** if that's sooner than its limit. It's due soon in its last three days, like any other.
 - **Overdue mail stays** until the manager returns it, even once its warning has run out. Whatever is still here can be collected, even if it's marked to go.
 - **After someone leaves,** their mail is handled as usual for the plan's grace period, and is then marked for return, whatever they asked. Staff leave when their company does, but may go on collecting its mail up to a last day of their own, if they have one.
 - **Undo may bring back mail that has just left,** and Restore does once its warning is accepted. That mail can then go into another bundle, and a printed slip's number can be used again.

@@ -3,7 +3,7 @@ import locale
 import time { Date }
 import ./rules/contacts { ContactId }
 import ./rules/directory { Directory }
-import ./rules/handling { Handling, accepted_until }
+import ./rules/handling { Handling, accepted_until, instruction_on }
 import ./rules/items { Item, ItemId }
 import ./rules/labels { Label }
 import ./rules/matching { automatic_match, rank }
@@ -70,8 +70,15 @@ pub fn wait(
 ) -> Text {
   :hold(until, _) = handling else return "It's waiting to be forwarded."
   if today <= until {
-    is_last_day = accepted_until(known, owner) == until
-    next = if is_last_day { "when their grace ends" } else { "and then needs a final warning" }
+    next = if accepted_until(known, owner) == until {
+      "when their grace ends"
+    } else if until.plus_days(1) is some(after)
+        and instruction_on(known, owner, after) == :send_back {
+      "and then there's an instruction to return it"
+    } else {
+      "and then needs a final warning"
+    }
+
     return "It's waiting to be collected until {locale.date(until)}, {next}."
   }
 

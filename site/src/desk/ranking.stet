@@ -26,7 +26,8 @@ fn finding(ranked: [Candidate]) -> Text {
   if not best.is_exact { return "No exact match, so the choice is yours." }
   if ranked.any(other => other.rivals(best)) { return "It's close, so the choice is yours." }
   match best.doubt {
-    some(:tie(leaders)) => "{leaders.size} names fit this remembered label equally, so the choice is yours."
+    some(:tie(leaders)) =>
+      "{leaders.size} names fit this remembered label equally, so the choice is yours."
     some(:may_be_personal) => "It may be someone's own mail, so the choice is yours."
     none => "One clear match."
   }

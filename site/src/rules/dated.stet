@@ -56,6 +56,38 @@ pub fn in_force<T: Copy + Owned>(entries: [Dated<T>], day: Date) -> Dated<T>? {
   entries[try position_in_force(entries, day)]
 }
 
+// The last day, up to `limit`, through which just the same entries cover each day from `day` on.
+pub fn unchanged_until<T>(entries: [Dated<T>], day: Date, limit: Date) -> Date {
+  claim result == limit or day <= result < limit
+  claim every entry in entries {
+    every other: Date {
+      if day <= other <= result { entry.period.covers(other) == entry.period.covers(day) }
+    }
+  }
+
+  var last = limit
+  for at, entry in entries {
+    invariant last == limit or day <= last < limit
+    invariant every i in 0..at {
+      every other: Date {
+        if day <= other <= last {
+          entries[i].period.covers(other) == entries[i].period.covers(day)
+        }
+      }
+    }
+
+    change = if day < entry.period.from {
+      entry.period.from.plus_days(-1)
+    } else {
+      entry.period.until
+    }
+
+    if change is some(eve) and day <= eve < last { last = eve }
+  }
+
+  last
+}
+
 // Removes the entry that was shown at a position. It does nothing if that's no longer there, and
 // returns false.
 pub fn withdraw<T: Equal + Copy + Owned>(

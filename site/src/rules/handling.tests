@@ -62,9 +62,27 @@ test "a company's dated hold stretches the limit for its staff, while they work 
   expect handling(people, priya, 9) == :hold(day(31), :no_instruction)
   expect handling(people, priya, each(10, 60)) == :hold(day(60), :instructed)
   expect handling(people, priya, 61) == :hold(day(60), :no_instruction)
-  expect handling(people, sam, 40) == :hold(day(60), :instructed)
-  expect handling(people, sam, 41) == :hold(day(31), :no_instruction)
+  expect handling(people, sam, each(10, 40)) == :hold(day(40), :instructed)
+  expect handling(people, sam, 41) == :hold(day(40), :no_instruction)
   expect handling(people, dana, 40) == :hold(day(15), :no_instruction)
+}
+
+test "a company's hold that begins after someone's last day stretches nothing of theirs" {
+  var people = everyone()
+  people[fernwood].instructions = [during(41, 60, :hold)]
+  people[sam].last_day = day(40)
+  expect handling(people, sam, each(40, 41)) == :hold(day(31), :no_instruction)
+}
+
+test "a return that's still to come shortens the hold only from the day that it would apply" {
+  var people = everyone()
+  people[fernwood].instructions = [during(5, 20, :send_back)]
+  people[priya].instructions = [during(1, 9, :hold)]
+  people[sam].last_day = day(4)
+  expect handling(people, fernwood, 1) == :hold(day(4), :no_instruction)
+  expect handling(people, priya, 1) == :hold(day(9), :instructed)
+  expect handling(people, sam, 1) == :hold(day(31), :no_instruction)
+  expect handling(people, priya, 21) == :hold(day(31), :no_instruction)
 }
 
 test "neither an open-ended hold nor a dated forwarding stretches the limit" {

@@ -60,7 +60,17 @@ pub proof fn a_hold_keeps_its_word(book: Register, id: ItemId, today: Date, day:
   require id < book.items.size
 
   claim if book.handling(id, today) is some(:hold(until, _)) and today <= day <= until {
-    status_of(book, id, day) is not :overdue | :to_return and not book.may_send_back(id, day)
+    if status_of(book, id, day) returns status {
+      status is not :overdue | :to_return and not book.may_send_back(id, day)
+    }
+  }
+
+  item = book.items[id]
+  if item.recipient is some(owner)
+      and book.handling(id, today) is some(:hold(until, _))
+      and today <= day <= until {
+    prove may_stay(book.directory, owner, item.received, today, day)
+    prove may_stay(book.directory, owner, item.received, day, day)
   }
 }
 
