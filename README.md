@@ -121,6 +121,16 @@ The register is one value in this browser's storage, shared by its tabs. That ha
 
 **If what's saved can't be read,** the page opens on the sample, and a tab that was already open goes on with what it had. A warning stays on every screen until a backup is restored or it's dismissed, and Undo of either brings it back. The warning and Settings offer each unread text as a download, exactly as it was saved. That text is never deleted, so if there's no room for a copy of it, no change can be saved.
 
+## Limits
+
+- **An old copy can block a new message.** If a message was opened or copied and never marked, that recipient's next one is refused as changed, even a month later. After a restore, so may that of whoever now has their place in the register. Open or copy the new one, and then mark it.
+- **A tab of an older version can erase what it doesn't know of,** such as remembered labels, when it saves. Neither tab says so, so reload every tab after an update.
+- **A hold doesn't always stop a return.** One with no last day, or one that has yet to begin, doesn't keep warned mail off *To return*, and the list doesn't mention it. To keep the mail, enter a hold that has begun and has a last day.
+- **The register fills up,** at about 15,000 items with a message each. Nothing warns beforehand, and only Erase clears old mail, along with the members. A backup that's over the limit can be restored, but doesn't survive a reload.
+- **A warning that went to a wrong address still counts.** Correcting the email address doesn't call for a new one, and the page can't send it again.
+- **A change of shelf doesn't say which mail to move.** If someone's shelf or company is changed, the register gives the new shelf for mail that's still on the old one.
+- **Visitors can share a name, with no warning.** Typing a new visitor's name always adds another person, so one collector's pickup may be split in two, and the list doesn't say which is which.
+
 ## Stet's parts
 
 It uses the starter's look, data_table and its pagination, dialog, toasts, menus, tooltips, shortcuts, combobox, uploads, avatar and icons. These might have fitted, and were left:
