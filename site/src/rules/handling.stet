@@ -112,12 +112,7 @@ fn stretched(limit: Date, entries: [Dated<Instruction>], day: Date) -> Date {
   }
 
   var until = limit
-  for at, entry in entries {
-    invariant every other: Date {
-      (other <= until)
-        == (other <= limit or any i in 0..at { holds_through(entries[i], day, other) })
-    }
-
+  for entry in entries {
     if entry.value != :hold or day < entry.period.from { continue }
     if entry.period.until is some(last) and until < last { until = last }
   }

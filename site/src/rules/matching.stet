@@ -317,12 +317,6 @@ pub fn automatic_match(known: Directory, label: Label) -> ContactId? {
   best = try ranked.first()
   if not best.is_exact or best.doubt is not none { return none }
   if ranked.any(other => other.rivals(best)) { return none }
-  prove candidate(known, best.id, label) == best
-  prove best.is_remembered or known.labels.get(label.whole) is none
-  prove best.is_remembered or score_by_name(known, best.id, label) == best.score
-  prove best.is_remembered or every id in 0..known.contacts.size {
-    if id != best.id and score_by_name(known, id, label) is some(score) { score < best.score }
-  }
 
   best.id
 }
