@@ -61,7 +61,7 @@ The left column is proved for every register. The claims are in [site/src/rules]
 |-|-|
 | **A label whose names fit two members equally, and nobody better, is never assigned automatically, remembered or not.** Nor is one assigned automatically to a company if a person scores as much by name, or it's read as having a title or a mark of privacy that isn't in the company's names. Otherwise a new item is assigned automatically if, and only if, it has just one exact match, which leads every other by at least 20. Any other recipient is marked as chosen by hand. A recipient's present name, typed as it was entered, is an exact match for them that scores 100. | How any other label is read and scored, and what counts as exact, including hyphens, Care and Co. So it's only tested that two members who share a name tie on other spellings of it. Finding a label's titles, and which are part of a company's name. That a choice marked as by hand was really the manager's. |
 | **A label is remembered for one recipient at most, and only by a choice by hand that asks for it.** It's then an exact match for them that scores 100, and is assigned by the rule above. Nobody else is assigned it automatically. Remembering, moving or removing it changes no other label's match, and no other item. An item keeps the record of whom its label was remembered for when it was logged. | Which spellings are the same label. That the box starts unticked, and that only a tick asks to remember. What the notice, the ranking, the history and the recipient's page say. |
-| **Mail that's recorded as a person's is handed only to them, or to a collector that they named for that day.** A company's mail goes only to its named collectors, or to staff up to their own last day. A pickup gathers exactly what someone may collect, and they're never refused it. A handover is all or nothing. | That a label for a person is matched to them, and not to their company. That the dialog shows what was gathered, hands over what's ticked, and names what has to stay. |
+| **Mail that's recorded as a person's is handed only to them, or to a collector that they named for that day.** A company's mail goes only to its named collectors, or to staff up to their own last day. A pickup gathers exactly what someone may collect, and they're never refused it. A handover is all or nothing. | That a label for a person is matched to them, and not to their company. That the dialog shows what was gathered, hands over what's ticked, and names what has to stay. That a collector's removal counts in every tab once it's saved. |
 | **Each item is in at most one bundle,** and is listed there once. A bundle has one recipient's mail, and goes to their own address that's valid on the day it's sent. It needs an instruction to forward on that day, and a plan that forwards each item. Everything that's due is packed, and can be sent if nothing has changed since. | The Outgoing screen and the packing slips. |
 | **Someone's mail goes back for just three reasons:** it's marked for return, it's recorded as refused by them, or it's overdue and a warning that counts is at least seven days old. *To return* lists exactly the mail that may go back for the first or the last of those. Returning that mail, or unsorted mail, is never turned down, and is all or nothing. | That Outgoing shows that list, and *Return all* takes what was shown. That only its button records a refusal. What an item's dialog says it's waiting for. |
 | **No item or contact is dropped,** and no person becomes a company. An item's label, sender, kind and date stay as they were logged. The record of a message, a sent bundle or an item that has left never changes, though slips, and a history's lines other than messages, show people's present names. Removing an address or an instruction takes just that one off its list. | That the forms save what was entered, and that a valid contact is accepted. |
@@ -99,7 +99,7 @@ The scripts in [test](test) drive the built page, for what page tests can't show
 - **The building's address is ignored when names are matched,** after the addressee, from the first line that has one of its numbers or is a whole line of it. So "George" is still a name in George Street.
 - **Of two instructions or addresses that cover a day,** the one that began later wins, and then the one that was entered later. A person's own instruction comes before their employer's. Instructions also apply to mail that's already on the shelf.
 - **A hold with a last day** stretches the plan's limit to that day, once it has begun. An open-ended one doesn't. A company's holds and other instructions cover its staff up to their own last day, and then stop. So such a hold stretches their limit no further than that day, and their mail may be overdue the next morning.
-- **Mail is held until the day before an instruction to return would apply,** if that's sooner than its limit. It's due soon in its last three days, like any other.
+- **Mail is held until the day before an instruction to return would apply,** if that's sooner than its limit. *Due soon* goes by that day too.
 - **Overdue mail stays** until the manager returns it, even once its warning has run out. Whatever is still here can be collected, even if it's marked to go.
 - **After someone leaves,** their mail is handled as usual for the plan's grace period, and is then marked for return, whatever they asked. Staff leave when their company does, but may go on collecting its mail up to a last day of their own, if they have one.
 - **Undo may bring back mail that has just left,** and Restore does once its warning is accepted. That mail can then go into another bundle, and a printed slip's number can be used again.

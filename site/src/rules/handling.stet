@@ -154,8 +154,8 @@ fn steady_until(known: Directory, id: ContactId, day: Date, limit: Date) -> Date
   claim if is_asked_back(known, id, day, result) { instruction_on(known, id, day) == :send_back }
 
   employers = employers_instructions(known, id, day)
-  last =
-    unchanged_until(known.contacts[id].instructions, day, unchanged_until(employers, day, limit))
+  by_own = unchanged_until(known.contacts[id].instructions, day, limit)
+  last = unchanged_until(employers, day, by_own)
   prove every later: Date {
     if day < later <= last and instruction_on(known, id, later) == :send_back {
       instruction_on(known, id, day) == :send_back
@@ -167,6 +167,8 @@ fn steady_until(known: Directory, id: ContactId, day: Date, limit: Date) -> Date
   last
 }
 
+// Only leaving can then change what applies, and that takes an instruction away without bringing
+// one.
 proof fn same_entries_same_instruction(known: Directory, id: ContactId, day: Date, later: Date) {
   require id < known.contacts.size and day < later
   require every entry in known.contacts[id].instructions {
