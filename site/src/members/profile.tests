@@ -149,7 +149,7 @@ test "an instruction to return mail applies on the days that were entered" {
   tab.type("First day", "2027-03-02")
   tab.type("Last day, if it ends", "2027-03-02")
   tab.click("Save")
-  for badge in ["Held", "To return", "Held"] {
+  for badge in ["Due soon", "To return", "Held"] {
     expect tab.texts(css("#waiting .badge")) == [badge]
     wait(24h)
   }
