@@ -1,4 +1,5 @@
 import test_tabs { css, open_tab }
+import ./sample_pages { rosas_page, sams_page }
 import ./steps { log_item }
 
 with test_tabs
@@ -14,9 +15,7 @@ test "every screen fits a phone, even with a very long label" {
   tab = open_tab("/")
   tab.resize(360, 740)
   log_item(tab, "W".repeat(120))
-  for address in [
-    "/", "/shelves", "/messages", "/outgoing", "/members", "/members/12", "/settings",
-  ] {
+  for address in ["/", "/shelves", "/messages", "/outgoing", "/members", rosas_page, "/settings"] {
     tab.visit(address)
     expect not tab.overflows_horizontally(css("html"))
   }
@@ -34,6 +33,6 @@ test "the bar has room for Pickup at every width" {
 
 test "random use never breaks the page" {
   set_time_limit(3m)
-  tab = open_tab(each("/", "/shelves", "/messages", "/outgoing", "/members/3", "/settings"))
+  tab = open_tab(each("/", "/shelves", "/messages", "/outgoing", sams_page, "/settings"))
   tab.run_random_steps(60)
 }

@@ -1,14 +1,11 @@
 // The day that mail is held until, wherever it's shown.
 import test_tabs { BrowserTab, css, open_tab, wait }
+import ./sample_pages { alexandras_page, amaras_page, kestrels_page }
 import ./steps { edit_details, open_item, told }
 
 with test_tabs
 
-const kestrels_page = "/members/9"
-const alexandras_page = "/members/10"
-const amaras_page = "/members/16"
-
-fn instruct(tab: BrowserTab, page: Href, what: Str, first: Str, last: Str = "") {
+fn instruct(tab: BrowserTab, page: Str, what: Str, first: Str, last: Str = "") {
   tab.visit(page)
   tab.click("Add instruction")
   tab.type("What to do with their mail", what)

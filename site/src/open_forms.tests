@@ -1,10 +1,9 @@
 // Forms that are left open while another tab changes the register.
 import test_tabs { BrowserTab, css, open_tab }
+import ./sample_pages { fernwoods_page, sams_page }
 import ./steps { choose_backup, download_backup, log_item, press_if_offered }
 
 with test_tabs
-
-const sams_page = "/members/3"
 
 test "a collector for one person isn't saved to whoever a restore puts in their place" {
   (form, other) = (open_tab(sams_page), open_tab("/settings"))
@@ -27,23 +26,23 @@ test "an address is still saved after another tab logs an item" {
 }
 
 // Every form and dialog that saves, with its screen and the button that saves it.
-table Form      | screen: Str  | button: Str {
-  details       | "/members/3" | "Save"
-  alias         | "/members/3" | "Add name"
-  instruction   | "/members/3" | "Save"
-  address       | "/members/3" | "Save"
-  collector     | "/members/3" | "Save"
-  pickup        | "/members/3" | "Hand over 2 items"
-  staff         | "/members/0" | "Save"
-  member        | "/members"   | "Save"
-  label         | "/"          | "Log it"
-  correction    | "/"          | "Save"
-  send_back     | "/"          | "Return to sender"
-  refusal       | "/"          | "Return as refused"
-  saved_view    | "/shelves"   | "Save"
-  house_address | "/settings"  | "Save"
-  restore       | "/settings"  | "Restore"
-  erase         | "/settings"  | "Erase everything"
+table Form      | screen: Str    | button: Str {
+  details       | sams_page      | "Save"
+  alias         | sams_page      | "Add name"
+  instruction   | sams_page      | "Save"
+  address       | sams_page      | "Save"
+  collector     | sams_page      | "Save"
+  pickup        | sams_page      | "Hand over 2 items"
+  staff         | fernwoods_page | "Save"
+  member        | "/members"     | "Save"
+  label         | "/"            | "Log it"
+  correction    | "/"            | "Save"
+  send_back     | "/"            | "Return to sender"
+  refusal       | "/"            | "Return as refused"
+  saved_view    | "/shelves"     | "Save"
+  house_address | "/settings"    | "Save"
+  restore       | "/settings"    | "Restore"
+  erase         | "/settings"    | "Erase everything"
 }
 
 fn fill_in(tab: BrowserTab, form: Form) {

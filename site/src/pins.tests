@@ -1,5 +1,6 @@
 // Undo frees the id of whatever it takes back, and the next person or item gets it.
 import test_tabs { BrowserTab, css, open_tab }
+import ./sample_pages { newcomers_page, owens_page, sams_page }
 import ./steps { log_item, press_if_offered }
 
 with test_tabs
@@ -18,16 +19,16 @@ test "an item's dialog doesn't return the next item to get its number" {
 type Newcomer = person | company | item | stray
 
 // Each way in which a form can hold on to someone or something that has only just been added.
-table Hold | newcomer: Newcomer | screen: Str   | button: Str {
-  profile  | :person            | "/members/17" | "Add name"
-  pickup   | :person            | "/members/17" | "Hand over 1 item"
-  named    | :person            | "/members/3"  | "Save"
-  chosen   | :person            | "/"           | "Log it"
-  assigned | :person            | "/"           | "Save"
-  employer | :company           | "/members/3"  | "Save"
-  record   | :item              | "/"           | "Return as refused"
-  unsorted | :stray             | "/"           | "Return to sender"
-  ticked   | :item              | "/members/15" | "Hand over 2 items"
+table Hold | newcomer: Newcomer | screen: Str    | button: Str {
+  profile  | :person            | newcomers_page | "Add name"
+  pickup   | :person            | newcomers_page | "Hand over 1 item"
+  named    | :person            | sams_page      | "Save"
+  chosen   | :person            | "/"            | "Log it"
+  assigned | :person            | "/"            | "Save"
+  employer | :company           | sams_page      | "Save"
+  record   | :item              | "/"            | "Return as refused"
+  unsorted | :stray             | "/"            | "Return to sender"
+  ticked   | :item              | owens_page     | "Hand over 2 items"
 }
 
 fn add(tab: BrowserTab, newcomer: Newcomer, name: Str) {
@@ -102,7 +103,7 @@ test "whatever a form held that was then undone, it saves nothing about its succ
 }
 
 test "a form for someone new still saves when a later change is undone" {
-  (form, other) = (open_tab("/members/17"), open_tab("/"))
+  (form, other) = (open_tab(newcomers_page), open_tab("/"))
   add(other, :person, "Nina Cole")
   take_hold(form, :profile)
   add(other, :person, "Hana Sato")

@@ -56,7 +56,7 @@ pub fn correct_recipient(tab: BrowserTab, number: Int, name: Str) {
   tab.click("Save")
 }
 
-pub fn edit_details(tab: BrowserTab, page: Href, field: Str, value: Str) {
+pub fn edit_details(tab: BrowserTab, page: Str, field: Str, value: Str) {
   tab.visit(page)
   tab.click("Edit")
   tab.type(field, value)

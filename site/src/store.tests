@@ -1,4 +1,5 @@
 import test_tabs { css, open_blank_tab, open_tab, wait }
+import ./sample_pages { sams_page }
 import ./steps { log_item, logged_today }
 
 with test_tabs
@@ -46,7 +47,7 @@ test "an open dialog closes when the register is erased in another tab" {
 }
 
 test "a half-made choice or pickup is dropped if its person goes from the register" {
-  (desk, pickup, other) = (open_tab("/"), open_tab("/members/3"), open_tab("/"))
+  (desk, pickup, other) = (open_tab("/"), open_tab(sams_page), open_tab("/"))
   desk.click("Alex Chen")
   desk.press("down")
   pickup.click("Start a pickup")

@@ -1,10 +1,10 @@
 // A tab whose changes couldn't be saved.
 import test_tabs { BrowserTab, css, open_tab }
+import ./sample_pages { priyas_page }
 import ./steps { choose_backup, download_backup, log_item, logged_today, mark_as_sent }
 
 with test_tabs
 
-const priyas_page = "/members/2"
 const refusal = "This tab is out of date, so nothing was changed. It needs a reload."
 
 fn log_with_no_room(tab: BrowserTab) {

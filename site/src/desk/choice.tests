@@ -1,4 +1,5 @@
 import test_tabs { css, open_tab }
+import ../sample_pages { priyas_page }
 import ../steps {
   add_company, add_to_kestrel, assignment, choose, correct_and_remember, log_and_remember, log_item,
   logged_today, open_item, picked_for, remember_box,
@@ -200,7 +201,7 @@ test "a remembered label asks once a namesake joins, and stays remembered" {
   expect picked_for(tab, "Priya K Nair") == "Priya Nair"
   add_to_kestrel(tab, "Priya Nair")
   expect picked_for(tab, "Priya K Nair") == "nobody"
-  tab.visit("/members/2")
+  tab.visit(priyas_page)
   expect tab.texts(css("h1, #labels b")) == ["Priya Nair", "Priya K Nair"]
 }
 

@@ -1,4 +1,5 @@
 import test_tabs { css, open_tab }
+import ../sample_pages { yukis_page }
 import ../steps { log_item, logged_today }
 
 with test_tabs
@@ -60,7 +61,7 @@ test "an item's record says whether the page or the manager chose its recipient"
 }
 
 test "an item's verdict goes by its own kind, and the day that it came" {
-  tab = open_tab("/members/14")
+  tab = open_tab(yukis_page)
   tab.click(css("#waiting b", text: "Paper Crane Press"))
   expect tab.texts(css("dialog .verdict b")) == ["Shelf B2 · Hold until Mar 27, 2027"]
 }

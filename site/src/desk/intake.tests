@@ -2,6 +2,7 @@ import json
 import test_tabs { BrowserTab, css, open_tab, role }
 import ../rules/contacts { Contact }
 import ../rules/fixtures { dana, everyone, register_of }
+import ../sample_pages { danas_page }
 import ../steps { add_company, add_to_kestrel, picked_for }
 
 with test_tabs
@@ -45,7 +46,7 @@ test "Enter doesn't take the best of several guesses, or the only one" {
 }
 
 test "Enter leaves a near tie unassigned" {
-  tab = open_tab("/members/13")
+  tab = open_tab(danas_page)
   tab.type("Another name", "Owen Price")
   tab.click("Add name")
   tab.click("Desk")

@@ -1,4 +1,5 @@
 import test_tabs { BrowserTab, css, open_tab, wait }
+import ../sample_pages { danas_page, owens_page }
 import ../steps { edit_details, later_history, mark_as_sent, open_item, told }
 
 with test_tabs
@@ -26,7 +27,7 @@ test "an item that has had its warning gives the day from which it may be return
   tab = open_tab("/")
   mark_as_sent(tab, "Dana Whitfield")
   wait(6 * 24h)
-  tab.visit("/members/13")
+  tab.visit(danas_page)
   tab.click(css("#waiting b", text: "Ms D Whitfield"))
   expect tab.has_text(
     css("#wait"),
@@ -40,7 +41,7 @@ test "an item that has had its warning gives the day from which it may be return
 test "an item that's held until the grace ends isn't said to need a warning" {
   set_time_limit(2m)
   tab = open_tab("/")
-  edit_details(tab, "/members/15", "Last day, if they're leaving", "2027-02-16")
+  edit_details(tab, owens_page, "Last day, if they're leaving", "2027-02-16")
   tab.click(css("#waiting b", text: "Canal Bikes"))
   expect tab.has_text(css("#wait"), "collected until Mar 2, 2027, when their grace ends.")
 }
@@ -86,7 +87,7 @@ test "an overdue item is stamped as overdue, and only a held one in green" {
 }
 
 test "the stamp changes on the day after the hold's last" {
-  tab = open_tab("/members/15")
+  tab = open_tab(owens_page)
   tab.click(css("#waiting b", text: "Canal Bikes"))
   wait(2 * 24h)
   expect stamped(tab) == ["Hold", "Shelf B3 · Hold until Mar 3, 2027"]

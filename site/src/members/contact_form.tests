@@ -1,15 +1,10 @@
 import test_tabs { BrowserTab, css, open_tab }
+import ../sample_pages {
+  alexandras_page, alexs_page, danas_page, kestrels_page, leos_page, owens_page, tomas_page,
+}
 import ../steps { log_item }
 
 with test_tabs
-
-const leos_page = "/members/1"
-const tomas_page = "/members/4"
-const alexs_page = "/members/6"
-const kestrels_page = "/members/9"
-const alexandras_page = "/members/10"
-const danas_page = "/members/13"
-const owens_page = "/members/15"
 
 fn rename(tab: BrowserTab, name: Str) {
   tab.click("Edit")

@@ -1,4 +1,5 @@
 import test_tabs { css, open_tab }
+import ../sample_pages { danas_page }
 import ../steps { log_item }
 
 with test_tabs
@@ -32,7 +33,7 @@ test "a new company and its staff get mail at once" {
 }
 
 test "a new plan or a last day applies to the mail on the shelf, unless it's canceled" {
-  tab = open_tab("/members/13")
+  tab = open_tab(danas_page)
   tab.click("Edit")
   tab.type("Plan", "Private office")
   tab.click("Cancel")
@@ -48,7 +49,7 @@ test "a new plan or a last day applies to the mail on the shelf, unless it's can
 }
 
 test "someone who joins a company keeps their other names" {
-  tab = open_tab("/members/13")
+  tab = open_tab(danas_page)
   tab.click("Edit")
   tab.type("Who they are", "Staff of a company")
   expect tab.is_disabled("Save")

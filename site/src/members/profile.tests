@@ -1,12 +1,8 @@
 import test_tabs { BrowserTab, css, open_tab, wait }
+import ../sample_pages { danas_page, rosas_page, sams_page, yukis_page }
 import ../steps { log_item }
 
 with test_tabs
-
-const sams_page = "/members/3"
-const rosas_page = "/members/12"
-const danas_page = "/members/13"
-const yukis_page = "/members/14"
 
 test "a new name is matched, and a removed one no longer is" {
   tab = open_tab(danas_page)

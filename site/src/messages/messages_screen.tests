@@ -1,12 +1,11 @@
 import json
 import test_tabs { BrowserTab, css, open_tab, wait }
 import ../rules/fixtures { dana, day, everyone, register_of }
+import ../sample_pages { danas_page, owens_page }
 import ../steps { correct_recipient, edit_details, later_history, log_item, mark_as_sent, told }
 
 with test_tabs
 
-const danas_page = "/members/13"
-const owens_page = "/members/15"
 const email_field = "Email address, if they have one"
 
 const danas_warning =

@@ -1,11 +1,11 @@
 // The list of mail to return, as warnings run out.
 import test_tabs { BrowserTab, css, open_tab, wait }
+import ../sample_pages { danas_page }
 import ../steps { correct_recipient, edit_details, mark_as_sent, told }
 
 with test_tabs
 
 const dana = "Dana Whitfield"
-const danas_page = "/members/13"
 
 fn with_dana_warned() -> BrowserTab {
   tab = open_tab("/")

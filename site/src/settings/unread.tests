@@ -1,4 +1,5 @@
 import test_tabs { BrowserTab, css, open_tab }
+import ../sample_pages { sams_page }
 import ../steps { choose_backup, download_backup, log_item }
 
 with test_tabs
@@ -71,7 +72,7 @@ test "only a restore or a dismissal ends the warning, and the text is never lost
 test "the warning is on every screen" {
   tab = open_with_saved("not a register")
   log_item(tab, "Canal Bikes")
-  for address in ["/", "/shelves", "/outgoing", "/members", "/members/3", "/settings", "/attic"] {
+  for address in ["/", "/shelves", "/outgoing", "/members", sams_page, "/settings", "/attic"] {
     tab.visit(address)
     expect is_warned(tab)
   }
