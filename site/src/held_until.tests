@@ -1,5 +1,6 @@
 // The day that mail is held until, wherever it's shown.
 import test_tabs { BrowserTab, css, open_tab, wait }
+import ./form_fields { first_day_field, label_field, last_day_field, leaving_field }
 import ./sample_pages { alexandras_page, amaras_page, kestrels_page }
 import ./steps { edit_details, open_item, told }
 
@@ -9,8 +10,8 @@ fn instruct(tab: BrowserTab, page: Str, what: Str, first: Str, last: Str = "") {
   tab.visit(page)
   tab.click("Add instruction")
   tab.type("What to do with their mail", what)
-  tab.type("First day", first)
-  tab.type("Last day, if it ends", last)
+  tab.type(first_day_field, first)
+  tab.type(last_day_field, last)
   tab.click("Save")
 }
 
@@ -19,7 +20,7 @@ fn verdict(tab: BrowserTab) -> Text { tab.texts(css(".verdict b")).join("") }
 // Logs a letter, and returns what the Desk said of it.
 fn log_with_verdict(tab: BrowserTab, label: Str) -> Text {
   tab.click("Desk")
-  tab.type("What's on the label?", label)
+  tab.type(label_field, label)
   said = verdict(tab)
   tab.click("Log it")
   said
@@ -30,7 +31,7 @@ test "a company's hold promises its staff no more than their last day, or the pl
   (last_day, day, days_held) = each(("2027-04-20", 20, 50), ("2027-03-10", 15, 45))
   tab = open_tab("/")
   instruct(tab, kestrels_page, "Hold", "2027-03-01", last: "2027-06-30")
-  edit_details(tab, alexandras_page, "Last day, if they're leaving", last_day)
+  edit_details(tab, alexandras_page, leaving_field, last_day)
   expect log_with_verdict(tab, "Alexandra Chen") == "Shelf A4 · Hold until Apr {day}, 2027"
   expect log_with_verdict(tab, "Kestrel Analytics") == "Shelf A4 · Hold until Jun 30, 2027"
   expect told(tab, "Alexandra Chen") == ["No. 22, a letter (held until April {day}, 2027)"]

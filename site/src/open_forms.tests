@@ -1,5 +1,9 @@
 // Forms that are left open while another tab changes the register.
 import test_tabs { BrowserTab, css, open_tab }
+import ./form_fields {
+  address_field, alias_field, house_address_field, label_field, name_field, shelf_field,
+  view_name_field, visitor_field,
+}
 import ./sample_pages { fernwoods_page, sams_page }
 import ./steps { choose_backup, download_backup, log_item, press_if_offered }
 
@@ -8,7 +12,7 @@ with test_tabs
 test "a collector for one person isn't saved to whoever a restore puts in their place" {
   (form, other) = (open_tab(sams_page), open_tab("/settings"))
   form.click("Add collector")
-  form.type("Or a new visitor's name", "Nina Cole")
+  form.type(visitor_field, "Nina Cole")
   choose_backup(other, download_backup(other).replace("Samuel Okafor", "Hana Sato"))
   other.click("Restore")
   press_if_offered(form, "Save")
@@ -19,7 +23,7 @@ test "a collector for one person isn't saved to whoever a restore puts in their 
 test "an address is still saved after another tab logs an item" {
   (form, other) = (open_tab(sams_page), open_tab("/"))
   form.click("Add address")
-  form.type("Address", "3 Quay Street")
+  form.type(address_field, "3 Quay Street")
   log_item(other, "Canal Bikes")
   form.click("Save")
   expect form.texts(css("h1, #addresses b")) == ["Samuel Okafor", "3 Quay Street"]
@@ -49,25 +53,25 @@ fn fill_in(tab: BrowserTab, form: Form) {
   match form {
     :details | :staff => {
       tab.click(if form == :details { "Edit" } else { "Add staff" })
-      tab.type("Name", "Nina Cole")
+      tab.type(name_field, "Nina Cole")
     }
-    :alias => tab.type("Another name", "Nina Cole")
+    :alias => tab.type(alias_field, "Nina Cole")
     :instruction => tab.click("Add instruction")
     :address => {
       tab.click("Add address")
-      tab.type("Address", "3 Quay Street")
+      tab.type(address_field, "3 Quay Street")
     }
     :collector => {
       tab.click("Add collector")
-      tab.type("Or a new visitor's name", "Nina Cole")
+      tab.type(visitor_field, "Nina Cole")
     }
     :pickup => tab.click("Start a pickup")
     :member => {
       tab.click("Add someone")
-      tab.type("Name", "Cole Ltd")
-      tab.type(css("dialog input[placeholder]"), "C1")
+      tab.type(name_field, "Cole Ltd")
+      tab.type(shelf_field, "C1")
     }
-    :label => tab.type("What's on the label?", "Sam")
+    :label => tab.type(label_field, "Sam")
     :correction | :send_back => {
       tab.click(css("#unsorted b", text: "Northlight"))
       tab.click(css(".candidate b", text: "Northlight Films"))
@@ -75,9 +79,9 @@ fn fill_in(tab: BrowserTab, form: Form) {
     :refusal => tab.click(css("#today b", text: "Peggy Doyle"))
     :saved_view => {
       tab.click("Save this view")
-      tab.type("Name", "Mine")
+      tab.type(view_name_field, "Mine")
     }
-    :house_address => tab.type("The building's address", "5 Dock Road")
+    :house_address => tab.type(house_address_field, "5 Dock Road")
     :restore => choose_backup(tab, download_backup(tab))
     :erase => tab.click("Erase the register")
   }

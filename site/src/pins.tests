@@ -1,5 +1,9 @@
 // Undo frees the id of whatever it takes back, and the next person or item gets it.
 import test_tabs { BrowserTab, css, open_tab }
+import ./form_fields {
+  alias_field, collector_search, employer_field, label_field, name_field, recipient_search,
+  shelf_field, standing_field,
+}
 import ./sample_pages { newcomers_page, owens_page, sams_page }
 import ./steps { log_item, press_if_offered }
 
@@ -36,9 +40,9 @@ fn add(tab: BrowserTab, newcomer: Newcomer, name: Str) {
   if newcomer == :stray { return log_item(tab, "The Occupier") }
   tab.click("Members")
   tab.click("Add someone")
-  tab.type("Name", name)
-  if newcomer == :person { tab.type("Who they are", "A member in their own right") }
-  tab.type(css("dialog input[placeholder]"), "C1")
+  tab.type(name_field, name)
+  if newcomer == :person { tab.type(standing_field, "A member in their own right") }
+  tab.type(shelf_field, "C1")
   tab.click("Save")
 }
 
@@ -49,23 +53,23 @@ fn pick(tab: BrowserTab, search: Str) {
 
 fn take_hold(tab: BrowserTab, hold: Hold) {
   match hold {
-    :profile => tab.type("Another name", "Cole & Co")
+    :profile => tab.type(alias_field, "Cole & Co")
     :pickup | :ticked => tab.click("Start a pickup")
     :named => {
       tab.click("Add collector")
-      pick(tab, "Someone in the register")
+      pick(tab, collector_search)
     }
     :chosen => {
-      tab.type("What's on the label?", "The Occupier")
-      pick(tab, "Someone else")
+      tab.type(label_field, "The Occupier")
+      pick(tab, recipient_search)
     }
     :assigned => {
       tab.click(css("#unsorted b", text: "Northlight"))
-      pick(tab, "Someone else")
+      pick(tab, recipient_search)
     }
     :employer => {
       tab.click("Edit")
-      tab.type("Company", "Nina Cole")
+      tab.type(employer_field, "Nina Cole")
     }
     :record => tab.click(css("#today b", text: "Canal Bikes"))
     :unsorted => tab.click(css("#today b", text: "The Occupier"))

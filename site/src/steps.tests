@@ -1,8 +1,11 @@
 // Steps that the page tests share. Each test starts on the sample, on March 1, 2027.
 import test_tabs { BrowserTab, css, role }
+import ./form_fields {
+  label_field, name_field, recipient_search, remember_box, shelf_field, standing_field,
+}
 
 pub fn log_item(tab: BrowserTab, label: Str) {
-  tab.type("What's on the label?", label)
+  tab.type(label_field, label)
   tab.click("Log it")
 }
 
@@ -63,15 +66,13 @@ pub fn edit_details(tab: BrowserTab, page: Str, field: Str, value: Str) {
   tab.click("Save")
 }
 
-pub const remember_box = "Remember this label"
-
 pub fn choose(tab: BrowserTab, name: Str) {
-  tab.type("Someone else", name)
+  tab.type(recipient_search, name)
   tab.press("enter")
 }
 
 pub fn log_and_remember(tab: BrowserTab, label: Str, name: Str) {
-  tab.type("What's on the label?", label)
+  tab.type(label_field, label)
   choose(tab, name)
   tab.click(remember_box)
   tab.click("Log it")
@@ -80,7 +81,7 @@ pub fn log_and_remember(tab: BrowserTab, label: Str, name: Str) {
 // Whom the Desk picks for a label, or "nobody" if it asks.
 pub fn picked_for(tab: BrowserTab, label: Str) -> Text {
   tab.click("Desk")
-  tab.type("What's on the label?", label)
+  tab.type(label_field, label)
   tab.texts(css(".candidate:has(:checked) b")).first() else "nobody"
 }
 
@@ -102,18 +103,18 @@ pub fn correct_and_remember(tab: BrowserTab, number: Int, name: Str) {
 fn begin_adding(tab: BrowserTab, name: Str) {
   tab.click("Members")
   tab.click("Add someone")
-  tab.type("Name", name)
+  tab.type(name_field, name)
 }
 
 pub fn add_to_kestrel(tab: BrowserTab, name: Str) {
   begin_adding(tab, name)
-  tab.type("Who they are", "Staff of a company")
+  tab.type(standing_field, "Staff of a company")
   tab.type(css("dialog select", showing: "Choose a company"), "Kestrel Analytics")
   tab.click("Save")
 }
 
 pub fn add_company(tab: BrowserTab, name: Str) {
   begin_adding(tab, name)
-  tab.type(css("dialog input[placeholder]"), "C1")
+  tab.type(shelf_field, "C1")
   tab.click("Save")
 }

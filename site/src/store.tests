@@ -1,4 +1,5 @@
 import test_tabs { css, open_blank_tab, open_tab, wait }
+import ./form_fields { label_field }
 import ./sample_pages { sams_page }
 import ./steps { log_item, logged_today }
 
@@ -54,7 +55,7 @@ test "a half-made choice or pickup is dropped if its person goes from the regist
   other.click("Start your own register")
   other.click("Erase everything")
   expect pickup.count(css("dialog")) == 0
-  expect desk.value("What's on the label?") == ""
-  desk.press_in("What's on the label?", "enter")
+  expect desk.value(label_field) == ""
+  desk.press_in(label_field, "enter")
   expect logged_today(desk).is_empty()
 }

@@ -1,5 +1,6 @@
 // A tab whose changes couldn't be saved.
 import test_tabs { BrowserTab, css, open_tab }
+import ./form_fields { pickup_search }
 import ./sample_pages { priyas_page }
 import ./steps { choose_backup, download_backup, log_item, logged_today, mark_as_sent }
 
@@ -19,7 +20,7 @@ fn has_warning(tab: BrowserTab, text: Str) -> Bool {
 
 fn call_leo(tab: BrowserTab) {
   tab.click("Pickup")
-  tab.type("Who's collecting", "Leo")
+  tab.type(pickup_search, "Leo")
   tab.press("enter")
 }
 

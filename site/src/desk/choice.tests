@@ -1,8 +1,9 @@
 import test_tabs { css, open_tab }
+import ../form_fields { label_field, remember_box }
 import ../sample_pages { priyas_page }
 import ../steps {
   add_company, add_to_kestrel, assignment, choose, correct_and_remember, log_and_remember, log_item,
-  logged_today, open_item, picked_for, remember_box,
+  logged_today, open_item, picked_for,
 }
 
 with test_tabs
@@ -12,7 +13,7 @@ test "a remembered label is picked however it's written, and the ranking and his
   tab = open_tab("/")
   log_and_remember(tab, "The Director, Kestrel Analytics Ltd", "Kestrel Analytics")
   expect tab.is_visible("No. 22 is on shelf A4, for Kestrel Analytics. The label is remembered.")
-  tab.type("What's on the label?", "THE DIRECTOR  KESTREL ANALYTICS LTD.")
+  tab.type(label_field, "THE DIRECTOR  KESTREL ANALYTICS LTD.")
   expect tab.is_visible("One clear match.") and tab.texts(css(".fit")) == ["100%"]
   expect tab.texts(css(".candidate .badge")) == ["Remembered label"]
   expect tab.texts(css(".verdict b")) == ["Shelf A4 · Hold until Apr 15, 2027"]
@@ -28,7 +29,7 @@ test "a remembered label is picked however it's written, and the ranking and his
 test "a label isn't remembered without the tick, and Undo takes it back with its item" {
   set_time_limit(2m)
   tab = open_tab("/")
-  tab.type("What's on the label?", "Priya K Nair")
+  tab.type(label_field, "Priya K Nair")
   choose(tab, "Priya Nair")
   tab.click("Log it")
   expect tab.is_visible("No. 22 is on shelf A1, for Priya Nair.")
@@ -55,7 +56,7 @@ test "only that label is remembered, even after a reload, and the next one's box
 
 test "nothing is remembered with Decide later, even if the box was ticked first" {
   tab = open_tab("/")
-  tab.type("What's on the label?", "Pixel Orchard")
+  tab.type(label_field, "Pixel Orchard")
   expect not tab.is_visible(remember_box)
   choose(tab, "Owen")
   tab.click(remember_box)
@@ -68,7 +69,7 @@ test "nothing is remembered with Decide later, even if the box was ticked first"
 
 test "a label with no letters or digits can be logged, but not remembered" {
   tab = open_tab("/")
-  tab.type("What's on the label?", "???")
+  tab.type(label_field, "???")
   choose(tab, "Owen")
   expect not tab.is_visible(remember_box)
   expect tab.is_visible("A label with no letters or digits can't be remembered.")
@@ -96,7 +97,7 @@ test "overruling a remembered label without the tick leaves it where it was" {
   set_time_limit(2m)
   tab = open_tab("/")
   log_and_remember(tab, "Pixel Orchard", "Amara")
-  tab.type("What's on the label?", "Pixel Orchard")
+  tab.type(label_field, "Pixel Orchard")
   choose(tab, "Owen")
   tab.click("Log it")
   expect picked_for(tab, "Pixel Orchard") == "Amara Diallo"
@@ -152,7 +153,7 @@ test "a dialog's tick goes when it's canceled, and saves nothing with Decide lat
 test "a forgotten tick can be added in the item's dialog" {
   set_time_limit(2m)
   tab = open_tab("/")
-  tab.type("What's on the label?", "Priya K Nair")
+  tab.type(label_field, "Priya K Nair")
   tab.press("down")
   tab.press("enter")
   open_item(tab, 22)
@@ -165,7 +166,7 @@ test "a forgotten tick can be added in the item's dialog" {
 test "if two tabs remember one label, the later one moves it, even if it hadn't heard" {
   set_time_limit(2m)
   (tab, elsewhere) = (open_tab("/"), open_tab("/", browser: "elsewhere"))
-  tab.type("What's on the label?", "Pixel Orchard")
+  tab.type(label_field, "Pixel Orchard")
   choose(tab, "Owen")
   tab.click(remember_box)
   log_and_remember(elsewhere, "Pixel Orchard", "Amara")

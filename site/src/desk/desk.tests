@@ -1,4 +1,5 @@
 import test_tabs { css, open_tab }
+import ../form_fields { label_field, recipient_search }
 import ../sample_pages { yukis_page }
 import ../steps { log_item, logged_today }
 
@@ -40,7 +41,7 @@ test "a correction counts only once it's saved" {
     ("Save", "Assigned by hand to Owen Pryce."),
   )
   tab.click(css("#today b", text: "Peggy Doyle"))
-  tab.type("Someone else", "owen")
+  tab.type(recipient_search, "owen")
   tab.press("enter")
   tab.click(button)
   tab.click(css("#today b", text: "Peggy Doyle"))
@@ -53,7 +54,7 @@ test "an item's record says whether the page or the manager chose its recipient"
     ("Owen", "Assigned by hand to Owen Pryce."),
   )
   tab = open_tab("/")
-  tab.type("What's on the label?", label)
+  tab.type(label_field, label)
   if tab.is_checked("Decide later") { tab.press("down") }
   tab.press("enter")
   tab.click(css("#today b", text: label))

@@ -1,5 +1,6 @@
 import json
 import test_tabs { BrowserTab, css, open_tab, role }
+import ../form_fields { alias_field, label_field, recipient_search }
 import ../rules/contacts { Contact }
 import ../rules/fixtures { dana, everyone, register_of }
 import ../sample_pages { danas_page }
@@ -9,7 +10,7 @@ with test_tabs
 
 fn desk_with(label: Str) -> BrowserTab {
   tab = open_tab("/")
-  tab.type("What's on the label?", label)
+  tab.type(label_field, label)
   tab
 }
 
@@ -26,7 +27,7 @@ test "a clear match is logged with Enter, and the envelope is ready for the next
   tab.press("enter")
   tab.press("enter")
   expect tab.is_visible("No. 22 is on shelf A2, for Margaret Doyle.")
-  expect tab.value("What's on the label?") == "" and tab.is_focused("What's on the label?")
+  expect tab.value(label_field) == "" and tab.is_focused(label_field)
 }
 
 test "Enter leaves a tie unassigned" {
@@ -47,10 +48,10 @@ test "Enter doesn't take the best of several guesses, or the only one" {
 
 test "Enter leaves a near tie unassigned" {
   tab = open_tab(danas_page)
-  tab.type("Another name", "Owen Price")
+  tab.type(alias_field, "Owen Price")
   tab.click("Add name")
   tab.click("Desk")
-  tab.type("What's on the label?", "Owen Pryce")
+  tab.type(label_field, "Owen Pryce")
   expect tab.texts(css(".fit")) == ["100%", "85%"]
   expect tab.is_visible("It's close, so the choice is yours.")
   expect tab.is_checked("Decide later") and verdict(tab) == "Unsorted tray"
@@ -78,15 +79,15 @@ test "a choice is dropped when the label changes" {
   tab = desk_with("Alex Chen")
   tab.press("down")
   expect verdict(tab).starts_with("Shelf A2")
-  tab.type("What's on the label?", "Northlight")
+  tab.type(label_field, "Northlight")
   expect verdict(tab) == "Unsorted tray"
 }
 
 test "the manager can overrule a match" {
   tab = desk_with("Peggy Doyle")
-  tab.type("Someone else", "nobody at all")
+  tab.type(recipient_search, "nobody at all")
   tab.press("enter")
-  tab.type("Someone else", "moth")
+  tab.type(recipient_search, "moth")
   tab.click(role(:option))
   expect verdict(tab) == "Shelf B1 · Hold until Mar 15, 2027"
   tab.click("Decide later")
@@ -99,7 +100,7 @@ test "the verdict follows the recipient and the kind of item" {
   expect verdict(tab) == "Shelf B2 · Forward to The Old Chapel, St Ives TR26 1HT"
   tab.click("Parcel")
   expect tab.is_visible("Personal mail. The Resident desk plan doesn't forward parcels.")
-  tab.type("What's on the label?", "Tomas Reyes")
+  tab.type(label_field, "Tomas Reyes")
   expect verdict(tab) == "Shelf A1 · Return to sender"
 }
 

@@ -1,4 +1,5 @@
 import test_tabs { BrowserTab, css, open_tab, wait }
+import ../form_fields { leaving_field }
 import ../sample_pages { danas_page, owens_page }
 import ../steps { edit_details, later_history, mark_as_sent, open_item, told }
 
@@ -41,7 +42,7 @@ test "an item that has had its warning gives the day from which it may be return
 test "an item that's held until the grace ends isn't said to need a warning" {
   set_time_limit(2m)
   tab = open_tab("/")
-  edit_details(tab, owens_page, "Last day, if they're leaving", "2027-02-16")
+  edit_details(tab, owens_page, leaving_field, "2027-02-16")
   tab.click(css("#waiting b", text: "Canal Bikes"))
   expect tab.has_text(css("#wait"), "collected until Mar 2, 2027, when their grace ends.")
 }

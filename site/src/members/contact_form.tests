@@ -1,4 +1,5 @@
 import test_tabs { BrowserTab, css, open_tab }
+import ../form_fields { email_field, label_field, name_field, shelf_field, standing_field }
 import ../sample_pages {
   alexandras_page, alexs_page, danas_page, kestrels_page, leos_page, owens_page, tomas_page,
 }
@@ -8,7 +9,7 @@ with test_tabs
 
 fn rename(tab: BrowserTab, name: Str) {
   tab.click("Edit")
-  tab.type("Name", name)
+  tab.type(name_field, name)
   tab.click("Save")
 }
 
@@ -17,7 +18,7 @@ fn other_names(tab: BrowserTab) -> List<Text> { tab.texts(css("#names b, #names 
 test "mail in a member's old name still waits, until that name is removed" {
   (page, desk) = (open_tab(alexs_page), open_tab("/"))
   rename(page, "Alex Morgan")
-  desk.type("What's on the label?", "Alex Chen")
+  desk.type(label_field, "Alex Chen")
   expect desk.is_visible("2 names fit equally, so the choice is yours.")
   expect desk.texts(css(".candidate b"))[..2].sorted() == ["Alex Morgan", "Alexandra Chen"]
   expect other_names(page) == ["Alex Chen", "Past name"]
@@ -63,7 +64,7 @@ test "no name is gained by a change of accents or of shelf, or by a visitor" {
 
   tab.visit(danas_page)
   tab.click("Edit")
-  tab.type(css("dialog input[placeholder]"), "C1")
+  tab.type(shelf_field, "C1")
   tab.click("Save")
   expect tab.texts(css("#plan h2, #names b")) == ["Moth & Lamp", "Hot desk · Shelf C1"]
 
@@ -74,8 +75,6 @@ test "no name is gained by a change of accents or of shelf, or by a visitor" {
   expect tab.texts(css("tbody b")) == ["Leo March"]
   expect tab.texts(css("tbody td"))[1] == ""
 }
-
-const email_field = "Email address, if they have one"
 
 test "an email address is refused unless it's one address, and a blank removes it" {
   tab = open_tab(owens_page)
@@ -101,10 +100,10 @@ test "someone new is added with their email address, unless they turn out to be 
   (standing, kept) = each(("A member in their own right", 1), ("A visitor who only collects", 0))
   tab = open_tab("/members")
   tab.click("Add someone")
-  tab.type("Name", "Nina Cole")
-  tab.type(css("dialog input[placeholder]"), "C1")
+  tab.type(name_field, "Nina Cole")
+  tab.type(shelf_field, "C1")
   tab.type(email_field, "nina@example.com")
-  tab.type("Who they are", standing)
+  tab.type(standing_field, standing)
   tab.click("Save")
   expect tab.texts(css("h1")) == ["Nina Cole"]
   expect tab.count(css("#email", text: "nina@example.com")) == kept

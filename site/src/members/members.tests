@@ -1,4 +1,7 @@
 import test_tabs { css, open_tab }
+import ../form_fields {
+  employer_field, leaving_field, name_field, plan_field, shelf_field, standing_field,
+}
 import ../sample_pages { danas_page }
 import ../steps { log_item }
 
@@ -19,12 +22,12 @@ test "the directory finds a company and its staff, or anyone by another name" {
 test "a new company and its staff get mail at once" {
   tab = open_tab("/members")
   tab.click("Add someone")
-  tab.type("Name", "Bramble Books")
+  tab.type(name_field, "Bramble Books")
   expect tab.is_disabled("Save")
-  tab.type(css("dialog input[placeholder]"), " c1")
+  tab.type(shelf_field, " c1")
   tab.click("Save")
   tab.click("Add staff")
-  tab.type("Name", "Nia Bevan")
+  tab.type(name_field, "Nia Bevan")
   tab.click("Save")
   expect tab.texts(css("hgroup > *")) == ["Nia Bevan", "Bramble Books"]
   tab.click("Desk")
@@ -35,15 +38,15 @@ test "a new company and its staff get mail at once" {
 test "a new plan or a last day applies to the mail on the shelf, unless it's canceled" {
   tab = open_tab(danas_page)
   tab.click("Edit")
-  tab.type("Plan", "Private office")
+  tab.type(plan_field, "Private office")
   tab.click("Cancel")
   expect tab.texts(css("#waiting .badge")) == ["Overdue", "Overdue"]
   tab.click("Edit")
-  tab.type("Plan", "Virtual office")
+  tab.type(plan_field, "Virtual office")
   tab.click("Save")
   expect tab.texts(css("#waiting .badge")) == ["Overdue", "Due soon"]
   tab.click("Edit")
-  tab.type("Last day, if they're leaving", "2027-01-01")
+  tab.type(leaving_field, "2027-01-01")
   tab.click("Save")
   expect tab.texts(css("#waiting .badge")) == ["To return", "To return"]
 }
@@ -51,9 +54,9 @@ test "a new plan or a last day applies to the mail on the shelf, unless it's can
 test "someone who joins a company keeps their other names" {
   tab = open_tab(danas_page)
   tab.click("Edit")
-  tab.type("Who they are", "Staff of a company")
+  tab.type(standing_field, "Staff of a company")
   expect tab.is_disabled("Save")
-  tab.type("Company", "Kestrel Analytics")
+  tab.type(employer_field, "Kestrel Analytics")
   tab.click("Save")
   tab.click("Desk")
   log_item(tab, "Moth & Lamp")

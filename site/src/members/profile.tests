@@ -1,4 +1,8 @@
 import test_tabs { BrowserTab, css, open_tab, wait }
+import ../form_fields {
+  address_field, alias_field, collector_search, email_field, employer_field, first_day_field,
+  last_day_field, leaving_field, name_field, plan_field, shelf_field, standing_field, visitor_field,
+}
 import ../sample_pages { danas_page, rosas_page, sams_page, yukis_page }
 import ../steps { log_item }
 
@@ -6,7 +10,7 @@ with test_tabs
 
 test "a new name is matched, and a removed one no longer is" {
   tab = open_tab(danas_page)
-  tab.type("Another name", "Dee")
+  tab.type(alias_field, "Dee")
   tab.type("Kind of name", "Nickname")
   tab.click("Add name")
   tab.click("Remove Moth & Lamp")
@@ -27,9 +31,9 @@ test "a double click removes only one name" {
 test "a hold interrupts forwarding until it's removed" {
   tab = open_tab(yukis_page)
   tab.click("Add instruction")
-  tab.type("Last day, if it ends", "2027-02-28")
+  tab.type(last_day_field, "2027-02-28")
   expect tab.is_visible("The last day can't be before the first.") and tab.is_disabled("Save")
-  tab.type("Last day, if it ends", "2027-03-04")
+  tab.type(last_day_field, "2027-03-04")
   tab.click("Save")
   expect tab.texts(css("#instructions small, #instructions .badge"))
     == ["Feb 19, 2027 to Mar 26, 2027", "Overridden", "Mar 1, 2027 to Mar 4, 2027", "In force"]
@@ -42,8 +46,8 @@ test "an address isn't used before its first day" {
   tab = open_tab(yukis_page)
   tab.click("Add address")
   expect tab.is_disabled("Save")
-  tab.type("Address", "3 Quay Street, Falmouth")
-  tab.type("First day", "2027-03-02")
+  tab.type(address_field, "3 Quay Street, Falmouth")
+  tab.type(first_day_field, "2027-03-02")
   tab.click("Save")
   expect tab.texts(css("#addresses .badge")) == ["In force", "Upcoming"]
   tab.click("Remove The Old Chapel, St Ives TR26 1HT")
@@ -53,10 +57,10 @@ test "an address isn't used before its first day" {
 test "a visitor or a member can collect only while they're named" {
   tab = open_tab(danas_page)
   tab.click("Add collector")
-  tab.type("Or a new visitor's name", "Kit Whitfield")
+  tab.type(visitor_field, "Kit Whitfield")
   tab.click("Save")
   tab.click("Add collector")
-  tab.type("Someone in the register", "amara")
+  tab.type(collector_search, "amara")
   tab.press("enter")
   tab.click("Save")
   expect tab.texts(css("#collectors b")) == ["Kit Whitfield", "Amara Diallo"]
@@ -77,9 +81,9 @@ test "a pickup can start from a person's page" {
 test "a collector who is named for some days is offered the mail on those days only" {
   tab = open_tab(danas_page)
   tab.click("Add collector")
-  tab.type("Or a new visitor's name", "Kit Whitfield")
-  tab.type("First day", "2027-03-02")
-  tab.type("Last day, if it ends", "2027-03-03")
+  tab.type(visitor_field, "Kit Whitfield")
+  tab.type(first_day_field, "2027-03-02")
+  tab.type(last_day_field, "2027-03-03")
   tab.click("Save")
   for badge in ["Upcoming", "In force", "In force", "Ended"] {
     expect tab.texts(css("#collectors .badge")) == [badge]
@@ -93,9 +97,9 @@ test "a collector who is named for some days is offered the mail on those days o
 test "removing one of a collector's periods leaves their other" {
   tab = open_tab(sams_page)
   tab.click("Add collector")
-  tab.type("Someone in the register", "priya")
+  tab.type(collector_search, "priya")
   tab.press("enter")
-  tab.type("First day", "2027-04-01")
+  tab.type(first_day_field, "2027-04-01")
   tab.click("Save")
   tab.click(css("#collectors .entry:has(.success) button"))
   expect tab.texts(css("#collectors b, #collectors small")) == ["Priya Nair", "From Apr 1, 2027"]
@@ -104,8 +108,8 @@ test "removing one of a collector's periods leaves their other" {
 test "an address isn't used after its last day" {
   tab = open_tab(yukis_page)
   tab.click("Add address")
-  tab.type("Address", "3 Quay Street, Falmouth")
-  tab.type("Last day, if it ends", "2027-03-01")
+  tab.type(address_field, "3 Quay Street, Falmouth")
+  tab.type(last_day_field, "2027-03-01")
   tab.click("Save")
   expect tab.is_visible("Shelf B2 · Forward to 3 Quay Street, Falmouth")
   wait(24h)
@@ -116,7 +120,7 @@ test "removing an overridden address leaves the same one that was entered again"
   tab = open_tab(yukis_page)
   for address in ["1 Right Road", "2 Wrong Road", "1 Right Road"] {
     tab.click("Add address")
-    tab.type("Address", address)
+    tab.type(address_field, address)
     tab.click("Save")
   }
 
@@ -142,8 +146,8 @@ test "an instruction to return mail applies on the days that were entered" {
   tab = open_tab(sams_page)
   tab.click("Add instruction")
   tab.type("What to do with their mail", "Return to sender")
-  tab.type("First day", "2027-03-02")
-  tab.type("Last day, if it ends", "2027-03-02")
+  tab.type(first_day_field, "2027-03-02")
+  tab.type(last_day_field, "2027-03-02")
   tab.click("Save")
   for badge in ["Due soon", "To return", "Held"] {
     expect tab.texts(css("#waiting .badge")) == [badge]
@@ -157,7 +161,7 @@ test "a change of name keeps someone's last day, instructions, addresses and col
   before = tab.texts(the_rest)
   names = tab.texts(css("#names b")) + tab.texts(css("h1"))
   tab.click("Edit")
-  tab.type("Name", "Robin Ash")
+  tab.type(name_field, "Robin Ash")
   tab.click("Save")
   expect tab.texts(css("h1")) == ["Robin Ash"]
   expect tab.texts(the_rest) == before
@@ -168,9 +172,9 @@ test "a form that was left open doesn't erase a last day from another tab" {
   (stale, other) = (open_tab(sams_page), open_tab(sams_page))
   stale.click("Edit")
   other.click("Edit")
-  other.type("Last day, if they're leaving", "2027-02-01")
+  other.type(leaving_field, "2027-02-01")
   other.click("Save")
-  stale.type("Name", "Samuel Okafor-Ash")
+  stale.type(name_field, "Samuel Okafor-Ash")
   stale.click("Save")
   other.click("Start a pickup")
   expect other.texts(css("legend")) == ["Their own mail · Shelf A1"]
@@ -180,15 +184,15 @@ type Detail = name | plan | shelf | employer | email | last_day
 
 fn save_a_new(tab: BrowserTab, detail: Detail) {
   match detail {
-    :name => tab.type("Name", "Robin Ash")
-    :plan => tab.type("Plan", "Private office")
-    :shelf => tab.type(css("dialog input[placeholder]"), "C1")
+    :name => tab.type(name_field, "Robin Ash")
+    :plan => tab.type(plan_field, "Private office")
+    :shelf => tab.type(shelf_field, "C1")
     :employer => {
-      tab.type("Who they are", "Staff of a company")
-      tab.type("Company", "Kestrel Analytics")
+      tab.type(standing_field, "Staff of a company")
+      tab.type(employer_field, "Kestrel Analytics")
     }
-    :email => tab.type("Email address, if they have one", "robin@example.com")
-    :last_day => tab.type("Last day, if they're leaving", "2027-04-01")
+    :email => tab.type(email_field, "robin@example.com")
+    :last_day => tab.type(leaving_field, "2027-04-01")
   }
 
   tab.click("Save")

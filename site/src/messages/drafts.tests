@@ -1,5 +1,6 @@
 // A message that changes between being opened or copied, and being marked as sent.
 import test_tabs { BrowserTab, css, open_tab, wait }
+import ../form_fields { email_field }
 import ../sample_pages { owens_page }
 import ../steps { edit_details, log_item, mark_as_sent, told }
 
@@ -64,7 +65,7 @@ test "a tab that hadn't heard of a new item doesn't mark its message, copied or 
 test "a new address changes a message" {
   tab = open_tab("/messages")
   tab.click("Copy for {owen}")
-  edit_details(tab, owens_page, "Email address, if they have one", "owen@bikes.example")
+  edit_details(tab, owens_page, email_field, "owen@bikes.example")
   expect_refusal(tab)
 }
 

@@ -1,12 +1,11 @@
 import json
 import test_tabs { BrowserTab, css, open_tab, wait }
+import ../form_fields { email_field, name_field }
 import ../rules/fixtures { dana, day, everyone, register_of }
 import ../sample_pages { danas_page, owens_page }
 import ../steps { correct_recipient, edit_details, later_history, log_item, mark_as_sent, told }
 
 with test_tabs
-
-const email_field = "Email address, if they have one"
 
 const danas_warning =
   "Final warning sent to Dana Whitfield at dana.whitfield@example.com on Mar 1, 2027."
@@ -131,7 +130,7 @@ test "a corrected recipient gets a warning of their own, and the first one's rec
     """
 
   edit_details(tab, danas_page, email_field, "dana@moth.example")
-  edit_details(tab, danas_page, "Name", "Dana Ash")
+  edit_details(tab, danas_page, name_field, "Dana Ash")
   expect later_history(tab, 7) == [danas_warning]
 }
 

@@ -1,5 +1,6 @@
 // The list of mail to return, as warnings run out.
 import test_tabs { BrowserTab, css, open_tab, wait }
+import ../form_fields { first_day_field, last_day_field, leaving_field }
 import ../sample_pages { danas_page }
 import ../steps { correct_recipient, edit_details, mark_as_sent, told }
 
@@ -26,8 +27,8 @@ fn to_return(tab: BrowserTab) -> Text {
 fn hold_danas_mail(tab: BrowserTab, first: Str, last: Str) {
   tab.visit(danas_page)
   tab.click("Add instruction")
-  tab.type("First day", first)
-  tab.type("Last day, if it ends", last)
+  tab.type(first_day_field, first)
+  tab.type(last_day_field, last)
   tab.click("Save")
 }
 
@@ -86,7 +87,7 @@ test "an item whose recipient was corrected doesn't go back on the first one's w
 test "mail goes back when the grace ends, as its warning says, whether or not that was sent" {
   set_time_limit(2m)
   tab = open_tab("/")
-  edit_details(tab, danas_page, "Last day, if they're leaving", "2027-02-18")
+  edit_details(tab, danas_page, leaving_field, "2027-02-18")
   expect told(tab, dana) == [
     "No. 6, a parcel from Brass Fittings Direct (may be returned from March 5, 2027)",
     "No. 7, a letter from HMRC (may be returned from March 5, 2027)",
@@ -101,7 +102,7 @@ test "mail goes back when the grace ends, as its warning says, whether or not th
 test "Return all leaves what joined the list unseen" {
   set_time_limit(2m)
   (tab, elsewhere) = (open_tab("/outgoing"), open_tab("/", browser: "elsewhere"))
-  edit_details(elsewhere, danas_page, "Last day, if they're leaving", "2027-01-01")
+  edit_details(elsewhere, danas_page, leaving_field, "2027-01-01")
   tab.store(:unsent, "mailroom", elsewhere.stored(:unsent, "mailroom"), is_heard: false)
   tab.click("Return all")
   expect tab.is_visible("Returned 1 item.") and to_return(tab) == "6 7"

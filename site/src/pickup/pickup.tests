@@ -1,4 +1,5 @@
 import test_tabs { BrowserTab, css, open_tab, wait }
+import ../form_fields { pickup_search }
 import ../steps { log_item }
 
 with test_tabs
@@ -54,7 +55,7 @@ test "the list of people counts each one's items, and ticks don't pass between t
 test "someone with no mail is told so" {
   tab = open_tab("/")
   tab.click("Pickup")
-  tab.type("Who's collecting", "amara")
+  tab.type(pickup_search, "amara")
   tab.press("enter")
   expect tab.is_visible("There's nothing that they may collect today.")
   expect tab.is_disabled("Hand over 0 items")

@@ -1,4 +1,5 @@
 import test_tabs { css, open_tab }
+import ../form_fields { house_address_field, view_name_field }
 import ../steps { choose_backup, log_item, logged_today }
 
 with test_tabs
@@ -10,7 +11,7 @@ test "a backup brings back a register that was erased" {
   tab.click("Download a backup")
   tab.click("Erase the register")
   tab.click("Erase everything")
-  expect tab.value("The building's address") == ""
+  expect tab.value(house_address_field) == ""
   choose_backup(tab, tab.downloads()[0].text())
   expect tab.is_visible("It has 22 items, and replaces everything that's in the register now.")
   tab.click("Restore")
@@ -21,7 +22,7 @@ test "a backup brings back a register that was erased" {
 test "a backup keeps the saved views too" {
   tab = open_tab("/shelves?search=bank")
   tab.click("Save this view")
-  tab.type("Name", "Bank")
+  tab.type(view_name_field, "Bank")
   tab.click("Save")
   tab.click("Settings")
   tab.click("Download a backup")
@@ -35,14 +36,14 @@ test "a backup keeps the saved views too" {
 test "a restore that's declined changes nothing, and can be asked for again" {
   tab = open_tab("/settings")
   tab.click("Download a backup")
-  tab.type("The building's address", "5 Dock Road, Hull")
+  tab.type(house_address_field, "5 Dock Road, Hull")
   tab.click("Save")
   choose_backup(tab, tab.downloads()[0].text())
   if each(true, false) { tab.click("Cancel") } else { tab.press("escape") }
-  expect tab.value("The building's address") == "5 Dock Road, Hull"
+  expect tab.value(house_address_field) == "5 Dock Road, Hull"
   choose_backup(tab, tab.downloads()[0].text())
   tab.click("Restore")
-  expect tab.value("The building's address") == "The Foundry, 12 Canal Street, Leeds LS1 4AB"
+  expect tab.value(house_address_field) == "The Foundry, 12 Canal Street, Leeds LS1 4AB"
 }
 
 // The page's first version wrote this, after mail had been assigned, collected, sent and returned.
@@ -115,7 +116,7 @@ test "the sample goes only on a yes, and then every screen says that it's empty"
 
 test "the building's address is ignored on a label" {
   tab = open_tab("/settings")
-  tab.type("The building's address", "5 Dock Road, Hull")
+  tab.type(house_address_field, "5 Dock Road, Hull")
   tab.click("Save")
   tab.click("Desk")
   log_item(tab, "Owen Pryce, 5 Dock Road")

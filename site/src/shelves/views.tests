@@ -1,4 +1,5 @@
 import test_tabs { BrowserTab, css, open_tab }
+import ../form_fields { view_name_field }
 
 with test_tabs
 
@@ -19,9 +20,9 @@ test "a view of one's own is kept until it's deleted" {
   tab = open_tab("/shelves?search=bank")
   tab.click("Include mail that has left")
   tab.click("Save this view")
-  tab.type("Name", "parcels")
+  tab.type(view_name_field, "parcels")
   expect tab.is_visible("Another view has that name.") and tab.is_disabled("Save")
-  tab.type("Name", "Bank")
+  tab.type(view_name_field, "Bank")
   tab.click("Save")
   tab.visit("/shelves")
   tab.reload()
@@ -36,7 +37,7 @@ test "a double click deletes only one view" {
   tab = open_tab("/shelves")
   for name in ["Row 1", "Row 2"] {
     tab.click("Save this view")
-    tab.type("Name", name)
+    tab.type(view_name_field, name)
     tab.click("Save")
   }
 
