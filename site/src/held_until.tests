@@ -1,21 +1,10 @@
 // The day that mail is held until, wherever it's shown.
 import test_tabs { BrowserTab, css, open_tab, wait }
-import ./form_fields { first_day_field, label_field, last_day_field, leaving_field }
+import ./form_fields { label_field, leaving_field }
 import ./sample_pages { alexandras_page, amaras_page, kestrels_page }
-import ./steps { edit_details, open_item, told }
+import ./steps { edit_details, instruct, open_item, told, verdict }
 
 with test_tabs
-
-fn instruct(tab: BrowserTab, page: Str, what: Str, first: Str, last: Str = "") {
-  tab.visit(page)
-  tab.click("Add instruction")
-  tab.type("What to do with their mail", what)
-  tab.type(first_day_field, first)
-  tab.type(last_day_field, last)
-  tab.click("Save")
-}
-
-fn verdict(tab: BrowserTab) -> Text { tab.texts(css(".verdict b")).join("") }
 
 // Logs a letter, and returns what the Desk said of it.
 fn log_with_verdict(tab: BrowserTab, label: Str) -> Text {
@@ -29,9 +18,10 @@ fn log_with_verdict(tab: BrowserTab, label: Str) -> Text {
 test "a company's hold promises its staff no more than their last day, or the plan's limit" {
   set_time_limit(3m)
   (last_day, day, days_held) = each(("2027-04-20", 20, 50), ("2027-03-10", 15, 45))
-  tab = open_tab("/")
-  instruct(tab, kestrels_page, "Hold", "2027-03-01", last: "2027-06-30")
-  edit_details(tab, alexandras_page, leaving_field, last_day)
+  tab = open_tab(kestrels_page)
+  instruct(tab, "Hold", first: "2027-03-01", last: "2027-06-30")
+  tab.visit(alexandras_page)
+  edit_details(tab, leaving_field, last_day)
   expect log_with_verdict(tab, "Alexandra Chen") == "Shelf A4 · Hold until Apr {day}, 2027"
   expect log_with_verdict(tab, "Kestrel Analytics") == "Shelf A4 · Hold until Jun 30, 2027"
   expect told(tab, "Alexandra Chen") == ["No. 22, a letter (held until April {day}, 2027)"]
@@ -48,8 +38,8 @@ test "a company's hold promises its staff no more than their last day, or the pl
 
 test "mail is held until the day before an instruction to return it begins" {
   set_time_limit(2m)
-  tab = open_tab("/")
-  instruct(tab, amaras_page, "Return to sender", "2027-03-05")
+  tab = open_tab(amaras_page)
+  instruct(tab, "Return to sender", first: "2027-03-05")
   expect log_with_verdict(tab, "Amara Diallo") == "Shelf B4 · Hold until Mar 4, 2027"
   expect told(tab, "Amara Diallo") == ["No. 22, a letter (held until March 4, 2027)"]
   open_item(tab, 22)
@@ -66,8 +56,8 @@ test "mail is held until the day before an instruction to return it begins" {
 
 test "an instruction to return that begins after the plan's limit changes nothing" {
   set_time_limit(2m)
-  tab = open_tab("/")
-  instruct(tab, amaras_page, "Return to sender", "2027-04-10")
+  tab = open_tab(amaras_page)
+  instruct(tab, "Return to sender", first: "2027-04-10")
   expect log_with_verdict(tab, "Amara Diallo") == "Shelf B4 · Hold until Mar 31, 2027"
   expect told(tab, "Amara Diallo") == ["No. 22, a letter (held until March 31, 2027)"]
 }

@@ -1,20 +1,18 @@
 // Forms that are left open while another tab changes the register.
 import test_tabs { BrowserTab, css, open_tab }
-import ./form_fields {
-  address_field, alias_field, house_address_field, label_field, name_field, shelf_field,
-  view_name_field, visitor_field,
-}
+import ./form_fields { alias_field, house_address_field, label_field, name_field, shelf_field }
 import ./sample_pages { fernwoods_page, sams_page }
-import ./steps { choose_backup, download_backup, log_item, press_if_offered }
+import ./steps {
+  begin_adding, begin_address, begin_view, begin_visitor, choose_backup, download_backup, erase,
+  log_item, press_if_offered, restore_backup,
+}
 
 with test_tabs
 
 test "a collector for one person isn't saved to whoever a restore puts in their place" {
   (form, other) = (open_tab(sams_page), open_tab("/settings"))
-  form.click("Add collector")
-  form.type(visitor_field, "Nina Cole")
-  choose_backup(other, download_backup(other).replace("Samuel Okafor", "Hana Sato"))
-  other.click("Restore")
+  begin_visitor(form, "Nina Cole")
+  restore_backup(other, download_backup(other).replace("Samuel Okafor", "Hana Sato"))
   press_if_offered(form, "Save")
   expect form.texts(css("h1, #collectors b")) == ["Hana Sato", "Priya Nair"]
   expect not download_backup(other).contains("Nina Cole")
@@ -22,8 +20,7 @@ test "a collector for one person isn't saved to whoever a restore puts in their 
 
 test "an address is still saved after another tab logs an item" {
   (form, other) = (open_tab(sams_page), open_tab("/"))
-  form.click("Add address")
-  form.type(address_field, "3 Quay Street")
+  begin_address(form, "3 Quay Street")
   log_item(other, "Canal Bikes")
   form.click("Save")
   expect form.texts(css("h1, #addresses b")) == ["Samuel Okafor", "3 Quay Street"]
@@ -57,18 +54,11 @@ fn fill_in(tab: BrowserTab, form: Form) {
     }
     :alias => tab.type(alias_field, "Nina Cole")
     :instruction => tab.click("Add instruction")
-    :address => {
-      tab.click("Add address")
-      tab.type(address_field, "3 Quay Street")
-    }
-    :collector => {
-      tab.click("Add collector")
-      tab.type(visitor_field, "Nina Cole")
-    }
+    :address => begin_address(tab, "3 Quay Street")
+    :collector => begin_visitor(tab, "Nina Cole")
     :pickup => tab.click("Start a pickup")
     :member => {
-      tab.click("Add someone")
-      tab.type(name_field, "Cole Ltd")
+      begin_adding(tab, "Cole Ltd")
       tab.type(shelf_field, "C1")
     }
     :label => tab.type(label_field, "Sam")
@@ -77,10 +67,7 @@ fn fill_in(tab: BrowserTab, form: Form) {
       tab.click(css(".candidate b", text: "Northlight Films"))
     }
     :refusal => tab.click(css("#today b", text: "Peggy Doyle"))
-    :saved_view => {
-      tab.click("Save this view")
-      tab.type(view_name_field, "Mine")
-    }
+    :saved_view => begin_view(tab, "Mine")
     :house_address => tab.type(house_address_field, "5 Dock Road")
     :restore => choose_backup(tab, download_backup(tab))
     :erase => tab.click("Erase the register")
@@ -97,14 +84,8 @@ fn saved_around(change: Change) -> (Text?, Text?) {
   var before = tab.stored(:unsent, "mailroom")
   if change is :restore | :erase | :undo_restore { tab.click("Settings") }
   match change {
-    :restore | :undo_restore => {
-      choose_backup(tab, download_backup(tab))
-      tab.click("Restore")
-    }
-    :erase => {
-      tab.click("Erase the register")
-      tab.click("Erase everything")
-    }
+    :restore | :undo_restore => restore_backup(tab, download_backup(tab))
+    :erase => erase(tab)
     :log | :undo_log => log_item(tab, "Canal Bikes")
   }
 

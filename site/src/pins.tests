@@ -1,11 +1,8 @@
 // Undo frees the id of whatever it takes back, and the next person or item gets it.
 import test_tabs { BrowserTab, css, open_tab }
-import ./form_fields {
-  alias_field, collector_search, employer_field, label_field, name_field, recipient_search,
-  shelf_field, standing_field,
-}
+import ./form_fields { alias_field, employer_field, label_field }
 import ./sample_pages { newcomers_page, owens_page, sams_page }
-import ./steps { log_item, press_if_offered }
+import ./steps { add_member, begin_collector, choose, log_item, press_if_offered }
 
 with test_tabs
 
@@ -36,36 +33,26 @@ table Hold | newcomer: Newcomer | screen: Str    | button: Str {
 }
 
 fn add(tab: BrowserTab, newcomer: Newcomer, name: Str) {
-  if newcomer == :item { return log_item(tab, "Canal Bikes") }
-  if newcomer == :stray { return log_item(tab, "The Occupier") }
-  tab.click("Members")
-  tab.click("Add someone")
-  tab.type(name_field, name)
-  if newcomer == :person { tab.type(standing_field, "A member in their own right") }
-  tab.type(shelf_field, "C1")
-  tab.click("Save")
-}
-
-fn pick(tab: BrowserTab, search: Str) {
-  tab.type(search, "Nina")
-  tab.press("enter")
+  match newcomer {
+    :person => add_member(tab, name, standing: "A member in their own right")
+    :company => add_member(tab, name)
+    :item => log_item(tab, "Canal Bikes")
+    :stray => log_item(tab, "The Occupier")
+  }
 }
 
 fn take_hold(tab: BrowserTab, hold: Hold) {
   match hold {
     :profile => tab.type(alias_field, "Cole & Co")
     :pickup | :ticked => tab.click("Start a pickup")
-    :named => {
-      tab.click("Add collector")
-      pick(tab, collector_search)
-    }
+    :named => begin_collector(tab, "Nina")
     :chosen => {
       tab.type(label_field, "The Occupier")
-      pick(tab, recipient_search)
+      choose(tab, "Nina")
     }
     :assigned => {
       tab.click(css("#unsorted b", text: "Northlight"))
-      pick(tab, recipient_search)
+      choose(tab, "Nina")
     }
     :employer => {
       tab.click("Edit")

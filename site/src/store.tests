@@ -1,7 +1,7 @@
 import test_tabs { css, open_blank_tab, open_tab, wait }
 import ./form_fields { label_field }
 import ./sample_pages { sams_page }
-import ./steps { log_item, logged_today }
+import ./steps { erase, log_item, logged_today }
 
 with test_tabs
 
@@ -42,8 +42,7 @@ test "an open dialog closes when the register is erased in another tab" {
   (first, second) = (open_tab("/"), open_tab("/"))
   first.click(css("#today b", text: "Peggy Doyle"))
   expect first.count(css("dialog")) == 1
-  second.click("Start your own register")
-  second.click("Erase everything")
+  erase(second, button: "Start your own register")
   expect first.count(css("dialog")) == 0 and first.is_visible("No post yet today.")
 }
 
@@ -52,8 +51,7 @@ test "a half-made choice or pickup is dropped if its person goes from the regist
   desk.click("Alex Chen")
   desk.press("down")
   pickup.click("Start a pickup")
-  other.click("Start your own register")
-  other.click("Erase everything")
+  erase(other, button: "Start your own register")
   expect pickup.count(css("dialog")) == 0
   expect desk.value(label_field) == ""
   desk.press_in(label_field, "enter")

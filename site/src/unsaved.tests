@@ -2,7 +2,10 @@
 import test_tabs { BrowserTab, css, open_tab }
 import ./form_fields { pickup_search }
 import ./sample_pages { priyas_page }
-import ./steps { choose_backup, download_backup, log_item, logged_today, mark_as_sent }
+import ./steps {
+  call, download_backup, erase, log_item, logged_today, mark_as_sent, pick, restore_backup,
+  send_bundle,
+}
 
 with test_tabs
 
@@ -18,12 +21,6 @@ fn has_warning(tab: BrowserTab, text: Str) -> Bool {
   tab.count(css(".alert.danger"), showing: text) == 1
 }
 
-fn call_leo(tab: BrowserTab) {
-  tab.click("Pickup")
-  tab.type(pickup_search, "Leo")
-  tab.press("enter")
-}
-
 test "a tab that couldn't save hands nothing to a collector who was removed in another" {
   set_time_limit(2m)
   (first, second) = (open_tab("/"), open_tab(priyas_page))
@@ -31,7 +28,7 @@ test "a tab that couldn't save hands nothing to a collector who was removed in a
   expect has_warning(first, "couldn't be saved") and not has_warning(first, "out of date")
   second.click("Remove Leo Marsh")
 
-  call_leo(first)
+  call(first, "Leo Marsh")
   first.click("Hand over 1 item")
   expect not first.is_visible("Handed 1 item to Leo Marsh.")
   expect first.is_visible(refusal)
@@ -45,7 +42,8 @@ test "a tab that couldn't save hands nothing to a collector who was removed in a
 
   first.visit(priyas_page)
   expect first.count(css(".alert")) == 0 and first.texts(css("#waiting b")) == ["Priya Raman"]
-  call_leo(first)
+  first.click("Pickup")
+  pick(first, pickup_search, "Leo")
   expect first.is_visible("There's nothing that they may collect today.")
   first.click("Cancel")
   first.click("Desk")
@@ -61,14 +59,11 @@ fn make(tab: BrowserTab, change: Change, backup: Str) {
     :log => log_item(tab, "DataHawk")
     :undo => tab.click("Undo")
     :pickup => {
-      call_leo(tab)
+      call(tab, "Leo Marsh")
       tab.click("Hand over 1 item")
       tab.press("escape")
     }
-    :bundle => {
-      tab.click("Outgoing")
-      tab.click("Send bundle to Northlight Capital")
-    }
+    :bundle => send_bundle(tab, "Northlight Capital")
     :edit_member => {
       tab.click("Members")
       tab.click(css("tbody a", showing: "Samuel Okafor"))
@@ -81,13 +76,9 @@ fn make(tab: BrowserTab, change: Change, backup: Str) {
     :mark => mark_as_sent(tab, "Priya Nair")
     :restore => {
       tab.click("Settings")
-      choose_backup(tab, backup)
-      tab.click("Restore")
+      restore_backup(tab, backup)
     }
-    :erase => {
-      tab.click("Start your own register")
-      tab.click("Erase everything")
-    }
+    :erase => erase(tab, button: "Start your own register")
   }
 }
 

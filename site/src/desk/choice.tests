@@ -2,8 +2,8 @@ import test_tabs { css, open_tab }
 import ../form_fields { label_field, remember_box }
 import ../sample_pages { priyas_page }
 import ../steps {
-  add_company, add_to_kestrel, assignment, choose, correct_and_remember, log_and_remember, log_item,
-  logged_today, open_item, picked_for,
+  add_member, add_to_kestrel, assignment, choose, correct_and_remember, log_and_remember, log_item,
+  logged_today, open_item, picked_for, verdict,
 }
 
 with test_tabs
@@ -16,7 +16,7 @@ test "a remembered label is picked however it's written, and the ranking and his
   tab.type(label_field, "THE DIRECTOR  KESTREL ANALYTICS LTD.")
   expect tab.is_visible("One clear match.") and tab.texts(css(".fit")) == ["100%"]
   expect tab.texts(css(".candidate .badge")) == ["Remembered label"]
-  expect tab.texts(css(".verdict b")) == ["Shelf A4 · Hold until Apr 15, 2027"]
+  expect verdict(tab) == "Shelf A4 · Hold until Apr 15, 2027"
   tab.press("enter")
   expect tab.is_visible("No. 23 is on shelf A4, for Kestrel Analytics.")
   expect picked_for(tab, "The Secretary, Kestrel Analytics Ltd") == "nobody"
@@ -111,7 +111,7 @@ test "a label that's remembered in an item's dialog leaves its twin in the tray"
   correct_and_remember(tab, 22, "Amara")
   expect tab.is_visible("No. 22 is on shelf B4, for Amara Diallo. The label is remembered.")
   expect picked_for(tab, "Pixel Orchard") == "Amara Diallo"
-  expect tab.texts(css(".verdict b")) == ["Shelf B4 · Hold until Mar 31, 2027"]
+  expect verdict(tab) == "Shelf B4 · Hold until Mar 31, 2027"
   tab.press("enter")
   expect tab.is_visible("No. 24 is on shelf B4, for Amara Diallo.")
   expect tab.texts(css("#unsorted small")).map(line => Text(line[..6]))
@@ -228,7 +228,7 @@ test "a company's remembered label asks if it says Private, but not for a title 
   )
   expect picked_for(tab, "Private, Kestrel Analytics") == "nobody"
   expect tab.is_visible("It may be someone's own mail, so the choice is yours.")
-  add_company(tab, "Dr Bike")
+  add_member(tab, "Dr Bike")
   tab.click("Desk")
   log_and_remember(tab, "The Manager, Dr Bike", "Dr Bike")
   expect picked_for(tab, "The Manager, Dr Bike") == "Dr Bike"

@@ -1,7 +1,7 @@
 import test_tabs { css, open_tab }
-import ../form_fields { label_field, recipient_search }
+import ../form_fields { label_field }
 import ../sample_pages { yukis_page }
-import ../steps { log_item, logged_today }
+import ../steps { choose, log_item, logged_today }
 
 with test_tabs
 
@@ -41,8 +41,7 @@ test "a correction counts only once it's saved" {
     ("Save", "Assigned by hand to Owen Pryce."),
   )
   tab.click(css("#today b", text: "Peggy Doyle"))
-  tab.type(recipient_search, "owen")
-  tab.press("enter")
+  choose(tab, "owen")
   tab.click(button)
   tab.click(css("#today b", text: "Peggy Doyle"))
   expect tab.texts(css(".history li"))[1] == record

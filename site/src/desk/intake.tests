@@ -4,7 +4,7 @@ import ../form_fields { alias_field, label_field, recipient_search }
 import ../rules/contacts { Contact }
 import ../rules/fixtures { dana, everyone, register_of }
 import ../sample_pages { danas_page }
-import ../steps { add_company, add_to_kestrel, picked_for }
+import ../steps { add_member, add_to_kestrel, choose, picked_for, verdict }
 
 with test_tabs
 
@@ -13,8 +13,6 @@ fn desk_with(label: Str) -> BrowserTab {
   tab.type(label_field, label)
   tab
 }
-
-fn verdict(tab: BrowserTab) -> Text { tab.texts(css(".verdict b")).join("") }
 
 test "a clear match is logged with Enter, and the envelope is ready for the next" {
   tab = desk_with("Peggy Doyle, Northlight Films")
@@ -85,8 +83,7 @@ test "a choice is dropped when the label changes" {
 
 test "the manager can overrule a match" {
   tab = desk_with("Peggy Doyle")
-  tab.type(recipient_search, "nobody at all")
-  tab.press("enter")
+  choose(tab, "nobody at all")
   tab.type(recipient_search, "moth")
   tab.click(role(:option))
   expect verdict(tab) == "Shelf B1 · Hold until Mar 15, 2027"
@@ -145,7 +142,7 @@ test "half of a hyphenated name ranks its owner, and the Desk asks" {
 test "Care and Co are names, except in 'care of' and after a company's name" {
   set_time_limit(2m)
   tab = open_tab("/")
-  add_company(tab, "Bluebird Ltd")
+  add_member(tab, "Bluebird Ltd")
   for label in ["Mr Sam Care", "Mr Sam Co", "Bluebird Care Ltd"] {
     expect picked_for(tab, label) == "nobody"
   }
@@ -159,7 +156,7 @@ test "a company is picked for its own name, even one with Care, Co or a title in
   set_time_limit(2m)
   names: List<Text> = each(["Personal Care Ltd", "Dr Bike"], ["The Care Co"])
   tab = open_tab("/")
-  for name in names { add_company(tab, name) }
+  for name in names { add_member(tab, name) }
   for name in names {
     expect picked_for(tab, name) == name and picked_for(tab, "Private, {name}") == "nobody"
   }

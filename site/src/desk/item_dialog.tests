@@ -41,8 +41,8 @@ test "an item that has had its warning gives the day from which it may be return
 
 test "an item that's held until the grace ends isn't said to need a warning" {
   set_time_limit(2m)
-  tab = open_tab("/")
-  edit_details(tab, owens_page, leaving_field, "2027-02-16")
+  tab = open_tab(owens_page)
+  edit_details(tab, leaving_field, "2027-02-16")
   tab.click(css("#waiting b", text: "Canal Bikes"))
   expect tab.has_text(css("#wait"), "collected until Mar 2, 2027, when their grace ends.")
 }

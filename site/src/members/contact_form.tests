@@ -3,21 +3,15 @@ import ../form_fields { email_field, label_field, name_field, shelf_field, stand
 import ../sample_pages {
   alexandras_page, alexs_page, danas_page, kestrels_page, leos_page, owens_page, tomas_page,
 }
-import ../steps { log_item }
+import ../steps { begin_adding, edit_details, log_item }
 
 with test_tabs
-
-fn rename(tab: BrowserTab, name: Str) {
-  tab.click("Edit")
-  tab.type(name_field, name)
-  tab.click("Save")
-}
 
 fn other_names(tab: BrowserTab) -> List<Text> { tab.texts(css("#names b, #names small")) }
 
 test "mail in a member's old name still waits, until that name is removed" {
   (page, desk) = (open_tab(alexs_page), open_tab("/"))
-  rename(page, "Alex Morgan")
+  edit_details(page, name_field, "Alex Morgan")
   desk.type(label_field, "Alex Chen")
   expect desk.is_visible("2 names fit equally, so the choice is yours.")
   expect desk.texts(css(".candidate b"))[..2].sorted() == ["Alex Morgan", "Alexandra Chen"]
@@ -33,7 +27,7 @@ test "mail in a member's old name still waits, until that name is removed" {
 
 test "a nickname still goes with the old surname" {
   tab = open_tab(alexandras_page)
-  rename(tab, "Alexandra Morgan")
+  edit_details(tab, name_field, "Alexandra Morgan")
   tab.click("Desk")
   log_item(tab, "Alex Chen")
   expect tab.is_visible("No. 22 is in the unsorted tray.")
@@ -43,7 +37,7 @@ test "a nickname still goes with the old surname" {
 
 test "a company keeps its old name too" {
   tab = open_tab(kestrels_page)
-  rename(tab, "Merlin Data")
+  edit_details(tab, name_field, "Merlin Data")
   expect other_names(tab) == ["DataHawk", "Past name", "Kestrel Analytics", "Past name"]
   tab.click("Desk")
   log_item(tab, "Kestrel Analytics")
@@ -52,24 +46,22 @@ test "a company keeps its old name too" {
 
 test "Undo takes back both the new name and the past one" {
   tab = open_tab(kestrels_page)
-  rename(tab, "Merlin Data")
+  edit_details(tab, name_field, "Merlin Data")
   tab.click("Undo")
   expect tab.texts(css("h1, #names b")) == ["Kestrel Analytics", "DataHawk"]
 }
 
 test "no name is gained by a change of accents or of shelf, or by a visitor" {
   tab = open_tab(tomas_page)
-  rename(tab, "Tomas Reyes")
+  edit_details(tab, name_field, "Tomas Reyes")
   expect tab.texts(css("h1, #names b")) == ["Tomas Reyes"]
 
   tab.visit(danas_page)
-  tab.click("Edit")
-  tab.type(shelf_field, "C1")
-  tab.click("Save")
+  edit_details(tab, shelf_field, "C1")
   expect tab.texts(css("#plan h2, #names b")) == ["Moth & Lamp", "Hot desk · Shelf C1"]
 
   tab.visit(leos_page)
-  rename(tab, "Leo March")
+  edit_details(tab, name_field, "Leo March")
   tab.click("Members")
   tab.type("Search", "leo")
   expect tab.texts(css("tbody b")) == ["Leo March"]
@@ -88,19 +80,16 @@ test "an email address is refused unless it's one address, and a blank removes i
   tab.type(email_field, " Owen@bikes.example ")
   tab.click("Save")
   expect tab.texts(css("#email")) == ["Owen@bikes.example"]
-  rename(tab, "Owen Ash")
+  edit_details(tab, name_field, "Owen Ash")
   expect tab.texts(css("#email")) == ["Owen@bikes.example"]
-  tab.click("Edit")
-  tab.type(email_field, "")
-  tab.click("Save")
+  edit_details(tab, email_field, "")
   expect tab.count(css("#email, dialog")) == 0
 }
 
 test "someone new is added with their email address, unless they turn out to be a visitor" {
   (standing, kept) = each(("A member in their own right", 1), ("A visitor who only collects", 0))
   tab = open_tab("/members")
-  tab.click("Add someone")
-  tab.type(name_field, "Nina Cole")
+  begin_adding(tab, "Nina Cole")
   tab.type(shelf_field, "C1")
   tab.type(email_field, "nina@example.com")
   tab.type(standing_field, standing)

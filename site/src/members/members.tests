@@ -3,7 +3,7 @@ import ../form_fields {
   employer_field, leaving_field, name_field, plan_field, shelf_field, standing_field,
 }
 import ../sample_pages { danas_page }
-import ../steps { log_item }
+import ../steps { begin_adding, edit_details, log_item }
 
 with test_tabs
 
@@ -21,8 +21,7 @@ test "the directory finds a company and its staff, or anyone by another name" {
 
 test "a new company and its staff get mail at once" {
   tab = open_tab("/members")
-  tab.click("Add someone")
-  tab.type(name_field, "Bramble Books")
+  begin_adding(tab, "Bramble Books")
   expect tab.is_disabled("Save")
   tab.type(shelf_field, " c1")
   tab.click("Save")
@@ -41,13 +40,9 @@ test "a new plan or a last day applies to the mail on the shelf, unless it's can
   tab.type(plan_field, "Private office")
   tab.click("Cancel")
   expect tab.texts(css("#waiting .badge")) == ["Overdue", "Overdue"]
-  tab.click("Edit")
-  tab.type(plan_field, "Virtual office")
-  tab.click("Save")
+  edit_details(tab, plan_field, "Virtual office")
   expect tab.texts(css("#waiting .badge")) == ["Overdue", "Due soon"]
-  tab.click("Edit")
-  tab.type(leaving_field, "2027-01-01")
-  tab.click("Save")
+  edit_details(tab, leaving_field, "2027-01-01")
   expect tab.texts(css("#waiting .badge")) == ["To return", "To return"]
 }
 

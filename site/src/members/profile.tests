@@ -1,10 +1,13 @@
 import test_tabs { BrowserTab, css, open_tab, wait }
 import ../form_fields {
-  address_field, alias_field, collector_search, email_field, employer_field, first_day_field,
-  last_day_field, leaving_field, name_field, plan_field, shelf_field, standing_field, visitor_field,
+  address_field, alias_field, email_field, last_day_field, leaving_field, name_field, plan_field,
+  shelf_field,
 }
 import ../sample_pages { danas_page, rosas_page, sams_page, yukis_page }
-import ../steps { log_item }
+import ../steps {
+  begin_address, begin_collector, begin_visitor, edit_details, employ_at_kestrel, instruct,
+  log_item, save_entry, verdict,
+}
 
 with test_tabs
 
@@ -33,8 +36,7 @@ test "a hold interrupts forwarding until it's removed" {
   tab.click("Add instruction")
   tab.type(last_day_field, "2027-02-28")
   expect tab.is_visible("The last day can't be before the first.") and tab.is_disabled("Save")
-  tab.type(last_day_field, "2027-03-04")
-  tab.click("Save")
+  save_entry(tab, last: "2027-03-04")
   expect tab.texts(css("#instructions small, #instructions .badge"))
     == ["Feb 19, 2027 to Mar 26, 2027", "Overridden", "Mar 1, 2027 to Mar 4, 2027", "In force"]
   expect tab.texts(css("#waiting .badge")) == ["Held", "Held"]
@@ -47,8 +49,7 @@ test "an address isn't used before its first day" {
   tab.click("Add address")
   expect tab.is_disabled("Save")
   tab.type(address_field, "3 Quay Street, Falmouth")
-  tab.type(first_day_field, "2027-03-02")
-  tab.click("Save")
+  save_entry(tab, first: "2027-03-02")
   expect tab.texts(css("#addresses .badge")) == ["In force", "Upcoming"]
   tab.click("Remove The Old Chapel, St Ives TR26 1HT")
   expect tab.is_visible("Personal mail. They have no forwarding address of their own for today.")
@@ -56,12 +57,9 @@ test "an address isn't used before its first day" {
 
 test "a visitor or a member can collect only while they're named" {
   tab = open_tab(danas_page)
-  tab.click("Add collector")
-  tab.type(visitor_field, "Kit Whitfield")
+  begin_visitor(tab, "Kit Whitfield")
   tab.click("Save")
-  tab.click("Add collector")
-  tab.type(collector_search, "amara")
-  tab.press("enter")
+  begin_collector(tab, "amara")
   tab.click("Save")
   expect tab.texts(css("#collectors b")) == ["Kit Whitfield", "Amara Diallo"]
   tab.click("Remove Amara Diallo")
@@ -80,11 +78,8 @@ test "a pickup can start from a person's page" {
 
 test "a collector who is named for some days is offered the mail on those days only" {
   tab = open_tab(danas_page)
-  tab.click("Add collector")
-  tab.type(visitor_field, "Kit Whitfield")
-  tab.type(first_day_field, "2027-03-02")
-  tab.type(last_day_field, "2027-03-03")
-  tab.click("Save")
+  begin_visitor(tab, "Kit Whitfield")
+  save_entry(tab, first: "2027-03-02", last: "2027-03-03")
   for badge in ["Upcoming", "In force", "In force", "Ended"] {
     expect tab.texts(css("#collectors .badge")) == [badge]
     tab.click("Pickup")
@@ -96,21 +91,16 @@ test "a collector who is named for some days is offered the mail on those days o
 
 test "removing one of a collector's periods leaves their other" {
   tab = open_tab(sams_page)
-  tab.click("Add collector")
-  tab.type(collector_search, "priya")
-  tab.press("enter")
-  tab.type(first_day_field, "2027-04-01")
-  tab.click("Save")
+  begin_collector(tab, "priya")
+  save_entry(tab, first: "2027-04-01")
   tab.click(css("#collectors .entry:has(.success) button"))
   expect tab.texts(css("#collectors b, #collectors small")) == ["Priya Nair", "From Apr 1, 2027"]
 }
 
 test "an address isn't used after its last day" {
   tab = open_tab(yukis_page)
-  tab.click("Add address")
-  tab.type(address_field, "3 Quay Street, Falmouth")
-  tab.type(last_day_field, "2027-03-01")
-  tab.click("Save")
+  begin_address(tab, "3 Quay Street, Falmouth")
+  save_entry(tab, last: "2027-03-01")
   expect tab.is_visible("Shelf B2 · Forward to 3 Quay Street, Falmouth")
   wait(24h)
   expect tab.is_visible("Shelf B2 · Forward to The Old Chapel, St Ives TR26 1HT")
@@ -119,23 +109,18 @@ test "an address isn't used after its last day" {
 test "removing an overridden address leaves the same one that was entered again" {
   tab = open_tab(yukis_page)
   for address in ["1 Right Road", "2 Wrong Road", "1 Right Road"] {
-    tab.click("Add address")
-    tab.type(address_field, address)
+    begin_address(tab, address)
     tab.click("Save")
   }
 
   tab.click(css("#addresses .entry:nth-of-type(2) button"))
-  expect tab.texts(css(".verdict b")) == ["Shelf B2 · Forward to 1 Right Road"]
+  expect verdict(tab) == "Shelf B2 · Forward to 1 Right Road"
   expect tab.texts(css("#addresses b"))[1..] == ["2 Wrong Road", "1 Right Road"]
 }
 
 test "removing an overridden instruction leaves the same one that was entered again" {
   tab = open_tab(sams_page)
-  for instruction in ["Hold", "Return to sender", "Hold"] {
-    tab.click("Add instruction")
-    tab.type("What to do with their mail", instruction)
-    tab.click("Save")
-  }
+  for instruction in ["Hold", "Return to sender", "Hold"] { instruct(tab, instruction) }
 
   tab.click(css("#instructions .entry:nth-of-type(1) button"))
   expect tab.texts(css("#waiting .badge")) == ["Held"]
@@ -144,11 +129,7 @@ test "removing an overridden instruction leaves the same one that was entered ag
 
 test "an instruction to return mail applies on the days that were entered" {
   tab = open_tab(sams_page)
-  tab.click("Add instruction")
-  tab.type("What to do with their mail", "Return to sender")
-  tab.type(first_day_field, "2027-03-02")
-  tab.type(last_day_field, "2027-03-02")
-  tab.click("Save")
+  instruct(tab, "Return to sender", first: "2027-03-02", last: "2027-03-02")
   for badge in ["Due soon", "To return", "Held"] {
     expect tab.texts(css("#waiting .badge")) == [badge]
     wait(24h)
@@ -160,9 +141,7 @@ test "a change of name keeps someone's last day, instructions, addresses and col
   the_rest = css("hgroup p, section:not(#names) .entry")
   before = tab.texts(the_rest)
   names = tab.texts(css("#names b")) + tab.texts(css("h1"))
-  tab.click("Edit")
-  tab.type(name_field, "Robin Ash")
-  tab.click("Save")
+  edit_details(tab, name_field, "Robin Ash")
   expect tab.texts(css("h1")) == ["Robin Ash"]
   expect tab.texts(the_rest) == before
   expect tab.texts(css("#names b")) == names
@@ -171,9 +150,7 @@ test "a change of name keeps someone's last day, instructions, addresses and col
 test "a form that was left open doesn't erase a last day from another tab" {
   (stale, other) = (open_tab(sams_page), open_tab(sams_page))
   stale.click("Edit")
-  other.click("Edit")
-  other.type(leaving_field, "2027-02-01")
-  other.click("Save")
+  edit_details(other, leaving_field, "2027-02-01")
   stale.type(name_field, "Samuel Okafor-Ash")
   stale.click("Save")
   other.click("Start a pickup")
@@ -187,10 +164,7 @@ fn save_a_new(tab: BrowserTab, detail: Detail) {
     :name => tab.type(name_field, "Robin Ash")
     :plan => tab.type(plan_field, "Private office")
     :shelf => tab.type(shelf_field, "C1")
-    :employer => {
-      tab.type(standing_field, "Staff of a company")
-      tab.type(employer_field, "Kestrel Analytics")
-    }
+    :employer => employ_at_kestrel(tab)
     :email => tab.type(email_field, "robin@example.com")
     :last_day => tab.type(leaving_field, "2027-04-01")
   }

@@ -1,7 +1,7 @@
 import test_tabs { BrowserTab, css, open_tab }
 import ../steps {
-  assignment, choose_backup, correct_and_remember, download_backup, log_and_remember, log_item,
-  picked_for,
+  assignment, correct_and_remember, download_backup, erase, first_version_backup, log_and_remember,
+  log_item, picked_for, restore_backup, verdict,
 }
 
 with test_tabs
@@ -67,19 +67,15 @@ test "a backup keeps remembered labels" {
   log_and_remember(tab, "Tomas J Reyes", "Tomás Reyes")
   tab.click("Settings")
   backup = download_backup(tab)
-  tab.click("Erase the register")
-  tab.click("Erase everything")
+  erase(tab)
   expect picked_for(tab, "Tomás J. Reyes") == "nobody"
   tab.click("Settings")
-  choose_backup(tab, backup)
-  tab.click("Restore")
+  restore_backup(tab, backup)
   expect picked_for(tab, "Tomás J. Reyes") == "Tomás Reyes"
-  expect tab.texts(css(".verdict b")) == ["Shelf A1 · Return to sender"]
+  expect verdict(tab) == "Shelf A1 · Return to sender"
   tab.press("enter")
   expect tab.texts(css("#today .badge"))[0] == "To return"
 }
-
-const first_version_backup: [u8] = embed "../settings/first_version_backup.json"
 
 test "an older register or backup opens with no remembered labels" {
   set_time_limit(2m)
@@ -89,8 +85,7 @@ test "an older register or backup opens with no remembered labels" {
     tab.store(:unsent, "mailroom", first_version_backup.utf8_lossy())
   } else {
     tab.click("Settings")
-    choose_backup(tab, first_version_backup.utf8_lossy())
-    tab.click("Restore")
+    restore_backup(tab, first_version_backup.utf8_lossy())
   }
 
   expect listed_for(tab, "Priya Nair") == [] and tab.count(css(".alert")) == 0

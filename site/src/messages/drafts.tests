@@ -2,7 +2,7 @@
 import test_tabs { BrowserTab, css, open_tab, wait }
 import ../form_fields { email_field }
 import ../sample_pages { owens_page }
-import ../steps { edit_details, log_item, mark_as_sent, told }
+import ../steps { edit_details, erase, log_item, mark_as_sent, told }
 
 with test_tabs
 
@@ -65,7 +65,8 @@ test "a tab that hadn't heard of a new item doesn't mark its message, copied or 
 test "a new address changes a message" {
   tab = open_tab("/messages")
   tab.click("Copy for {owen}")
-  edit_details(tab, owens_page, email_field, "owen@bikes.example")
+  tab.visit(owens_page)
+  edit_details(tab, email_field, "owen@bikes.example")
   expect_refusal(tab)
 }
 
@@ -110,7 +111,6 @@ test "Erase leaves no copy of a message behind" {
   tab = open_tab("/messages")
   tab.click("Copy for {owen}")
   tab.click("Desk")
-  tab.click("Start your own register")
-  tab.click("Erase everything")
+  erase(tab, button: "Start your own register")
   expect not (tab.stored(:unsent, "mailroom") else panic("nothing was saved")).contains(owen)
 }

@@ -3,7 +3,9 @@ import test_tabs { BrowserTab, css, open_tab, wait }
 import ../form_fields { email_field, name_field }
 import ../rules/fixtures { dana, day, everyone, register_of }
 import ../sample_pages { danas_page, owens_page }
-import ../steps { correct_recipient, edit_details, later_history, log_item, mark_as_sent, told }
+import ../steps {
+  correct_recipient, edit_details, erase, later_history, log_item, mark_as_sent, told,
+}
 
 with test_tabs
 
@@ -63,13 +65,14 @@ test "a message opens addressed to its recipient alone, with its text whole" {
 }
 
 test "no address can bring in a second recipient" {
-  tab = open_tab("/")
-  edit_details(tab, owens_page, email_field, "o%2C?bcc=dana@example.com")
+  tab = open_tab(owens_page)
+  edit_details(tab, email_field, "o%2C?bcc=dana@example.com")
   tab.click("Messages")
   link = tab.attribute("Open in email for Owen Pryce", "href") else ""
   expect link.starts_with("mailto:o%252C%3Fbcc%3Ddana@example.com?subject=")
 
-  edit_details(tab, owens_page, email_field, "Owen<dana@example.com>")
+  tab.visit(owens_page)
+  edit_details(tab, email_field, "Owen<dana@example.com>")
   tab.click("Messages")
   expect tab.count(css("a[href^=mailto]")) == 8
   expect tab.is_visible("This address can't be opened from here, so copy the message.")
@@ -129,8 +132,10 @@ test "a corrected recipient gets a warning of their own, and the first one's rec
     The Foundry, 12 Canal Street, Leeds LS1 4AB
     """
 
-  edit_details(tab, danas_page, email_field, "dana@moth.example")
-  edit_details(tab, danas_page, name_field, "Dana Ash")
+  tab.visit(danas_page)
+  edit_details(tab, email_field, "dana@moth.example")
+  tab.visit(danas_page)
+  edit_details(tab, name_field, "Dana Ash")
   expect later_history(tab, 7) == [danas_warning]
 }
 
@@ -146,8 +151,7 @@ test "a double click doesn't mark the message that slides under the pointer" {
 
 test "with nobody to tell, the screen says so" {
   tab = open_tab("/")
-  tab.click("Start your own register")
-  tab.click("Erase everything")
+  erase(tab, button: "Start your own register")
   tab.click(css(".totals a", text: "0 messages"))
   expect tab.is_visible("There's nothing to tell anyone today.")
 }

@@ -1,5 +1,6 @@
 import test_tabs { css, open_tab, wait }
 import ../sample_pages { rosas_page }
+import ../steps { call }
 
 with test_tabs
 
@@ -40,8 +41,7 @@ test "a double click doesn't send the bundle that slides under the pointer" {
 
 test "an item that's collected in person leaves its bundle" {
   tab = open_tab("/outgoing")
-  tab.click("Pickup")
-  tab.click(css(".expected b", text: "Yuki Tanaka"))
+  call(tab, "Yuki Tanaka")
   tab.click("Hand over 2 items")
   expect tab.texts(css(".bundle strong")) == ["Northlight Capital", "Rosa Lindqvist"]
   expect tab.is_visible("Nothing is held back.")

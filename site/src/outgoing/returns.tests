@@ -1,8 +1,8 @@
 // The list of mail to return, as warnings run out.
 import test_tabs { BrowserTab, css, open_tab, wait }
-import ../form_fields { first_day_field, last_day_field, leaving_field }
+import ../form_fields { leaving_field }
 import ../sample_pages { danas_page }
-import ../steps { correct_recipient, edit_details, mark_as_sent, told }
+import ../steps { correct_recipient, edit_details, instruct, mark_as_sent, told }
 
 with test_tabs
 
@@ -22,14 +22,6 @@ fn to_return(tab: BrowserTab) -> Text {
   numbers = tab.texts(css("#returns small")).map(line => Text(line.split(' ').list()[1]))
   expect count == "{numbers.size} to return"
   numbers.join(" ")
-}
-
-fn hold_danas_mail(tab: BrowserTab, first: Str, last: Str) {
-  tab.visit(danas_page)
-  tab.click("Add instruction")
-  tab.type(first_day_field, first)
-  tab.type(last_day_field, last)
-  tab.click("Save")
 }
 
 test "warned mail joins the list on the seventh day, and Return all has one Undo" {
@@ -57,7 +49,8 @@ test "warned mail joins the list on the seventh day, and Return all has one Undo
 test "a hold that reaches the warning's day calls for a fresh warning, and a fresh week" {
   set_time_limit(2m)
   tab = with_dana_warned()
-  hold_danas_mail(tab, "2027-03-02", "2027-03-10")
+  tab.visit(danas_page)
+  instruct(tab, "Hold", first: "2027-03-02", last: "2027-03-10")
   wait(7 * 24h)
   expect to_return(tab) == "16" and told(tab, dana) == []
   wait(3 * 24h)
@@ -86,8 +79,8 @@ test "an item whose recipient was corrected doesn't go back on the first one's w
 
 test "mail goes back when the grace ends, as its warning says, whether or not that was sent" {
   set_time_limit(2m)
-  tab = open_tab("/")
-  edit_details(tab, danas_page, leaving_field, "2027-02-18")
+  tab = open_tab(danas_page)
+  edit_details(tab, leaving_field, "2027-02-18")
   expect told(tab, dana) == [
     "No. 6, a parcel from Brass Fittings Direct (may be returned from March 5, 2027)",
     "No. 7, a letter from HMRC (may be returned from March 5, 2027)",
@@ -102,7 +95,8 @@ test "mail goes back when the grace ends, as its warning says, whether or not th
 test "Return all leaves what joined the list unseen" {
   set_time_limit(2m)
   (tab, elsewhere) = (open_tab("/outgoing"), open_tab("/", browser: "elsewhere"))
-  edit_details(elsewhere, danas_page, leaving_field, "2027-01-01")
+  elsewhere.visit(danas_page)
+  edit_details(elsewhere, leaving_field, "2027-01-01")
   tab.store(:unsent, "mailroom", elsewhere.stored(:unsent, "mailroom"), is_heard: false)
   tab.click("Return all")
   expect tab.is_visible("Returned 1 item.") and to_return(tab) == "6 7"
@@ -114,7 +108,8 @@ test "Return all returns nothing if some of the list has been put on hold unseen
   wait(7 * 24h)
   expect to_return(tab) == "6 7 16"
   elsewhere.store(:unsent, "mailroom", tab.stored(:unsent, "mailroom"))
-  hold_danas_mail(elsewhere, "2027-03-08", "2027-03-20")
+  elsewhere.visit(danas_page)
+  instruct(elsewhere, "Hold", first: "2027-03-08", last: "2027-03-20")
   tab.store(:unsent, "mailroom", elsewhere.stored(:unsent, "mailroom"), is_heard: false)
   tab.click("Return all")
   expect tab.is_visible("Some of that mail may not be returned yet, so none of it was.")

@@ -1,13 +1,8 @@
 import test_tabs { BrowserTab, css, open_tab, wait }
 import ../form_fields { pickup_search }
-import ../steps { log_item }
+import ../steps { call, log_item, pick }
 
 with test_tabs
-
-fn call(tab: BrowserTab, name: Str) {
-  tab.click("Pickup")
-  tab.click(css(".expected b", text: name))
-}
 
 test "a pickup gathers a person's own mail, their company's and a friend's" {
   tab = open_tab("/")
@@ -52,11 +47,18 @@ test "the list of people counts each one's items, and ticks don't pass between t
   expect tab.is_checked("No. 5")
 }
 
+test "a pickup can start from the search" {
+  tab = open_tab("/")
+  tab.click("Pickup")
+  pick(tab, pickup_search, "Leo")
+  tab.click("Hand over 1 item")
+  expect tab.is_visible("Handed 1 item to Leo Marsh.")
+}
+
 test "someone with no mail is told so" {
   tab = open_tab("/")
   tab.click("Pickup")
-  tab.type(pickup_search, "amara")
-  tab.press("enter")
+  pick(tab, pickup_search, "amara")
   expect tab.is_visible("There's nothing that they may collect today.")
   expect tab.is_disabled("Hand over 0 items")
 }

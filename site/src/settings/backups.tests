@@ -1,21 +1,16 @@
 import test_tabs { BrowserTab, css, open_tab }
 import ../rules/fixtures { day, during, everyone, fernwood, priya, register_of }
 import ../rules/items { Bundle }
-import ../steps { choose_backup, download_backup, log_item }
+import ../steps { choose_backup, download_backup, log_item, restore_backup, send_bundle }
 
 with test_tabs
 
 const plain_question = "It has 21 items, and replaces everything that's in the register now."
 
-fn send_northlights_bundle(tab: BrowserTab) {
-  tab.click("Outgoing")
-  tab.click("Send bundle to Northlight Capital")
-}
-
 test "the question names the mail that a restore would bring back" {
   tab = open_tab("/settings")
   before = download_backup(tab)
-  send_northlights_bundle(tab)
+  send_bundle(tab, "Northlight Capital")
   tab.click("Return No. 16")
   tab.click("Settings")
   after = download_backup(tab)
@@ -30,8 +25,7 @@ test "the question names the mail that a restore would bring back" {
   expect tab.texts(css("dialog p")) == [plain_question]
   tab.click("Cancel")
 
-  choose_backup(tab, before)
-  tab.click("Restore")
+  restore_backup(tab, before)
   expect download_backup(tab) == before
 }
 
@@ -67,8 +61,7 @@ fn backup_of(pieces: [Piece]) -> Text {
 // What the question says after its first sentence.
 fn warning(now: [Piece], backed_up: [Piece]) -> Text {
   tab = open_tab("/settings")
-  choose_backup(tab, backup_of(now))
-  tab.click("Restore")
+  restore_backup(tab, backup_of(now))
   choose_backup(tab, backup_of(backed_up))
   (_, rest) = tab.texts(css("dialog p"))[0].cut('.')
   (rest else panic("there's no first sentence")).trim()
@@ -114,7 +107,7 @@ test "the question counts them all, and gives the numbers of the first ten" {
 test "the question keeps up with mail that leaves in another tab" {
   (tab, other) = (open_tab("/settings"), open_tab("/"))
   choose_backup(tab, download_backup(tab))
-  send_northlights_bundle(other)
+  send_bundle(other, "Northlight Capital")
   expect tab.texts(css("dialog p"))
     == ["{plain_question} 2 items that have left would be waiting again, Nos. 13 and 17."]
   other.click("Desk")
@@ -126,7 +119,7 @@ test "the question keeps up with mail that leaves in another tab" {
 test "a yes doesn't bring back mail whose leaving this tab hadn't heard of" {
   (tab, elsewhere) = (open_tab("/settings"), open_tab("/", browser: "laptop"))
   choose_backup(tab, download_backup(tab))
-  send_northlights_bundle(elsewhere)
+  send_bundle(elsewhere, "Northlight Capital")
   newer = elsewhere.stored(:unsent, "mailroom")
   tab.store(:unsent, "mailroom", newer, is_heard: false)
   tab.click("Restore")

@@ -1,6 +1,8 @@
 import test_tabs { css, open_tab }
-import ../form_fields { house_address_field, view_name_field }
-import ../steps { choose_backup, log_item, logged_today }
+import ../form_fields { house_address_field }
+import ../steps {
+  begin_view, choose_backup, erase, first_version_backup, log_item, logged_today, restore_backup,
+}
 
 with test_tabs
 
@@ -9,8 +11,7 @@ test "a backup brings back a register that was erased" {
   log_item(tab, "Canal Bikes")
   tab.click("Settings")
   tab.click("Download a backup")
-  tab.click("Erase the register")
-  tab.click("Erase everything")
+  erase(tab)
   expect tab.value(house_address_field) == ""
   choose_backup(tab, tab.downloads()[0].text())
   expect tab.is_visible("It has 22 items, and replaces everything that's in the register now.")
@@ -21,14 +22,12 @@ test "a backup brings back a register that was erased" {
 
 test "a backup keeps the saved views too" {
   tab = open_tab("/shelves?search=bank")
-  tab.click("Save this view")
-  tab.type(view_name_field, "Bank")
+  begin_view(tab, "Bank")
   tab.click("Save")
   tab.click("Settings")
   tab.click("Download a backup")
   other = open_tab("/settings", browser: "laptop")
-  choose_backup(other, tab.downloads()[0].text())
-  other.click("Restore")
+  restore_backup(other, tab.downloads()[0].text())
   other.click("Shelves")
   expect other.is_visible("Delete Bank")
 }
@@ -41,18 +40,13 @@ test "a restore that's declined changes nothing, and can be asked for again" {
   choose_backup(tab, tab.downloads()[0].text())
   if each(true, false) { tab.click("Cancel") } else { tab.press("escape") }
   expect tab.value(house_address_field) == "5 Dock Road, Hull"
-  choose_backup(tab, tab.downloads()[0].text())
-  tab.click("Restore")
+  restore_backup(tab, tab.downloads()[0].text())
   expect tab.value(house_address_field) == "The Foundry, 12 Canal Street, Leeds LS1 4AB"
 }
 
-// The page's first version wrote this, after mail had been assigned, collected, sent and returned.
-const first_version_backup: [u8] = embed "first_version_backup.json"
-
 test "a backup from before the checks were tightened is restored whole" {
   tab = open_tab("/settings")
-  choose_backup(tab, first_version_backup.utf8_lossy())
-  tab.click("Restore")
+  restore_backup(tab, first_version_backup.utf8_lossy())
   tab.click("Download a backup")
   (saved, nobody_told) = (tab.downloads()[0].text(), `,"notices":[]`)
   expect saved.split_text(nobody_told).list().size == saved.split_text(`"fate"`).list().size
@@ -66,8 +60,7 @@ test "a register from before messages opens with no email addresses, and nobody 
   if each(true, false) {
     tab.store(:unsent, "mailroom", first_version_backup.utf8_lossy())
   } else {
-    choose_backup(tab, first_version_backup.utf8_lossy())
-    tab.click("Restore")
+    restore_backup(tab, first_version_backup.utf8_lossy())
   }
 
   tab.click("Messages")
@@ -101,8 +94,7 @@ test "the sample goes only on a yes, and then every screen says that it's empty"
   tab.click("Start your own register")
   tab.click("Cancel")
   expect logged_today(tab).size == 3
-  tab.click("Start your own register")
-  tab.click("Erase everything")
+  erase(tab, button: "Start your own register")
   expect not tab.is_visible("Start your own register")
   tab.click("Add your members")
   expect tab.is_visible("Nobody is in the register yet.")

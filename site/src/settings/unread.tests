@@ -1,6 +1,6 @@
 import test_tabs { BrowserTab, css, open_tab }
 import ../sample_pages { sams_page }
-import ../steps { choose_backup, download_backup, log_item }
+import ../steps { choose_backup, download_backup, erase, log_item, restore_backup }
 
 with test_tabs
 
@@ -46,14 +46,8 @@ test "only a restore or a dismissal ends the warning, and the text is never lost
     match step {
       :log | :log_and_undo => log_item(tab, "Canal Bikes")
       :reload => tab.reload()
-      :erase => {
-        tab.click("Erase the register")
-        tab.click("Erase everything")
-      }
-      :restore | :restore_and_undo => {
-        choose_backup(tab, download_backup(tab))
-        tab.click("Restore")
-      }
+      :erase => erase(tab)
+      :restore | :restore_and_undo => restore_backup(tab, download_backup(tab))
       :dismiss => if should_warn { tab.click("Dismiss this warning") }
       :damage => for listener in [tab, other] { listener.store(:unsent, "mailroom", odd_text) }
     }

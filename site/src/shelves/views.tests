@@ -1,5 +1,6 @@
 import test_tabs { BrowserTab, css, open_tab }
 import ../form_fields { view_name_field }
+import ../steps { begin_view }
 
 with test_tabs
 
@@ -19,8 +20,7 @@ test "the desk's overdue count leads to the overdue shelves" {
 test "a view of one's own is kept until it's deleted" {
   tab = open_tab("/shelves?search=bank")
   tab.click("Include mail that has left")
-  tab.click("Save this view")
-  tab.type(view_name_field, "parcels")
+  begin_view(tab, "parcels")
   expect tab.is_visible("Another view has that name.") and tab.is_disabled("Save")
   tab.type(view_name_field, "Bank")
   tab.click("Save")
@@ -36,8 +36,7 @@ test "a view of one's own is kept until it's deleted" {
 test "a double click deletes only one view" {
   tab = open_tab("/shelves")
   for name in ["Row 1", "Row 2"] {
-    tab.click("Save this view")
-    tab.type(view_name_field, name)
+    begin_view(tab, name)
     tab.click("Save")
   }
 
