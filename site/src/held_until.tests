@@ -61,3 +61,21 @@ test "an instruction to return that begins after the plan's limit changes nothin
   expect log_with_verdict(tab, "Amara Diallo") == "Shelf B4 · Hold until Mar 31, 2027"
   expect told(tab, "Amara Diallo") == ["No. 22, a letter (held until March 31, 2027)"]
 }
+
+test "a hold that overrides a return keeps mail to its last day, and it's due soon before that" {
+  set_time_limit(2m)
+  tab = open_tab(amaras_page)
+  instruct(tab, "Return to sender", first: "2027-03-01")
+  instruct(tab, "Hold", first: "2027-03-01", last: "2027-03-10")
+  expect tab.texts(css("#instructions b, #instructions .badge"))
+    == ["Return to sender", "Overridden", "Hold", "In force"]
+  expect log_with_verdict(tab, "Amara Diallo") == "Shelf B4 · Hold until Mar 10, 2027"
+  expect told(tab, "Amara Diallo") == ["No. 22, a letter (held until March 10, 2027)"]
+
+  tab.visit(amaras_page)
+  wait(5 * 24h)
+  for badge in ["Held", "Due soon", "Due soon", "Due soon", "Due soon", "To return"] {
+    expect tab.texts(css("#waiting .badge")) == [badge]
+    wait(24h)
+  }
+}

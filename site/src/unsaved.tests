@@ -1,10 +1,10 @@
 // A tab whose changes couldn't be saved.
 import test_tabs { BrowserTab, css, open_tab }
-import ./form_fields { pickup_search }
+import ./form_fields { house_address_field, pickup_search }
 import ./sample_pages { priyas_page }
 import ./steps {
-  call, download_backup, erase, log_item, logged_today, mark_as_sent, pick, restore_backup,
-  send_bundle,
+  begin_view, call, download_backup, erase, log_item, logged_today, mark_as_sent, pick,
+  restore_backup, send_bundle,
 }
 
 with test_tabs
@@ -133,4 +133,23 @@ test "a change that changes nothing doesn't hide that a tab has unsaved work" {
   first.set_storage_full(false)
   second.click("Remove Leo Marsh")
   expect has_warning(first, "out of date")
+}
+
+test "an out-of-date tab saves neither a view nor the building's address" {
+  set_time_limit(2m)
+  (first, second) = (open_tab("/"), open_tab(priyas_page))
+  log_with_no_room(first)
+  second.click("Remove Leo Marsh")
+
+  first.click("Shelves")
+  begin_view(first, "Mine")
+  first.click("Save")
+  expect first.is_visible(refusal)
+  expect first.texts(css(".view [aria-pressed] span"))
+    == ["All waiting", "Overdue shelves", "Due soon", "Parcels"]
+
+  first.click("Settings")
+  first.type(house_address_field, "5 Dock Road")
+  first.click("Save")
+  expect first.is_visible(refusal) and not download_backup(first).contains("5 Dock Road")
 }

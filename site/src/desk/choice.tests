@@ -251,3 +251,33 @@ test "everyone who ties for a remembered label is listed, however many they are"
   expect tab.is_visible("5 names fit this remembered label equally, so the choice is yours.")
   expect tab.count(css(".candidate b", text: "Owen Pryce")) == 5
 }
+
+test "a label with a title asks once it's moved to a company, until that's undone" {
+  set_time_limit(2m)
+  tab = open_tab("/")
+  log_and_remember(tab, "Ms Bloggs", "Ibrahim Sule")
+  expect picked_for(tab, "Ms Bloggs") == "Ibrahim Sule"
+  log_and_remember(tab, "Ms Bloggs", "Kestrel Analytics")
+  expect tab.is_visible(
+    "No. 23 is on shelf A4, for Kestrel Analytics. "
+      + "The label is remembered, and has moved from Ibrahim Sule. "
+      + "It may be someone's own mail, so the Desk will still ask."
+  )
+  expect picked_for(tab, "Ms Bloggs") == "nobody"
+  tab.click("Undo")
+  expect picked_for(tab, "Ms Bloggs") == "Ibrahim Sule"
+}
+
+test "with two reasons to ask, the Desk goes by the scores, and the notice by the names" {
+  set_time_limit(2m)
+  (label, on_the_desk, in_the_notice) = each(
+    ("Priya Nair", "2 names fit equally", "It may be someone's own mail"),
+    ("Priya Niar", "It's close", "It may be someone's own mail"),
+    ("Mr Alex Chen", "3 names fit equally", "It fits someone else too"),
+  )
+  tab = open_tab("/")
+  log_and_remember(tab, label, "Kestrel Analytics")
+  expect tab.screen().contains("{in_the_notice}, so the Desk will still ask.")
+  expect picked_for(tab, label) == "nobody"
+  expect tab.is_visible("{on_the_desk}, so the choice is yours.")
+}

@@ -161,3 +161,15 @@ test "a company is picked for its own name, even one with Care, Co or a title in
     expect picked_for(tab, name) == name and picked_for(tab, "Private, {name}") == "nobody"
   }
 }
+
+test "two companies that differ only by a title or Co tie, and each is first for its own name" {
+  set_time_limit(2m)
+  names = ["Personal Care Ltd", "The Care Co"]
+  tab = open_tab("/")
+  for name in names { add_member(tab, name) }
+  for name in names {
+    expect picked_for(tab, name) == "nobody" and tab.texts(css(".candidate b"))[0] == name
+    expect tab.texts(css(".fit")) == ["100%", "100%"]
+    expect tab.is_visible("2 names fit equally, so the choice is yours.")
+  }
+}

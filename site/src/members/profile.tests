@@ -3,7 +3,7 @@ import ../form_fields {
   address_field, alias_field, email_field, last_day_field, leaving_field, name_field, plan_field,
   shelf_field,
 }
-import ../sample_pages { danas_page, rosas_page, sams_page, yukis_page }
+import ../sample_pages { danas_page, owens_page, rosas_page, sams_page, yukis_page }
 import ../steps {
   begin_address, begin_collector, begin_visitor, edit_details, employ_at_kestrel, instruct,
   log_item, save_entry, verdict,
@@ -191,4 +191,52 @@ test "an open form is still saved after another tab changes something that isn't
   other.click("Remove Moth & Lamp")
   save_a_new(form, :name)
   expect other.texts(css("h1, #names b")) == ["Robin Ash", "Dana Whitfield"]
+}
+
+test "a new visitor is another person, even with the name of one who's already there" {
+  tab = open_tab(owens_page)
+  begin_visitor(tab, "Leo Marsh")
+  tab.click("Save")
+  tab.click("Pickup")
+  expect tab.count(css(".expected b", text: "Leo Marsh")) == 2
+  expect tab.count(css(".expected button", showing: "Leo Marsh"), showing: "Visitor") == 2
+  expect tab.count(css(".expected button", showing: "Leo Marsh"), showing: "1 item") == 2
+}
+
+test "each dated list says when it's empty, and what was added or removed" {
+  tab = open_tab(danas_page)
+  expect tab.texts(css("#instructions :is(h2, p), #addresses :is(h2, p), #collectors :is(h2, p)"))
+    == [
+      "Instructions",
+      "They've given no instructions of their own.",
+      "Forwarding addresses",
+      "Nothing can be forwarded without one.",
+      "Named collectors",
+      "They haven't named anyone to collect for them.",
+    ]
+  instruct(tab, "Forward")
+  expect tab.is_visible("Added the instruction.")
+  begin_address(tab, " 3 Quay Street ")
+  tab.click("Save")
+  expect tab.is_visible("Added the address.")
+  tab.click("Remove Forward")
+  expect tab.is_visible("Removed the instruction.")
+  tab.click("Remove 3 Quay Street")
+  expect tab.is_visible("Removed the address.")
+}
+
+test "a form for an address opens blank, and one for an instruction on the last choice" {
+  tab = open_tab(danas_page)
+  begin_address(tab, "3 Quay Street")
+  tab.click("Cancel")
+  tab.click("Add address")
+  expect tab.texts(css("dialog h2")) == ["New forwarding address"]
+    and tab.value(address_field) == ""
+  tab.click("Cancel")
+
+  instruct(tab, "Forward")
+  tab.click("Add instruction")
+  expect tab.texts(css("dialog h2")) == ["New instruction"]
+  tab.click("Save")
+  expect tab.texts(css("#instructions b")) == ["Forward", "Forward"]
 }

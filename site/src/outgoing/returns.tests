@@ -1,8 +1,8 @@
 // The list of mail to return, as warnings run out.
 import test_tabs { BrowserTab, css, open_tab, wait }
-import ../form_fields { leaving_field }
+import ../form_fields { email_field, leaving_field }
 import ../sample_pages { danas_page }
-import ../steps { correct_recipient, edit_details, instruct, mark_as_sent, told }
+import ../steps { correct_recipient, edit_details, instruct, later_history, mark_as_sent, told }
 
 with test_tabs
 
@@ -123,4 +123,21 @@ test "the list gives each item's shelf, which for staff is their employer's" {
   wait(7 * 24h)
   expect to_return(tab) == "6 7 16"
   expect tab.texts(css("#returns .shelf")) == ["From shelf B1", "From shelf B1", "From shelf A1"]
+}
+
+test "neither a new email address nor a hold with no last day stops a warning running out" {
+  set_time_limit(2m)
+  tab = with_dana_warned()
+  tab.visit(danas_page)
+  edit_details(tab, email_field, "dana@moth.example")
+  expect told(tab, dana) == []
+  expect later_history(tab, 7)
+    == ["Final warning sent to Dana Whitfield at dana.whitfield@example.com on Mar 1, 2027."]
+
+  tab.visit(danas_page)
+  instruct(tab, "Hold", first: "2027-03-01")
+  wait(6 * 24h)
+  expect to_return(tab) == "16"
+  wait(24h)
+  expect to_return(tab) == "6 7 16"
 }

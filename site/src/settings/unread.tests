@@ -113,3 +113,13 @@ test "a warning that comes back can be answered again in the same way" {
     expect not is_warned(tab)
   }
 }
+
+test "a dismissal that an earlier version saved still counts" {
+  tab = open_with_saved("not a register")
+  log_item(tab, "Canal Bikes")
+  saved = tab.stored(:unsent, "mailroom") else panic("nothing was saved")
+  answered = saved.replace(`"is_warning_answered":false`, `"is_warning_answered":true`)
+  expect is_warned(tab)
+  tab.store(:unsent, "mailroom", answered)
+  expect not is_warned(tab)
+}

@@ -1,8 +1,10 @@
 import json
 import test_tabs { css, open_tab, wait }
+import ../form_fields { shelf_field }
 import ../rules/contacts { Contact, Membership }
 import ../rules/fixtures { register_of }
-import ../steps { mark_as_sent }
+import ../sample_pages { owens_page }
+import ../steps { edit_details, mark_as_sent }
 
 with test_tabs
 
@@ -77,4 +79,12 @@ test "with 55 shelves the search is in view, and the last shelf can still be cho
 
   tab.click(css(".plate b", text: "A55"))
   expect tab.texts(css(".pigeonhole[aria-pressed=true] b")) == ["A55"]
+}
+
+test "a new shelf is trimmed and put in capitals, and takes the old one's mail and its place" {
+  tab = open_tab(owens_page)
+  edit_details(tab, shelf_field, " c9 ")
+  tab.click("Shelves")
+  expect tab.texts(css(".plate b")).join(" ") == "A1 A2 A3 A4 B1 B2 B4 C9"
+  expect tab.texts(css(".plate > *"))[21..] == ["C9", "Owen Pryce", "1 item"]
 }
