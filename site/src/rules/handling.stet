@@ -216,11 +216,6 @@ pub fn decide(known: Directory, id: ContactId, kind: Kind, received: Date, day: 
       and is_address_on(known.contacts[id], day, address)
   }
 
-  // Someone who is still here never has their mail marked for return, except on an instruction.
-  claim if result is :send_back(_) and instruction_on(known, id, day) != :send_back {
-    known.last_day(id) is some(last) and last < day
-  }
-
   // Once the grace has run out, mail goes back whatever was asked. Until then, the desk does as
   // asked.
   spec is_gone = is_past_grace(known, id, day)

@@ -350,10 +350,6 @@ pub fn Register.hand_over(edit self, ids: [ItemId], collector: ContactId, day: D
   claim succeeds == (every id in ids { (old self).may_release(id, collector, day) })
   claim if fails { identical(self, old self) }
   claim if succeeds {
-    every id in ids { @items[id].fate == :collected(collector, day) }
-  }
-
-  claim if succeeds {
     is_settled(old @items, @items, ids, :collected(collector, day))
   }
 

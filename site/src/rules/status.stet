@@ -35,7 +35,8 @@ pub fn status_of(book: Register, id: ItemId, day: Date) -> Status {
   claim (result == :forwarded) == (item.fate is :forwarded(_))
   claim (result == :returned) == (item.fate is :returned(_) | :refused(_))
 
-  // The manager may give up on overdue mail, so it's never mail that the desk promised to keep.
+  // Being overdue leads to a final warning and then a return, so it never happens to mail that the
+  // desk promised to keep.
   claim if result == :overdue {
     item.recipient is some(owner) and not may_stay(book.directory, owner, item.received, day, day)
   }
