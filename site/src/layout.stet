@@ -7,7 +7,7 @@ import widgets/tooltips
 import ./commands
 import ./desk/item_dialog { ItemDialog }
 import ./pickup/pickup { PickupDialog }
-import ./settings/unread { UnreadWarning }
+import ./settings/unread { UnreadAlert }
 import ./store
 
 live section = router.segments().first() else ""
@@ -63,7 +63,7 @@ pub view Layout(children: view()) {
 }
 
 view Notices() {
-  <UnreadWarning/>
+  <UnreadAlert/>
   if store.is_out_of_date {
     <p class="alert danger" role="alert">
       "This tab is out of date, and needs a reload. Its latest changes couldn't be saved, and "

@@ -16,12 +16,12 @@ pub data SavedView { name: Text, search: Text = "", filter: Text = "", sort: Tex
 
 pub type Subject = contact(ContactId) | item(ItemId)
 
-pub data Saved is Json {
+pub data Saved {
   register: Register,
   views: List<SavedView> = [],
   is_sample: Bool = false,
   // Whether a restore or a dismissal has answered the warning about text that couldn't be read.
-  is_warning_answered: Bool = false,
+  is_unread_text_acknowledged: Bool = false,
   // This is new whenever the whole register is replaced, after which an id may be someone else's.
   edition: Text = "",
   // The new people and items that Undo has taken back, whose ids are then used again.
@@ -29,6 +29,8 @@ pub data Saved is Json {
   // Each recipient's message as it was last opened or copied, until it's marked as sent.
   drafts: Map<ContactId, Message> = Map(),
 }
+
+Saved is Json { is_unread_text_acknowledged as "is_warning_answered" }
 
 const slot_key = "mailroom"
 
@@ -58,8 +60,8 @@ pub live directory = @book.directory
 pub live edition = @saved.edition
 pub live has_save_failed = @slot.has_failed
 
-pub live warns_of_unread =
-  @slot.is_unreadable or not (@unread_texts.is_empty() or @saved.is_warning_answered)
+pub live needs_unread_alert =
+  @slot.is_unreadable or not (@unread_texts.is_empty() or @saved.is_unread_text_acknowledged)
 
 fn read_clock() -> Date { locale.local_date(Clock.now()) else time.date(Clock.now()) }
 
@@ -114,9 +116,9 @@ fn catch_up() {
 // skips a save that leaves its value as it was.
 fn write<R: Owned>(make: pure fn(edit Saved) -> R fails Refusal) -> R fails Refusal {
   catch_up()
-  if @is_out_of_date { fail Refusal.needs_reload }
+  if @is_out_of_date { fail Refusal.tab_out_of_date }
   if @slot.is_unreadable {
-    @slot.change(it => it.is_warning_answered = false)
+    @slot.change(it => it.is_unread_text_acknowledged = false)
     catch_up()
   }
 
@@ -143,7 +145,7 @@ pub fn change_saved(make: pure fn(edit Saved) -> Text fails Refusal) -> ignorabl
   (seen_edition, seen_undone) = copy (@edition, @saved.undone)
   (before, news) = write((edit it) => {
     if it.edition != seen_edition { fail Refusal.replaced }
-    if it.undone != seen_undone { fail Refusal.out_of_date }
+    if it.undone != seen_undone { fail Refusal.register_changed }
     (copy it, make(edit it))
   }) catch refusal {
     explain(refusal)
@@ -194,9 +196,9 @@ pub fn mark_sent(shown: Message) {
   })
 }
 
-pub fn dismiss_warning() {
+pub fn dismiss_unread_text() {
   change_saved((edit it) => {
-    it.is_warning_answered = true
+    it.is_unread_text_acknowledged = true
     "Dismissed the warning. The download is still in Settings."
   })
 }

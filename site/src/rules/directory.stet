@@ -86,7 +86,7 @@ pub fn Directory.forget(edit self, whole: Str, recipient: ContactId) {
   claim if fails { identical(self, old self) } else { not @labels.has(whole) }
   claim differs_only_in(self, old self, whole)
 
-  if @remembered_for(whole) != recipient { fail Refusal.out_of_date }
+  if @remembered_for(whole) != recipient { fail Refusal.register_changed }
   @labels.swap_remove(whole)
 }
 

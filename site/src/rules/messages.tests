@@ -79,14 +79,14 @@ test "a company, its staff and their collectors hear only of their own mail, at 
 test "a message can't be marked twice, on a later day, or without an item that has come since" {
   var book = danas_letter()
   message = book.message_for(dana, day(16)) else panic("she has no message")
-  expect book.mark_sent(message, day(17)) fails Refusal.out_of_date
+  expect book.mark_sent(message, day(17)) fails Refusal.register_changed
   if each(true, false) {
     book.mark_sent(message, day(16))
   } else {
     _ = book.receive("Moth & Lamp", "", :parcel, day(16))
   }
 
-  expect book.mark_sent(message, day(16)) fails Refusal.out_of_date
+  expect book.mark_sent(message, day(16)) fails Refusal.register_changed
 }
 
 test "a saved register can't be read if a message went to nobody that it knows" {

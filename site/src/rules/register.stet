@@ -419,7 +419,7 @@ pub fn Register.mark_sent(edit self, message: Message, day: Date) {
     is_recorded(old @items, @items, message, day)
   }
 
-  if @message_for(message.recipient, day) != message { fail Refusal.out_of_date }
+  if @message_for(message.recipient, day) != message { fail Refusal.register_changed }
   record(edit @items, message, day)
 }
 
@@ -450,7 +450,7 @@ pub fn Register.record_refusal(edit self, id: ItemId, by: ContactId, day: Date) 
   claim if succeeds { is_settled(old @items, @items, [id], :refused(day)) }
 
   if not @is_waiting(id) { fail Refusal.already_gone }
-  if @items[id].recipient != by { fail Refusal.out_of_date }
+  if @items[id].recipient != by { fail Refusal.register_changed }
   settle(edit @items, [id], :refused(day))
 }
 

@@ -106,7 +106,7 @@ test "labels are matched as a plain list of their owners says" (steps: List<Step
           book.forget_label(whole, owner)
           owners[spelling.group] = none
         } else {
-          expect book.forget_label(whole, owner) fails Refusal.out_of_date
+          expect book.forget_label(whole, owner) fails Refusal.register_changed
         }
       }
     }

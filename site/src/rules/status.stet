@@ -7,7 +7,7 @@ import ./items { ItemId }
 import ./register { Register }
 import ./warnings { is_free_to_go }
 
-const warning_days = 3
+const due_soon_days = 3
 
 pub table Status | title: Str {
   overdue        | "Overdue"
@@ -49,7 +49,7 @@ pub fn status_of(book: Register, id: ItemId, day: Date) -> Status {
       :forward(_) => :to_forward
       :send_back(_) => :to_return
       :hold(until, _) if until < day => :overdue
-      :hold(until, _) if days_between(day, until) <= warning_days => :due_soon
+      :hold(until, _) if days_between(day, until) <= due_soon_days => :due_soon
       :hold(_, _) => :held
     }
   }

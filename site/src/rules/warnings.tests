@@ -67,7 +67,7 @@ test "a warning delays neither a pickup nor a bundle, and what's to be forwarded
 
 test "only an item's own recipient can refuse it" {
   var book = post()
-  expect book.record_refusal(each(0, 2), priya, day(2)) fails Refusal.out_of_date
+  expect book.record_refusal(each(0, 2), priya, day(2)) fails Refusal.register_changed
   book.record_refusal(1, priya, day(2))
   expect book.items.map(item => item.fate) == [:waiting, :refused(day(2)), :waiting]
 }

@@ -39,7 +39,7 @@ pub fn replace_everything(backup: Backup?, warned_of: [ItemId]) {
   next = backup else Backup { register: Register() }
   edition = page.uuid()
   store.change_saved((edit it) => {
-    if it.register.revived_by(next.register) != warned_of { fail Refusal.out_of_date }
+    if it.register.revived_by(next.register) != warned_of { fail Refusal.register_changed }
     (it.register, it.views, it.is_sample) = copy (next.register, next.views, next.is_sample)
     it.edition = copy edition
     if backup is none {
@@ -47,7 +47,7 @@ pub fn replace_everything(backup: Backup?, warned_of: [ItemId]) {
       return "The register is empty."
     }
 
-    it.is_warning_answered = true
+    it.is_unread_text_acknowledged = true
     "Restored the backup."
   })
 }

@@ -2,8 +2,8 @@
 import browser
 import ../store
 
-pub view UnreadWarning() {
-  if store.warns_of_unread {
+pub view UnreadAlert() {
+  if store.needs_unread_alert {
     <div class="alert danger stack" role="alert">
       <p>
         "The saved register couldn't be read, so this may not be your own. "
@@ -11,7 +11,7 @@ pub view UnreadWarning() {
       </p>
       <div class="row">
         <Downloads/>
-        <button on.click={store.dismiss_warning()}>"Dismiss this warning"</button>
+        <button on.click={store.dismiss_unread_text()}>"Dismiss this warning"</button>
       </div>
     </div>
   }
