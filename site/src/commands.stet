@@ -1,6 +1,7 @@
 // Keyboard shortcuts, and the palette that also finds anyone in the directory.
 import router
 import widgets/shortcuts { Command }
+import ./clock
 import ./pickup/pickup
 import ./rules/contacts { ContactId }
 import ./store
@@ -58,7 +59,7 @@ fn command_for(id: ContactId) -> Command<Target> {
   known = store.directory
   Command {
     id: :contact(id),
-    label: "{known.name(id)} · {wording.affiliation(known, id, store.today)}",
+    label: "{known.name(id)} · {wording.affiliation(known, id, clock.today)}",
   }
 }
 

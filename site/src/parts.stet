@@ -3,6 +3,7 @@ import avatar { Avatar }
 import icons { Icon }
 import text_search
 import widgets/combobox { Combobox }
+import ./clock
 import ./rules/contacts { ContactId }
 import ./rules/items { ItemId }
 import ./rules/plans { Kind }
@@ -28,7 +29,7 @@ pub view Who(id: ContactId) {
     <Avatar name={contact.name} class.company={not contact.is_person()}/>
     <span>
       <b>{contact.name}</b>
-      <small>{wording.affiliation(store.directory, id, store.today)}</small>
+      <small>{wording.affiliation(store.directory, id, clock.today)}</small>
     </span>
   </span>
 }

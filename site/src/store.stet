@@ -1,10 +1,10 @@
-// What's saved in the browser, today's date, and the one path by which anything changes.
+// What's saved in the browser, and the one path by which anything changes.
 import json { Json }
-import locale
 import page
 import storage
 import time { Date }
 import widgets/toasts
+import ./clock
 import ./rules/contacts { Contact, ContactId }
 import ./rules/items { ItemId }
 import ./rules/messages { Message }
@@ -34,10 +34,8 @@ Saved is Json { is_unread_text_acknowledged as "is_warning_answered" }
 
 const slot_key = "mailroom"
 
-pub var today = read_clock()
-
 var first_visit = Saved {
-  register: sample.register(read_clock()),
+  register: sample.register(clock.read_date()),
   is_sample: true,
   // If the sample has to stand in for what was saved, that's a replacement too.
   edition: if Storage.get(:unsent, slot_key) is none { "" } else { "stand-in" },
@@ -62,30 +60,6 @@ pub live has_save_failed = @slot.has_failed
 
 pub live needs_unread_alert =
   @slot.is_unreadable or not (@unread_texts.is_empty() or @saved.is_unread_text_acknowledged)
-
-fn read_clock() -> Date { locale.local_date(Clock.now()) else time.date(Clock.now()) }
-
-// A front desk leaves the page open overnight.
-task follow_the_date {
-  loop {
-    await sleep(time_to_next_check())
-    @today = read_clock()
-  }
-}
-
-// Timers stop while a computer sleeps, so this doesn't rely on one long wait for midnight.
-fn time_to_next_check() -> Duration {
-  tomorrow = read_clock().plus_days(1) else return 1h
-  midnight = tomorrow.start_of_day() - (locale.utc_offset(Clock.now()) else 0s)
-  min(1h, midnight - Clock.now())
-}
-
-task check_the_date_on_return {
-  loop {
-    await Window.wait_for(["focus", "visibilitychange"])
-    @today = read_clock()
-  }
-}
 
 // Before it saves over a text that it can't read, the slot copies it to "mailroom.unread". Later
 // ones go to "mailroom.unread.2", and so on.
@@ -127,16 +101,10 @@ fn write<R: Owned>(make: pure fn(edit Saved) -> R fails Refusal) -> R fails Refu
 
 fn explain(refusal: Refusal) { toasts.show(refusal.message, kind: :error) }
 
-// The clock is read again for a change, since a computer that has just woken may show yesterday.
-fn check_the_date() -> Date {
-  @today = read_clock()
-  @today
-}
-
 // Makes a change to the register, and announces the sentence that it returns, with an Undo. If the
 // change is refused, this says why, saves nothing and returns false.
 pub fn change(make: pure fn(edit Register, Date) -> Text fails Refusal) -> ignorable Bool {
-  day = check_the_date()
+  day = clock.check_the_date()
   change_saved((edit it) => make(edit it.register, day))
 }
 
@@ -183,7 +151,7 @@ pub fn keep_draft(message: Message) {
 }
 
 pub fn mark_sent(shown: Message) {
-  day = check_the_date()
+  day = clock.check_the_date()
   change_saved((edit it) => {
     draft = copy it.drafts.get(shown.recipient)
     if draft is not none and draft != it.register.message_for(shown.recipient, day) {

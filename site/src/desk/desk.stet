@@ -1,5 +1,6 @@
 // The front desk, where mail is logged.
 import locale
+import ../clock
 import ../layout { Layout }
 import ../rules/status { due_back, with_status }
 import ../store
@@ -7,13 +8,13 @@ import ./intake { Intake }
 import ./tray { Tray }
 
 pub view Desk() at "/" in Layout {
-  live unsorted = with_status(store.book, :unsorted, store.today)
+  live unsorted = with_status(store.book, :unsorted, clock.today)
   live logged_today =
-    store.book.item_ids().filter(id => store.book.items[id].received == store.today).reversed()
+    store.book.item_ids().filter(id => store.book.items[id].received == clock.today).reversed()
 
   <title>"Front desk · Mailroom"</title>
   <header>
-    <hgroup><h1>"Front desk"</h1><p>{locale.date(store.today, :full)}</p></hgroup>
+    <hgroup><h1>"Front desk"</h1><p>{locale.date(clock.today, :full)}</p></hgroup>
     <Totals/>
   </header>
   <div class="with-aside">
@@ -32,10 +33,10 @@ pub view Desk() at "/" in Layout {
 
 view Totals() {
   live waiting = store.book.items.count(item => item.is_waiting())
-  live overdue = with_status(store.book, :overdue, store.today).size
-  live messages = store.book.to_be_told(store.today).size
-  live to_forward = with_status(store.book, :to_forward, store.today).size
-  live to_return = due_back(store.book, store.today).size
+  live overdue = with_status(store.book, :overdue, clock.today).size
+  live messages = store.book.to_be_told(clock.today).size
+  live to_forward = with_status(store.book, :to_forward, clock.today).size
+  live to_return = due_back(store.book, clock.today).size
 
   <div class="totals">
     <a href="/shelves"><b>"{@waiting}"</b>" waiting"</a>

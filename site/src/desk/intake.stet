@@ -1,5 +1,6 @@
 // The envelope on which a new item's label is typed.
 import locale
+import ../clock
 import ../parts { KindIcon }
 import ../pins { Pin, pin_contact }
 import ../rules/matching { automatic_match }
@@ -72,7 +73,7 @@ pub view Intake() {
       <Hints/>
     } else {
       <div class="decision">
-        <Verdict recipient={@recipient} kind={@kind} received={store.today}/>
+        <Verdict recipient={@recipient} kind={@kind} received={clock.today}/>
         <button class="primary">"Log it"</button>
       </div>
       <Ranking
@@ -91,7 +92,7 @@ pub view Intake() {
 view Envelope() {
   <div class="envelope">
     <div class="postage" aria-hidden="true">
-      <span class="postmark">"Received" <b>{locale.date(store.today, :month_and_day)}</b></span>
+      <span class="postmark">"Received" <b>{locale.date(clock.today, :month_and_day)}</b></span>
       <span class="postage-stamp"><KindIcon kind={@kind}/>"No. {store.book.items.size + 1}"</span>
     </div>
     <label class="addressee">

@@ -1,5 +1,6 @@
 // One item's record, where its recipient can be corrected while it's still here.
 import widgets/dialog { Dialog }
+import ../clock
 import ../parts { ItemLine }
 import ../pins { Pin, pin, pin_contact }
 import ../rules/contacts { ContactId }
@@ -68,7 +69,7 @@ view Correction(id: ItemId, item: Item) {
   live is_by_hand = @chosen != item.recipient or item.was_chosen_by_hand
   live remembers_label = @is_ticked and @is_by_hand and can_remember(item.label, @chosen)
   live ranked = shortlist(item.label)
-  live may_return = store.book.may_send_back(id, store.today)
+  live may_return = store.book.may_send_back(id, clock.today)
 
   if not @may_return { <Waiting id={id} item={item}/> }
   <Ranking
@@ -100,10 +101,10 @@ view Correction(id: ItemId, item: Item) {
 
 view Waiting(id: ItemId, item: Item) {
   owner = item.recipient else return
-  handling = store.book.handling(id, store.today) else return
+  handling = store.book.handling(id, clock.today) else return
 
   <p id="wait">
-    "{wording.wait(store.directory, owner, item, handling, store.today)} "
+    "{wording.wait(store.directory, owner, item, handling, clock.today)} "
     "For now, it can go back only if {store.directory.name(owner)} refuses it."
   </p>
 }

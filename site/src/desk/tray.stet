@@ -1,4 +1,5 @@
 // A short list of items, each of which opens its record.
+import ../clock
 import ../parts { ItemLine, StatusBadge }
 import ../rules/items { ItemId }
 import ../rules/status { status_of }
@@ -12,7 +13,7 @@ pub view Tray(title: Str, ids: List<ItemId>, empty: Str, ...section) {
     for id in ids {
       <button class="plain line" on.click={item_dialog.open(id)}>
         <ItemLine id={id}/>
-        <StatusBadge status={status_of(store.book, id, store.today)}/>
+        <StatusBadge status={status_of(store.book, id, clock.today)}/>
       </button>
     }
   </section>

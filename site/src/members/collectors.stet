@@ -1,4 +1,5 @@
 // The people that a contact has named to collect their mail.
+import ../clock
 import ../parts { ContactSearch, Who }
 import ../pins { Pin, pin_contact }
 import ../rules/contacts { Contact, ContactId }
@@ -39,7 +40,7 @@ pub view Collectors(id: ContactId, entries: List<Dated<ContactId>>) {
       <Entry
         title={store.directory.name(entry.value)}
         period={entry.period}
-        is_in_force={entry.period.covers(store.today)}
+        is_in_force={entry.period.covers(clock.today)}
         on.remove={remove(id, entry)}
       />
     }

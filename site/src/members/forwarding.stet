@@ -1,4 +1,5 @@
 // A contact's dated instructions and forwarding addresses.
+import ../clock
 import ../rules/contacts { ContactId, Instruction }
 import ../rules/dated { Dated, position_in_force, withdraw }
 import ../rules/refusals { Refusal }
@@ -28,7 +29,7 @@ fn remove_address(id: ContactId, at: Size, entry: Dated<Text>) {
 pub view Instructions(id: ContactId, entries: List<Dated<Instruction>>) {
   var is_adding = false
   var instruction = Instruction.hold
-  live current = position_in_force(entries, store.today)
+  live current = position_in_force(entries, clock.today)
 
   <section id="instructions" class="paper">
     <header>
@@ -69,7 +70,7 @@ pub view Instructions(id: ContactId, entries: List<Dated<Instruction>>) {
 pub view Addresses(id: ContactId, entries: List<Dated<Text>>) {
   var is_adding = false
   var address = ""
-  live current = position_in_force(entries, store.today)
+  live current = position_in_force(entries, clock.today)
 
   <section id="addresses" class="paper">
     <header>

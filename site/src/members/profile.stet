@@ -1,4 +1,5 @@
 // One contact's page.
+import ../clock
 import ../desk/tray { Tray }
 import ../desk/verdict { Verdict }
 import ../layout { Layout }
@@ -40,7 +41,7 @@ view Heading(id: ContactId, contact: Contact) {
   <header>
     <hgroup>
       <h1>{contact.name}</h1>
-      <p>{wording.affiliation(store.directory, id, store.today)}</p>
+      <p>{wording.affiliation(store.directory, id, clock.today)}</p>
       if contact.email is some(address) { <p id="email">{address}</p> }
     </hgroup>
     if contact.is_person() {
@@ -58,7 +59,7 @@ view Sections(id: ContactId, contact: Contact) {
     <div class="stack">
       <section class="paper">
         <h2>"If a letter came today"</h2>
-        <Verdict recipient={id} kind={:letter} received={store.today}/>
+        <Verdict recipient={id} kind={:letter} received={clock.today}/>
       </section>
       <Aliases id={id} names={contact.aliases}/>
       <RememberedLabels id={id}/>

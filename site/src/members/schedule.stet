@@ -2,9 +2,9 @@
 import locale
 import time { Date }
 import widgets/dialog { AlertDialog }
+import ../clock
 import ../parts { RemoveButton }
 import ../rules/dated { Period }
-import ../store
 
 fn dates(period: Period) -> Text {
   until = period.until else return "From {locale.date(period.from)}"
@@ -12,8 +12,8 @@ fn dates(period: Period) -> Text {
 }
 
 fn why_not_in_force(period: Period) -> Text {
-  if store.today < period.from { return "Upcoming" }
-  if period.covers(store.today) { "Overridden" } else { "Ended" }
+  if clock.today < period.from { return "Upcoming" }
+  if period.covers(clock.today) { "Overridden" } else { "Ended" }
 }
 
 pub view Entry(title: Str, period: Period, is_in_force: Bool, on.remove) {
@@ -30,7 +30,7 @@ pub view Entry(title: Str, period: Period, is_in_force: Bool, on.remove) {
 
 // `children` are the entry's own fields, and `is_ready` says that they're filled in.
 pub view EntryForm(heading: Str, is_ready: Bool, children: view(), on.save: Period, on.close) {
-  var from: Date? = store.today
+  var from: Date? = clock.today
   var until: Date? = none
   live period: Period? = if @from is some(first) { Period.between(first, @until) } else { none }
 

@@ -2,6 +2,7 @@
 import icons { Icon }
 import extra/data_table/pagination { Pagination }
 import widgets/toasts
+import ../clock
 import ../layout { Layout }
 import ../parts { Who }
 import ../rules/contacts { ContactId }
@@ -25,7 +26,7 @@ action copy_text(message: Message) {
 
 pub view Messages() at "/messages" in Layout {
   var chosen_page = 1
-  live recipients = store.book.to_be_told(store.today)
+  live recipients = store.book.to_be_told(clock.today)
   live page_count = @recipients.size.ceil_div(page_size)
   live page = min(@chosen_page, @page_count)
 
@@ -51,7 +52,7 @@ pub view Messages() at "/messages" in Layout {
 }
 
 view MessageCard(id: ContactId) {
-  message = store.book.message_for(id, store.today) else return
+  message = store.book.message_for(id, clock.today) else return
 
   <article class="paper message" aria-label="Message for {message.name}">
     <div class="addressee">

@@ -1,4 +1,5 @@
 // What leaves by post today: bundles to forward, and items to return.
+import ../clock
 import ../desk/item_dialog
 import ../layout { Layout }
 import ../parts { ItemLine }
@@ -31,9 +32,9 @@ action send_back(ids: List<ItemId>) {
 }
 
 pub view Outgoing() at "/outgoing" in Layout {
-  live bundles = store.book.bundles_due(store.today)
-  live returns = due_back(store.book, store.today)
-  live held_back = stuck(store.book, store.today)
+  live bundles = store.book.bundles_due(clock.today)
+  live returns = due_back(store.book, clock.today)
+  live held_back = stuck(store.book, clock.today)
 
   <title>"Outgoing · Mailroom"</title>
   <header>
@@ -101,7 +102,7 @@ view BundleCard(bundle: Bundle) {
 }
 
 view Explained(id: ItemId, is_going_back: Bool = false, children: view()) {
-  handling = store.book.handling(id, store.today) else return
+  handling = store.book.handling(id, clock.today) else return
   item = store.book.items[id]
   owner = item.recipient else return
   reason = if is_going_back {

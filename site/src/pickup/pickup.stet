@@ -1,5 +1,6 @@
 // The pickup dialog, which gathers everything that one person may collect.
 import widgets/dialog { Dialog }
+import ../clock
 import ../parts { ContactSearch, ItemLine, Who }
 import ../pins { Pin, pin, pin_contact }
 import ../rules/contacts { ContactId }
@@ -47,7 +48,7 @@ pub view PickupDialog() {
 view ChoosePerson() {
   live expected = @people
     .sorted_by(id => Text(store.directory.name(id)))
-    .map(id => (id, store.book.collectable(id, store.today).size))
+    .map(id => (id, store.book.collectable(id, clock.today).size))
     .filter(((_, count)) => count > 0)
 
   <ContactSearch
@@ -71,7 +72,7 @@ view ChoosePerson() {
 fn entitlement(person: ContactId, owner: ContactId) -> Text {
   known = store.directory
   if owner == person { return "Their own mail" }
-  if known.contacts[owner].has_named(person, store.today) {
+  if known.contacts[owner].has_named(person, clock.today) {
     return "As named collector for {known.name(owner)}"
   }
 
@@ -80,10 +81,10 @@ fn entitlement(person: ContactId, owner: ContactId) -> Text {
 
 view Handover(person: ContactId) {
   // Only what was here at the start is ticked, so an item that another tab logs can't slip in.
-  var ticked = Set.of(store.book.collectable(person, store.today).map(id => pin(:item(id))))
-  live gathered = gather(store.book, person, store.today)
+  var ticked = Set.of(store.book.collectable(person, clock.today).map(id => pin(:item(id))))
+  live gathered = gather(store.book, person, clock.today)
   live chosen =
-    store.book.collectable(person, store.today).filter(id => @ticked.has(pin(:item(id))))
+    store.book.collectable(person, clock.today).filter(id => @ticked.has(pin(:item(id))))
 
   <div class="collector">
     <Who id={person}/>

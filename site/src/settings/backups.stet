@@ -4,6 +4,7 @@ import json { Json }
 import page
 import widgets/dialog
 import widgets/toasts
+import ../clock
 import ../rules/items { ItemId }
 import ../rules/refusals { Refusal }
 import ../rules/register { Register }
@@ -30,7 +31,7 @@ pub fn download() {
     is_sample: store.saved.is_sample,
   }
 
-  Files.download(File([json.encode(backup)], "mailroom-{store.today}.json"))
+  Files.download(File([json.encode(backup)], "mailroom-{clock.today}.json"))
 }
 
 // With no backup, this erases the register. `warned_of` is the mail that the manager was told would

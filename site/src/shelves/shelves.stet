@@ -1,6 +1,7 @@
 // The shelves, and a table of what's on them. The table's search and filters are in the address.
 import locale
 import extra/data_table { Column, DataTable, FilterOption, Query, column }
+import ../clock
 import ../desk/item_dialog
 import ../layout { Layout }
 import ../parts { ItemLine, StatusBadge }
@@ -45,7 +46,7 @@ pub view Shelves(
   }
 
   live with_history = has_history(@query)
-  live rows = mail_rows(store.book, store.today, with_history: @with_history)
+  live rows = mail_rows(store.book, clock.today, with_history: @with_history)
   live columns = mail_columns()
   live table = data_table.table(
     @rows,
@@ -107,7 +108,7 @@ view Cell(row: MailRow, field: Text) {
 
 view HeldUntil(row: MailRow) {
   if row.held_until is some(until) {
-    late = days_between(until, store.today)
+    late = days_between(until, clock.today)
     "{locale.date(until)}"
     if late > 0 {
       <span class="danger">" · {late.with_noun("day", "days")} over"</span>

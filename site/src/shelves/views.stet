@@ -3,6 +3,7 @@ import icons { Icon }
 import text_search { equals_no_case }
 import extra/data_table { Column, Query }
 import widgets/menus
+import ../clock
 import ../parts { RemoveButton }
 import ../store { SavedView }
 import ./listing { mail_rows }
@@ -65,7 +66,7 @@ pub view SavedViews(query: Query, columns: List<Column>, on.show: Query) {
 // The count comes from a table that isn't drawn, so it can't disagree with the one that is.
 view ViewButton(saved: SavedView, query: Query, columns: List<Column>, ...button) {
   live own_query = query_of(saved)
-  live rows = mail_rows(store.book, store.today, with_history: has_history(@own_query))
+  live rows = mail_rows(store.book, clock.today, with_history: has_history(@own_query))
   live table = data_table.table(@rows, row => "{row.id}", columns, @own_query)
 
   <button

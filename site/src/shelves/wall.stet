@@ -1,5 +1,6 @@
 // The wall of pigeonholes, with the mail that's in each.
 import locale
+import ../clock
 import ../rules/status { Status }
 import ../store
 import ./listing { Shelf, shelves_of }
@@ -8,7 +9,7 @@ const most_pieces_drawn = 6
 
 // The shelves that aren't `lit` are dimmed.
 pub view Wall(lit: Set<Text>?, chosen: List<Text>, on.toggle: Text) {
-  live all = in_order(shelves_of(store.book, store.today))
+  live all = in_order(shelves_of(store.book, clock.today))
 
   if not @all.is_empty() {
     <div class="wall" role="group" aria-label="Pigeonholes">
