@@ -8,6 +8,7 @@ limits site
   only site/src/desk/choice may use site/src/rules/register.Register.assign
   only site/src/desk/intake, site/src/desk/item_dialog may use site/src/desk/choice.save_choice
   only site/src/settings/backups, site/src/shelves/views may use site/src/store.change_saved
-  only site/src/store may use storage.slot
+  only site/src/store may use site/src/saving/slot.write
+  only site/src/saving/slot may use storage.slot
 
 ui site/

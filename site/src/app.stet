@@ -1,4 +1,5 @@
-// The mailroom register. Its rules are in rules/, and each other folder has one screen or dialog.
+// The mailroom register. Its rules are in rules/, and store.stet and saving/ keep it in the
+// browser. Each other folder has one screen or dialog.
 import calls { CallError }
 import widgets/dialog
 import ./desk/desk

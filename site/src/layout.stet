@@ -7,6 +7,7 @@ import widgets/tooltips
 import ./commands
 import ./desk/item_dialog { ItemDialog }
 import ./pickup/pickup { PickupDialog }
+import ./saving/slot
 import ./settings/unread { UnreadAlert }
 import ./store
 
@@ -64,12 +65,12 @@ pub view Layout(children: view()) {
 
 view Notices() {
   <UnreadAlert/>
-  if store.is_out_of_date {
+  if slot.is_out_of_date {
     <p class="alert danger" role="alert">
       "This tab is out of date, and needs a reload. Its latest changes couldn't be saved, and "
       "another tab has saved since. To keep a copy of them, download a backup in Settings first."
     </p>
-  } else if store.has_save_failed {
+  } else if slot.has_save_failed {
     <p class="alert danger" role="alert">
       "Your latest changes couldn't be saved. Download a backup before you close this tab."
     </p>

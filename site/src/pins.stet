@@ -1,6 +1,7 @@
 // An id is a position, so when Undo takes back a new person or item, the next one gets the same id.
 // A form therefore holds a pin, which never comes to stand for that next one.
-import ./store { Subject }
+import ./saving/saved { Subject }
+import ./store
 
 pub data Pin { subject: Subject, times_undone: Int }
 

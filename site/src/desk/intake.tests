@@ -4,6 +4,7 @@ import ../form_fields { alias_field, label_field, recipient_search }
 import ../rules/contacts { Contact }
 import ../rules/fixtures { dana, everyone, register_of }
 import ../sample_pages { danas_page }
+import ../saving/saved { Saved }
 import ../steps { add_member, add_to_kestrel, choose, picked_for, verdict }
 
 with test_tabs
@@ -60,7 +61,7 @@ test "Enter leaves a near tie unassigned" {
 test "a namesake that another tab has only just added still makes a tie" {
   namesakes = register_of(List.filled(2, everyone()[dana]))
   tab = desk_with("Dana Whitfield")
-  tab.store(:unsent, "mailroom", json.encode(store.Saved { register: namesakes }), is_heard: false)
+  tab.store(:unsent, "mailroom", json.encode(Saved { register: namesakes }), is_heard: false)
   expect tab.is_visible("One clear match.")
   tab.press("enter")
   expect tab.is_visible("No. 1 is in the unsorted tray.")
@@ -110,7 +111,7 @@ test "a candidate's row shows when they left, and a bar as long as their score" 
 test "every name in a tie is listed, however many there are" {
   namesakes = register_of(List.filled(6, everyone()[dana]))
   tab = desk_with("Dana Whitfield")
-  tab.store(:unsent, "mailroom", json.encode(store.Saved { register: namesakes }))
+  tab.store(:unsent, "mailroom", json.encode(Saved { register: namesakes }))
   expect tab.is_visible("6 names fit equally, so the choice is yours.")
   expect tab.count(css(".fit")) == 6
 }
@@ -119,7 +120,7 @@ test "a second exact match is listed, however many guesses score more" {
   names = ["D Whitfield"] + List.filled(4, "D Whitfieldson") + ["Dana Whitfield"]
   book = register_of(names.map(name => Contact { ..everyone()[dana], name }))
   tab = desk_with("D Whitfield")
-  tab.store(:unsent, "mailroom", json.encode(store.Saved { register: book }))
+  tab.store(:unsent, "mailroom", json.encode(Saved { register: book }))
   expect tab.is_visible("It's close, so the choice is yours.") and tab.is_checked("Decide later")
   expect tab.texts(css(".fit")) == ["100%", "80%", "80%", "80%", "75%"]
 }

@@ -3,6 +3,7 @@ import test_tabs { BrowserTab, css, open_tab, wait }
 import ../form_fields { email_field, name_field }
 import ../rules/fixtures { dana, day, everyone, register_of }
 import ../sample_pages { danas_page, owens_page }
+import ../saving/saved { Saved }
 import ../steps {
   correct_recipient, edit_details, erase, later_history, log_item, mark_as_sent, told,
 }
@@ -164,7 +165,7 @@ test "a long list is in pages, and goes back one when the last is done" {
   }
 
   tab = open_tab("/messages")
-  tab.store(:unsent, "mailroom", json.encode(store.Saved { register: book }))
+  tab.store(:unsent, "mailroom", json.encode(Saved { register: book }))
   expect recipients(tab).size == 25
   tab.click(css("main nav button", text: "2"))
   expect tab.has_text(css(".message"), "No. 26,")

@@ -8,7 +8,8 @@ import ../clock
 import ../rules/items { ItemId }
 import ../rules/refusals { Refusal }
 import ../rules/register { Register }
-import ../store { SavedView }
+import ../saving/saved { SavedView }
+import ../store
 import ../wording
 
 // A backup leaves out whatever is only about this browser, such as its warning.

@@ -1,9 +1,10 @@
 // What the page offers when it couldn't read the saved register.
 import browser
+import ../saving/slot
 import ../store
 
 pub view UnreadAlert() {
-  if store.needs_unread_alert {
+  if slot.needs_unread_alert {
     <div class="alert danger stack" role="alert">
       <p>
         "The saved register couldn't be read, so this may not be your own. "
@@ -18,7 +19,7 @@ pub view UnreadAlert() {
 }
 
 pub view UnreadSection() {
-  if not store.unread_texts.is_empty() {
+  if not slot.unread_texts.is_empty() {
     <section id="unread" class="paper">
       <h2>"Unread text"</h2>
       <p class="muted">"What the page couldn't read is kept exactly as it was saved."</p>
@@ -28,9 +29,9 @@ pub view UnreadSection() {
 }
 
 view Downloads() {
-  for at, text in store.unread_texts key at {
+  for at, text in slot.unread_texts key at {
     <button on.click={Files.download(File([text], "mailroom-unread-{at + 1}.txt"))}>
-      if store.unread_texts.size == 1 {
+      if slot.unread_texts.size == 1 {
         "Download the unread text"
       } else {
         "Download unread text {at + 1}"

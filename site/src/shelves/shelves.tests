@@ -4,6 +4,7 @@ import ../form_fields { shelf_field }
 import ../rules/contacts { Contact, Membership }
 import ../rules/fixtures { register_of }
 import ../sample_pages { owens_page }
+import ../saving/saved { Saved }
 import ../steps { edit_details, mark_as_sent }
 
 with test_tabs
@@ -67,7 +68,7 @@ test "with 55 shelves the search is in view, and the last shelf can still be cho
   })
 
   tab = open_tab("/shelves")
-  tab.store(:unsent, "mailroom", json.encode(store.Saved { register: register_of(members) }))
+  tab.store(:unsent, "mailroom", json.encode(Saved { register: register_of(members) }))
   expect tab.count(css(".pigeonhole")) == 55
 
   // A narrow window has the screens' bar along its bottom.

@@ -5,7 +5,8 @@ import extra/data_table { Column, Query }
 import widgets/menus
 import ../clock
 import ../parts { RemoveButton }
-import ../store { SavedView }
+import ../saving/saved { SavedView }
+import ../store
 import ./listing { mail_rows }
 
 const built_in: List<SavedView> = [

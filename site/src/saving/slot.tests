@@ -1,8 +1,8 @@
 // A tab whose changes couldn't be saved.
 import test_tabs { BrowserTab, css, open_tab }
-import ./form_fields { house_address_field, pickup_search }
-import ./sample_pages { priyas_page }
-import ./steps {
+import ../form_fields { house_address_field, pickup_search }
+import ../sample_pages { priyas_page }
+import ../steps {
   begin_view, call, download_backup, erase, log_item, logged_today, mark_as_sent, pick,
   restore_backup, send_bundle,
 }
