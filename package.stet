@@ -8,6 +8,7 @@ limits site
   only site/src/desk/choice may use site/src/rules/register.Register.assign
   only site/src/desk/intake, site/src/desk/item_dialog may use site/src/desk/choice.save_choice
   only site/src/settings/backups, site/src/shelves/views may use site/src/store.change_saved
+  only site/src/messages/drafts may use site/src/store.change_drafts, site/src/store.change_with_drafts
   only site/src/store may use site/src/saving/slot.write
   only site/src/saving/slot may use storage.slot
 

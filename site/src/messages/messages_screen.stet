@@ -8,6 +8,7 @@ import ../parts { Who }
 import ../rules/contacts { ContactId }
 import ../rules/messages { Message }
 import ../store
+import ./drafts { keep_draft, mark_sent }
 import ./letter
 
 const page_size = 25
@@ -17,7 +18,7 @@ action copy_text(message: Message) {
   queue if running
 
   if await Clipboard.write(letter.body(message)) {
-    store.keep_draft(message)
+    keep_draft(message)
     toasts.show("Copied the message for {message.name}.")
   } else {
     toasts.show("This browser wouldn't copy it. Select its text, and copy that.", kind: :error)
@@ -66,7 +67,7 @@ view MessageCard(id: ContactId) {
     </div>
     <div class="draft">
       <h2 class.danger={message.lines.any(line => line.is_warning())}>{letter.subject(message)}</h2>
-      <p class="text" on.copy={store.keep_draft(message)}>{letter.body(message)}</p>
+      <p class="text" on.copy={keep_draft(message)}>{letter.body(message)}</p>
     </div>
   </article>
 }
@@ -83,8 +84,8 @@ view Buttons(message: Message) {
         class="button small"
         aria-label="Open in email for {message.name}"
         href={href}
-        on.click={store.keep_draft(message)}
-        on.auxclick={if event.button == middle_button { store.keep_draft(message) }}
+        on.click={keep_draft(message)}
+        on.auxclick={if event.button == middle_button { keep_draft(message) }}
       >
         <Icon name={icons.mail}/>"Open in email"
       </a>
@@ -95,7 +96,7 @@ view Buttons(message: Message) {
     <button
       class="small primary"
       aria-label="Mark as sent to {message.name}"
-      on.click={store.mark_sent(message)}
+      on.click={mark_sent(message)}
     >
       "Mark as sent"
     </button>

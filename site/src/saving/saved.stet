@@ -9,6 +9,9 @@ pub data SavedView { name: Text, search: Text = "", filter: Text = "", sort: Tex
 
 pub type Subject = contact(ContactId) | item(ItemId)
 
+// Each recipient's message as it was last opened or copied, until it's marked as sent.
+pub type Drafts = Map<ContactId, Message>
+
 pub data Saved {
   register: Register,
   views: List<SavedView> = [],
@@ -19,8 +22,7 @@ pub data Saved {
   edition: Text = "",
   // The new people and items that Undo has taken back, whose ids are then used again.
   undone: List<Subject> = [],
-  // Each recipient's message as it was last opened or copied, until it's marked as sent.
-  drafts: Map<ContactId, Message> = Map(),
+  drafts: Drafts = Map(),
 }
 
 Saved is Json { is_unread_text_acknowledged as "is_warning_answered" }
