@@ -1,12 +1,11 @@
 // The people that a contact has named to collect their mail.
-import ../clock
 import ../parts { ContactSearch, Who }
 import ../pins { Pin, pin_contact }
 import ../rules/contacts { Contact, ContactId }
 import ../rules/dated { Dated, Period }
 import ../rules/refusals { Refusal }
 import ../store
-import ./schedule { Entry, EntryForm }
+import ./schedule { EntryForm, Schedule }
 
 // If nobody in the register was chosen, a new visitor is added in the same change.
 fn add(id: ContactId, chosen: ContactId?, visitor: Str, period: Period) -> Bool {
@@ -28,23 +27,17 @@ fn remove(id: ContactId, entry: Dated<ContactId>) {
 pub view Collectors(id: ContactId, entries: List<Dated<ContactId>>) {
   var is_adding = false
 
-  <section id="collectors" class="paper">
-    <header>
-      <h2>"Named collectors"</h2>
-      <button class="small" on.click={@is_adding = true}>"Add collector"</button>
-    </header>
-    if entries.is_empty() {
-      <p class="muted">"They haven't named anyone to collect for them."</p>
-    }
-    for at, entry in entries key at {
-      <Entry
-        title={store.directory.name(entry.value)}
-        period={entry.period}
-        is_in_force={entry.period.covers(clock.today)}
-        on.remove={remove(id, entry)}
-      />
-    }
-  </section>
+  <Schedule
+    id="collectors"
+    heading="Named collectors"
+    button="Add collector"
+    empty="They haven't named anyone to collect for them."
+    entries={entries}
+    title={collector => store.directory.name(collector)}
+    can_all_apply={true}
+    on.add={@is_adding = true}
+    on.remove={remove(id, entries[value])}
+  />
   if @is_adding { <CollectorForm id={id} on.close={@is_adding = false}/> }
 }
 

@@ -14,7 +14,7 @@ import ./aliases { Aliases }
 import ./collectors { Collectors }
 import ./contact_form { ContactForm }
 import ./details { Details, details_of }
-import ./forwarding { Addresses, Instructions }
+import ./instructions { Addresses, Instructions }
 import ./remembered { RememberedLabels }
 
 pub view Profile(id: ContactId) at "/members/{id}" in Layout {

@@ -62,6 +62,7 @@ test "a visitor or a member can collect only while they're named" {
   begin_collector(tab, "amara")
   tab.click("Save")
   expect tab.texts(css("#collectors b")) == ["Kit Whitfield", "Amara Diallo"]
+  expect tab.texts(css("#collectors .badge")) == ["In force", "In force"]
   tab.click("Remove Amara Diallo")
   tab.click("Pickup")
   expect not tab.texts(css(".expected b")).has("Amara Diallo")
