@@ -6,7 +6,7 @@ import ./rules/directory { Directory }
 import ./rules/handling { Handling, accepted_until, instruction_on }
 import ./rules/items { Item, ItemId }
 import ./rules/labels { Label }
-import ./rules/matching { automatic_match, rank }
+import ./rules/matching { Doubt, assess }
 import ./rules/plans { Kind, Plan, forwards }
 import ./rules/register { Register }
 import ./rules/warnings { counting_warning, returnable_from }
@@ -96,6 +96,20 @@ pub fn whereabouts(book: Register, id: ItemId) -> Text {
   "No. {id + 1} is on shelf {shelf}, for {book.directory.name(owner)}."
 }
 
+// The line above a ranking, which gives the first doubt.
+pub fn finding(doubts: [Doubt]) -> Text {
+  why: Text = match (doubts.first() else return "One clear match.") {
+    :nobody_fits => return "Nobody in the register fits this label."
+    :tie(count) => "{count} names fit equally"
+    :no_exact_match => "No exact match"
+    :close(_) => "It's close"
+    :tie_by_name(leaders) => "{leaders.size} names fit this remembered label equally"
+    :may_be_personal => "It may be someone's own mail"
+  }
+
+  "{why}, so the choice is yours."
+}
+
 // Says that the item's label has just been remembered. `earlier` had it until then.
 pub fn remembering(book: Register, item: Item, earlier: ContactId?) -> Text {
   news: Text = if earlier is some(other) and earlier != item.recipient {
@@ -105,9 +119,14 @@ pub fn remembering(book: Register, item: Item, earlier: ContactId?) -> Text {
   }
 
   label = Label.read(item.label, book.house_address)
-  if automatic_match(book.directory, label) is not none { return news }
-  may_be_personal = rank(book.directory, label).any(found => found.doubt is some(:may_be_personal))
-  why = if may_be_personal { "It may be someone's own mail" } else { "It fits someone else too" }
+
+  // The last doubt is given, since whether it may be personal matters more here than who's close.
+  why = match (assess(book.directory, label).doubts.last() else return news) {
+    :may_be_personal => "It may be someone's own mail"
+    :tie(_) | :close(_) | :tie_by_name(_) => "It fits someone else too"
+    :nobody_fits | :no_exact_match => panic("a remembered label is an exact match")
+  }
+
   "{news} {why}, so the Desk will still ask."
 }
 

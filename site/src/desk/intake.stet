@@ -3,14 +3,13 @@ import locale
 import ../clock
 import ../parts { KindIcon }
 import ../pins { Pin, pin_contact }
-import ../rules/matching { automatic_match }
 import ../rules/plans { Kind }
 import ../sample
 import ../settings/backups
 import ../store
 import ../wording
 import ./choice { RememberBox, can_remember, save_choice }
-import ./ranking { Ranking, read_label, shortlist }
+import ./ranking { Ranking, finding_for, shortlist }
 import ./verdict { Verdict }
 
 type Choice = automatic | by_hand(Pin?)
@@ -22,10 +21,10 @@ var kind = Kind.letter
 var choice = Choice.automatic
 var is_ticked = false
 
-live ranked = shortlist(@label)
+live finding = finding_for(@label)
 
 live recipient = match @choice {
-  :automatic => automatic_match(store.directory, read_label(@label))
+  :automatic => @finding.recipient()
   :by_hand(chosen) => chosen?.id()
 }
 
@@ -47,8 +46,9 @@ task clear_on_replacement {
 }
 
 fn move_choice(step: Int) {
-  at = @ranked.find_where(found => found.id == @recipient) else -1
-  if @ranked.get(at + step) is some(next) { @choice = :by_hand(pin_contact(next.id)) }
+  listed = shortlist(@finding)
+  at = listed.find_where(found => found.id == @recipient) else -1
+  if listed.get(at + step) is some(next) { @choice = :by_hand(pin_contact(next.id)) }
 }
 
 fn log_item() {
@@ -77,7 +77,7 @@ pub view Intake() {
         <button class="primary">"Log it"</button>
       </div>
       <Ranking
-        ranked={@ranked}
+        finding={@finding}
         selected={@recipient}
         group="recipient"
         on.pick={@choice = :by_hand(pin_contact(value))}

@@ -8,7 +8,7 @@ import ../rules/items { Item, ItemId }
 import ../store
 import ../wording
 import ./choice { RememberBox, can_remember, save_choice }
-import ./ranking { Ranking, shortlist }
+import ./ranking { Ranking, finding_for }
 import ./verdict { Verdict }
 
 var opened: (ItemId, Pin)? = none
@@ -68,12 +68,12 @@ view Correction(id: ItemId, item: Item) {
   live chosen: ContactId? = @picked?.id()
   live is_by_hand = @chosen != item.recipient or item.was_chosen_by_hand
   live remembers_label = @is_ticked and @is_by_hand and can_remember(item.label, @chosen)
-  live ranked = shortlist(item.label)
+  live finding = finding_for(item.label)
   live may_return = store.book.may_send_back(id, clock.today)
 
   if not @may_return { <Waiting id={id} item={item}/> }
   <Ranking
-    ranked={@ranked}
+    finding={@finding}
     selected={@chosen}
     group="correction"
     on.pick={@picked = pin_contact(value)}

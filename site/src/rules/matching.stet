@@ -5,22 +5,31 @@ import ./labels { Label, plainly, surname_in }
 import ./names { Likeness, Name }
 
 // A match is only automatic if its score is at least this far ahead of every other.
-pub const clear_lead = 20
+const clear_lead = 20
 
-// Why a label that's remembered still has to be asked about.
-pub type Doubt = tie(List<ContactId>) | may_be_personal
+// A reason why the Desk asks whom a label is for.
+pub type Doubt =
+  | nobody_fits
+  | tie(count: Int)
+  | no_exact_match
+  | close(rivals: List<ContactId>)
+  // The last two are for a remembered label, and go by the scores that it would otherwise have.
+  | tie_by_name(leaders: List<ContactId>)
+  | may_be_personal
+
+// What the Desk makes of a label. `doubts` has each reason that applies, in the order above.
+pub data Finding { ranked: List<Candidate>, doubts: List<Doubt> }
 
 // `score` is the percentage of the label that this contact accounts for. It ignores the rest of
 // their name, so "Northlight" fits Northlight Films and Northlight Capital Partners equally.
 // `is_exact` says that the label has a whole name of theirs, spelled right, and nothing else. A
-// label that's remembered for them counts as such a name, and may have a `doubt`.
+// label that's remembered for them counts as such a name.
 pub data Candidate {
   key id: ContactId,
   score: Int,
   alias: Alias?,
   is_exact: Bool,
   is_remembered: Bool = false,
-  doubt: Doubt? = none,
 }
 
 data KnownName { name: Name, alias: Alias? }
@@ -165,7 +174,7 @@ fn doubt_about(known: Directory, owner: ContactId, label: Label) -> Doubt? {
     if leaders.size > 1 {
       prove leaders[0] != leaders[1] and scores[leaders[0]] == top and scores[leaders[1]] == top
       prove is_tied(known, label)
-      return :tie(leaders)
+      return :tie_by_name(leaders)
     }
   }
 
@@ -191,22 +200,13 @@ pub fn candidate(known: Directory, id: ContactId, label: Label) -> Candidate? {
 
   // Any other is scored by its names alone.
   claim if not is_theirs { result?.score == score_by_name(known, id, label) }
-  claim if result is some(found) {
-    if is_theirs {
-      (found.doubt is none)
-        == (not is_tied(known, label) and not may_be_a_persons(known, id, label))
-    } else {
-      found.doubt is none
-    }
-  }
 
   if not known.is_recipient(id) { return none }
   if known.remembered_for(label.whole) == id {
-    doubt = doubt_about(known, id, label)
-    return Candidate { id, score: 100, alias: none, is_exact: true, is_remembered: true, doubt }
+    return Candidate { id, score: 100, alias: none, is_exact: true, is_remembered: true }
   }
 
-  Candidate { ..try best_fit(known.contacts, id, label), id, is_remembered: false, doubt: none }
+  Candidate { ..try best_fit(known.contacts, id, label), id, is_remembered: false }
 }
 
 // Lists everyone that the label might be for, with the likeliest first.
@@ -240,8 +240,32 @@ pub fn rank(known: Directory, label: Label) -> List<Candidate> {
 
 // Whether this one comes too close to the best for the desk to choose between them. An exact match
 // always does: "J Smith" scores less for John Smith than for J. Smith, and may be for either.
-pub fn Candidate.rivals(self, best: Candidate) -> Bool {
+fn Candidate.rivals(self, best: Candidate) -> Bool {
   @id != best.id and (@is_exact or @score + clear_lead > best.score)
+}
+
+// This is the one place that decides whether the Desk asks, and why.
+pub fn assess(known: Directory, label: Label) -> Finding {
+  ranked = rank(known, label)
+  best = ranked.first() else return Finding { ranked, doubts: [:nobody_fits] }
+  rivals = ranked.filter(other => other.rivals(best))
+  equals = rivals.count(other => other.score == best.score)
+  var doubts = List<Doubt>()
+  if equals > 0 { doubts.push(:tie(equals + 1)) }
+  if not best.is_exact { doubts.push(:no_exact_match) }
+  if not rivals.is_empty() { doubts.push(:close(rivals.map(other => other.id))) }
+  if best.is_remembered and doubt_about(known, best.id, label) is some(doubt) { doubts.push(doubt) }
+  Finding { ranked, doubts }
+}
+
+// Returns none if the Desk has to ask.
+pub fn Finding.recipient(self) -> ContactId? {
+  if @doubts.is_empty() { @ranked.first()?.id } else { none }
+}
+
+// Whether they're one of those who make the Desk ask, by coming close to the best or by tying.
+pub fn Finding.is_contender(self, id: ContactId) -> Bool {
+  @doubts.any(doubt => doubt is :close(others) | :tie_by_name(others) and others.has(id))
 }
 
 // The label fits this contact better than it fits anyone else in the directory. Whatever the scores
@@ -313,12 +337,7 @@ pub fn automatic_match(known: Directory, label: Label) -> ContactId? {
     id == kept.recipient
   }
 
-  ranked = rank(known, label)
-  best = try ranked.first()
-  if not best.is_exact or best.doubt is not none { return none }
-  if ranked.any(other => other.rivals(best)) { return none }
-
-  best.id
+  assess(known, label).recipient()
 }
 
 // Nobody's mail misses them because of the words in their name, or the building's address.
