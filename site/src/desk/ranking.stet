@@ -1,8 +1,9 @@
 // The likely recipients of a label, from which the manager can pick.
 import ../parts { ContactSearch, Who }
+import ../rules/candidates { Candidate }
 import ../rules/contacts { ContactId }
 import ../rules/labels { Label }
-import ../rules/matching { Candidate, Finding, assess }
+import ../rules/matching { Finding, assess }
 import ../store
 import ../wording
 

@@ -1,4 +1,4 @@
-import ./contacts { AliasKind, Membership }
+import ./contacts { Alias, AliasKind, Contact, Membership }
 import ./fixtures { dana, day, directory_of, everyone, fernwood, priya, sam }
 import ./labels { name_words }
 
@@ -407,4 +407,11 @@ test "a title in a company's name is part of it, and any other title still makes
     expect match_for("{name}, {mark}", others: others) is none
     expect match_for("{mark}, {without}", others: others) is none
   }
+}
+
+test "of two names that score alike, the ranking gives one that's exact, or else their present one" {
+  oak = Alias { name: "Oak", kind: :past }
+  known = directory_of([Contact { ..company("Oak Elm"), aliases: [oak] }])
+  expect rank(known, Label.read("Oak Ltd", ""))[0].alias == oak
+  expect rank(known, Label.read("Private, Oak Ltd", ""))[0].alias is none
 }

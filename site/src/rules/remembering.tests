@@ -1,9 +1,10 @@
 // Labels that are remembered for a recipient.
 import json
+import ./candidates { rank }
 import ./contacts { Contact, ContactId }
 import ./fixtures { dana, day, everyone, fernwood, leo, priya, register_of, sam }
 import ./labels { Label }
-import ./matching { automatic_match, rank }
+import ./matching { automatic_match }
 import ./refusals { Refusal }
 import ./register { Register }
 
