@@ -1,8 +1,8 @@
 // A recipient that's chosen by hand, and the box that remembers the label for them.
 import ../rules/contacts { ContactId }
 import ../rules/items { ItemId }
-import ../rules/labels { label_key }
 import ../rules/register { Register }
+import ../rules/splitting { label_key }
 import ../wording
 
 pub fn can_remember(label: Str, chosen: ContactId?) -> Bool {

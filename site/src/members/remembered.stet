@@ -3,9 +3,9 @@ import ../parts { RemoveButton }
 import ../rules/contacts { ContactId }
 import ../store
 
-fn remove(id: ContactId, whole: Str, written: Str) {
+fn remove(id: ContactId, key: Str, written: Str) {
   store.change((edit book, _) => {
-    book.forget_label(whole, id)
+    book.forget_label(key, id)
     "Removed the label {written}."
   })
 }
@@ -18,14 +18,14 @@ pub view RememberedLabels(id: ContactId) {
     if @theirs.is_empty() {
       <p class="muted">"None yet. You can remember a label when you choose them for it by hand."</p>
     }
-    for whole in @theirs.keys().sorted() {
-      label = @theirs.get(whole) else continue
+    for key in @theirs.keys().sorted() {
+      label = @theirs.get(key) else continue
       <div class="entry">
         <b>{label.written}</b>
         <RemoveButton
           name={label.written}
           verb="Remove the label"
-          on.remove={remove(id, whole, label.written)}
+          on.remove={remove(id, key, label.written)}
         />
       </div>
     }

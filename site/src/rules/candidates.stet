@@ -20,7 +20,7 @@ pub fn candidate(known: Directory, id: ContactId, label: Label) -> Candidate? {
   claim if result is some(found) { found.id == id and known.is_recipient(id) }
 
   // A label counts as theirs if it's remembered for them, and only then is it said to be.
-  spec is_theirs = known.labels.get(label.whole) is some(kept) and kept.recipient == id
+  spec is_theirs = known.labels.get(label.key) is some(kept) and kept.recipient == id
   claim (result is some(found) and found.is_remembered) == is_theirs
   claim if is_theirs {
     result is some(found) and found.is_exact and found.score == 100
@@ -30,7 +30,7 @@ pub fn candidate(known: Directory, id: ContactId, label: Label) -> Candidate? {
   claim if not is_theirs { result?.score == score_by_name(known, id, label) }
 
   if not known.is_recipient(id) { return none }
-  if known.remembered_for(label.whole) == id {
+  if known.remembered_for(label.key) == id {
     return Candidate { id, score: 100, alias: none, is_exact: true, is_remembered: true }
   }
 
@@ -46,7 +46,7 @@ pub fn rank(known: Directory, label: Label) -> List<Candidate> {
     if candidate(known, id, label) is some(found) { result.has(found) }
   }
 
-  claim if known.labels.get(label.whole) is some(kept) {
+  claim if known.labels.get(label.key) is some(kept) {
     any found in result { found.id == kept.recipient and found.is_exact }
   }
 
@@ -56,7 +56,7 @@ pub fn rank(known: Directory, label: Label) -> List<Candidate> {
       if candidate(known, seen, label) is some(found) { ranked.has(found) }
     }
 
-    invariant if known.labels.get(label.whole) is some(kept) and kept.recipient < id {
+    invariant if known.labels.get(label.key) is some(kept) and kept.recipient < id {
       any found in ranked { found.id == kept.recipient and found.is_exact }
     }
 

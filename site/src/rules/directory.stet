@@ -3,8 +3,8 @@
 import json { Json }
 import time { Date }
 import ./contacts { Contact, ContactId, Membership }
-import ./labels { label_key }
 import ./refusals { Refusal }
+import ./splitting { label_key }
 
 pub data Remembered { written: Text, recipient: ContactId }
 
@@ -15,8 +15,8 @@ pub type Directory {
   // out again on reading, or a change in how Stet folds accents could make a register unreadable.
   pub readonly labels: Map<Text, Remembered> = Map(),
 }
-  claim every whole, label in @labels {
-    not whole.is_empty()
+  claim every key, label in @labels {
+    not key.is_empty()
       and label.recipient < @contacts.size
       and @contacts[label.recipient].gets_mail()
   }
@@ -61,12 +61,12 @@ pub fn Directory.update(edit self, id: ContactId, take contact: Contact) {
   @contacts[id] = contact.keeping_name(@contacts[id].name)
 }
 
-pub fn Directory.remembered_for(self, whole: Str) -> ContactId? { @labels.get(whole)?.recipient }
+pub fn Directory.remembered_for(self, key: Str) -> ContactId? { @labels.get(key)?.recipient }
 
 // Whether everything is as it was, apart from who has this one label.
-pub spec fn differs_only_in(known: Directory, was: Directory, whole: Str) -> Bool {
+pub spec fn differs_only_in(known: Directory, was: Directory, key: Str) -> Bool {
   identical(known.contacts, was.contacts) and every other: Text {
-    other == whole or known.labels.get(other) == was.labels.get(other)
+    other == key or known.labels.get(other) == was.labels.get(other)
   }
 }
 
@@ -81,13 +81,13 @@ pub fn Directory.remember(edit self, written: Str, recipient: ContactId) {
 }
 
 // It's refused unless the label is still theirs, since another tab may have moved it.
-pub fn Directory.forget(edit self, whole: Str, recipient: ContactId) {
-  claim succeeds == ((old self).remembered_for(whole) == recipient)
-  claim if fails { identical(self, old self) } else { not @labels.has(whole) }
-  claim differs_only_in(self, old self, whole)
+pub fn Directory.forget(edit self, key: Str, recipient: ContactId) {
+  claim succeeds == ((old self).remembered_for(key) == recipient)
+  claim if fails { identical(self, old self) } else { not @labels.has(key) }
+  claim differs_only_in(self, old self, key)
 
-  if @remembered_for(whole) != recipient { fail Refusal.register_changed }
-  @labels.swap_remove(whole)
+  if @remembered_for(key) != recipient { fail Refusal.register_changed }
+  @labels.swap_remove(key)
 }
 
 pub fn Directory.ids(self) -> List<ContactId> { List.filled_by(@contacts.size, id => id) }

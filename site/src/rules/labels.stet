@@ -1,17 +1,18 @@
 // Reads what's written on an envelope into the words that could name someone.
-import text_search
-import unicode
+import ./co
+import ./splitting { all_words, label_key, plainly, split_keeping_hyphens }
 
 pub data Label {
+  // The `name_words` of its lines, apart from the building's address.
   words: List<Text> = [],
-  // The `phrase_of` each line, apart from the building's address.
+  // The `phrase_of` each of those lines.
   lines: List<Text> = [],
   hyphenated: List<Hyphenated> = [],
   marks: List<Mark> = [],
   // All of it, `plainly`.
   plain: Text,
-  // The `label_key` of all of it.
-  whole: Text,
+  // What it's remembered by, which is the `label_key` of all of it.
+  key: Text,
 }
 
 // A name such as Smith-Jones. `words` leaves out any initials.
@@ -23,49 +24,17 @@ pub data Mark { word: Text, before: Text?, after: Text? }
 const personal_marks = "mr mrs ms miss mx dr prof private personal confidential"
 const filler = "the and of for at attn attention fao ltd limited llp llc inc plc gmbh"
 
-// These are a label's short forms of "care of" and "trading as".
-const abbreviations = "c/o t/a"
-
 fn is_among(word: Str, listed: Str) -> Bool { listed.split(' ').any(other => other == word) }
-
-// Case, accents and apostrophes are dropped, so "O'Néill" and "ONEILL" are the same word.
-pub fn plainly(text: Str) -> Text {
-  text_search.fold(text).replace("'", "").replace("’", "").trim()
-}
 
 fn spelled_out(text: Str) -> Text { text.replace("&", " and ") }
 
-// What a label is remembered by: all of its words in order, even those that name nobody. It's empty
-// if the label has no letters or digits.
-pub fn label_key(text: Str) -> Text {
-  unicode
-    .split_where(plainly(text), c => not unicode.is_word_char(c))
-    .filter(word => word.chars.any(c => unicode.is_letter(c) or unicode.is_digit(c)))
-    .join(" ")
-}
-
+// The form in which `Label.says` looks for words in a row.
 fn phrase_of(text: Str) -> Text { label_key(spelled_out(text)) }
 
-fn all_words(text: Str) -> List<Text> {
-  plain = plainly(text)
-  var words = List<Text>()
-  for piece in unicode.split_where(plain, c => c != '/' and not unicode.is_word_char(c)) {
-    if is_among(piece, abbreviations) { continue }
-    for word in piece.split('/') {
-      if not word.is_empty() { words.push(word) }
-    }
-  }
-
-  words
-}
-
-// Care and Co are surnames too, so they're only filler in "care of" and "& Co".
+// Care is a surname too, so it's only filler in "care of".
 fn is_filler(words: [Text], at: Size) -> Bool {
-  match words[at] {
-    "care" => words.get(at + 1) == "of"
-    "co" => at > 0 and words[at - 1] == "and"
-    else => is_among(words[at], filler)
-  }
+  is_care_of = words[at] == "care" and words.get(at + 1) == "of"
+  is_care_of or co.is_and_co(words, at) or is_among(words[at], filler)
 }
 
 // The words that tell one name from another.
@@ -77,13 +46,6 @@ pub fn name_words(name: Str) -> List<Text> {
   }
 
   kept
-}
-
-// A "Co" at the end of a business's name is only its legal form.
-pub fn business_words(name: Str) -> List<Text> {
-  var words = name_words(name)
-  if words.size > 1 and words.last() == "co" and surname_in(name) == "co" { _ = words.pop() }
-  words
 }
 
 pub fn marks_in(text: Str) -> List<Mark> {
@@ -104,13 +66,6 @@ pub fn Mark.is_one_of(self, others: [Mark]) -> Bool {
     has_same_after = @after is not none and @after == other.after
     @word == other.word and (has_same_before or has_same_after)
   })
-}
-
-// Splits a text into its words, but not at a hyphen. A long dash is no hyphen, though it folds to
-// one.
-fn split_keeping_hyphens(text: Str) -> List<Text> {
-  plain = plainly(text.replace("—", " ")).replace("--", " ")
-  unicode.split_where(plain, c => c != '-' and not unicode.is_word_char(c)).map(part => Text(part))
 }
 
 pub fn hyphenated_in(text: Str) -> List<Hyphenated> {
@@ -142,10 +97,10 @@ fn could_begin_address(words: [Text], house_address: Str) -> Bool {
 // Commas stand for the label's line breaks. The building's own address is left out, once a name has
 // come before it. Only whole lines are, so that "Canal Bikes" keeps its name in Canal Street.
 pub fn Label.read(text: Str, house_address: Str) -> Label {
-  claim result.whole == label_key(text) and result.plain == plainly(text)
+  claim result.key == label_key(text) and result.plain == plainly(text)
 
   house = all_words(house_address)
-  var label = Label { plain: plainly(text), whole: label_key(text) }
+  var label = Label { plain: plainly(text), key: label_key(text) }
   var has_address_begun = false
   for line in text.split(',') {
     words = all_words(line)

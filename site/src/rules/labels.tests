@@ -1,3 +1,5 @@
+import ./co { business_words }
+
 const house = "The Foundry, 12 Canal Street, Leeds"
 
 expect name_words("Zoë O’NEILL-Park") == ["zoe", "oneill", "park"]
@@ -13,7 +15,7 @@ expect Label.read("Dr. Nair", house) == Label {
   lines: ["dr nair"],
   marks: [Mark { word: "dr", before: none, after: "nair" }],
   plain: "dr. nair",
-  whole: "dr nair",
+  key: "dr nair",
 }
 
 expect Label.read("PRIVATE, Fernwood", "").marks.size == 1
@@ -55,7 +57,7 @@ test "a label reads the same with the building's address on it, whoever it's for
       for from in 0..=namesake_lines.size {
         written = "{label}, {namesake_lines[from..].join(", ")}"
         expect Label.read(written, address)
-          == Label { ..Label.read(label, ""), plain: plainly(written), whole: label_key(written) }
+          == Label { ..Label.read(label, ""), plain: plainly(written), key: label_key(written) }
       }
     }
   }
@@ -72,7 +74,7 @@ test "every word of a remembered label counts, and so does their order" {
     "Ann Amos Ltd", "Ann c/o Amos", "Ann t/a Amos", "Ann Amos, Flat 2", "Ann Amos, Flat 3",
     "Ann Amos, Leeds",
   ]
-  expect Set.of(labels.map(label => Label.read(label, house).whole)).size == labels.size
+  expect Set.of(labels.map(label => Label.read(label, house).key)).size == labels.size
 }
 
 expect label_key(each("", "???", " – ,/'_ ", "❤\u{fe0f}", "\u{301}")) == ""

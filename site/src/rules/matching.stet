@@ -141,9 +141,7 @@ pub fn automatic_match(known: Directory, label: Label) -> ContactId? {
   }
 
   // Nobody else is ever picked for a label that's remembered.
-  claim if result is some(id) and known.labels.get(label.whole) is some(kept) {
-    id == kept.recipient
-  }
+  claim if result is some(id) and known.labels.get(label.key) is some(kept) { id == kept.recipient }
 
   assess(known, label).recipient()
 }
@@ -155,7 +153,7 @@ pub proof fn other_labels_match_alike(
   changed: Str,
   label: Label,
 ) {
-  require differs_only_in(known, was, changed) and label.whole != changed
+  require differs_only_in(known, was, changed) and label.key != changed
 
   claim every id in 0..known.contacts.size {
     candidate(known, id, label) == candidate(was, id, label)

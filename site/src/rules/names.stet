@@ -1,7 +1,7 @@
 // Measures how well one name accounts for the words of a label.
-import ./labels {
-  Hyphenated, Label, Mark, business_words, hyphenated_in, marks_in, name_words, plainly,
-}
+import ./co { business_words }
+import ./labels { Hyphenated, Label, Mark, hyphenated_in, marks_in, name_words }
+import ./splitting { plainly }
 
 // How alike a label's word and a name's word are, from the most alike down.
 pub table Likeness | points: Size {
@@ -32,7 +32,8 @@ pub fn Name.new(written: Str, is_personal: Bool) -> Name {
   }
 }
 
-// `rest` has the label's words that the name didn't account for.
+// `is_whole` says that the label has all of the name that it needs, and `is_guess` that some of it
+// is misspelled, shortened or broken up. `rest` has the label's words that it didn't account for.
 pub data Fit { points: Size, is_whole: Bool, is_guess: Bool, rest: List<Text> }
 
 pub fn Fit.explains_all(self) -> Bool { @rest.is_empty() and not @is_guess }

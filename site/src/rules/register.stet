@@ -7,11 +7,12 @@ import ./contacts { Contact, ContactId }
 import ./directory { Directory, differs_only_in }
 import ./handling { Handling, address_on, decide, instruction_on, is_address_on, is_past_grace }
 import ./items { Bundle, BundleId, Item, ItemId, SentBundle, is_settled, settle }
-import ./labels { Label, label_key }
+import ./labels { Label }
 import ./matching { automatic_match, is_clear_match, is_sole_best_fit }
 import ./messages { Message, is_recorded, lines_for, news_of, record }
 import ./plans { Kind, forwards }
 import ./refusals { Refusal }
+import ./splitting { label_key }
 import ./warnings { is_free_to_go, may_return }
 
 // An item's id is its position, and so is a bundle's.
@@ -239,7 +240,7 @@ pub fn Register.receive(edit self, label: Str, sender: Str, kind: Kind, day: Dat
 
   reading = Label.read(label, @house_address)
   recipient = automatic_match(@directory, reading)
-  remembered_for = @directory.remembered_for(reading.whole)
+  remembered_for = @directory.remembered_for(reading.key)
   @items.push(Item { label, sender, kind, received: day, recipient, remembered_for })
   @items.size - 1
 }
@@ -254,8 +255,8 @@ pub fn Register.assign(
   remembers_label: Bool = false,
 ) {
   spec is_known = if recipient is some(chosen) { (old @directory).is_recipient(chosen) }
-  spec whole = label_key((old @items).get(id)?.label else "")
-  spec is_memorable = if remembers_label { recipient is not none and not whole.is_empty() }
+  spec key = label_key((old @items).get(id)?.label else "")
+  spec is_memorable = if remembers_label { recipient is not none and not key.is_empty() }
   claim succeeds == ((old self).is_waiting(id) and is_known and is_memorable)
   claim @items.size == old @items.size and every at, was in old @items {
     is_chosen = succeeds and at == id
@@ -263,8 +264,7 @@ pub fn Register.assign(
   }
 
   claim if succeeds and remembers_label {
-    @directory.remembered_for(whole) == recipient
-      and differs_only_in(@directory, old @directory, whole)
+    @directory.remembered_for(key) == recipient and differs_only_in(@directory, old @directory, key)
   } else {
     identical(@directory, old @directory)
   }
@@ -283,12 +283,12 @@ pub fn Register.assign(
   @items[id].was_chosen_by_hand = true
 }
 
-pub fn Register.forget_label(edit self, whole: Str, recipient: ContactId) {
-  claim succeeds == ((old @directory).remembered_for(whole) == recipient)
-  claim if fails { identical(self, old self) } else { not @directory.labels.has(whole) }
-  claim differs_only_in(@directory, old @directory, whole) and identical(@items, old @items)
+pub fn Register.forget_label(edit self, key: Str, recipient: ContactId) {
+  claim succeeds == ((old @directory).remembered_for(key) == recipient)
+  claim if fails { identical(self, old self) } else { not @directory.labels.has(key) }
+  claim differs_only_in(@directory, old @directory, key) and identical(@items, old @items)
 
-  @directory.forget(whole, recipient)
+  @directory.forget(key, recipient)
 }
 
 // Returns none for an item that has left, or that has no recipient yet.

@@ -102,12 +102,12 @@ test "labels are matched as a plain list of their owners says" (steps: List<Step
         if is_ticked { owners[spelling.group] = owner }
       }
       :remove(spelling, owner) => {
-        whole = Label.read(spelling.text, "").whole
+        key = Label.read(spelling.text, "").key
         if owners[spelling.group] == owner {
-          book.forget_label(whole, owner)
+          book.forget_label(key, owner)
           owners[spelling.group] = none
         } else {
-          expect book.forget_label(whole, owner) fails Refusal.register_changed
+          expect book.forget_label(key, owner) fails Refusal.register_changed
         }
       }
     }

@@ -1,8 +1,10 @@
 // Scores a label for one contact, by all the names that they and their employer go by.
+import ./co
 import ./contacts { Alias, Contact, ContactId }
 import ./directory { Directory }
-import ./labels { Label, plainly, surname_in }
+import ./labels { Label, surname_in }
 import ./names { Likeness, Name }
+import ./splitting { plainly }
 
 // `score` is the percentage of the label that a contact accounts for. It ignores the rest of their
 // name, so "Northlight" fits Northlight Films and Northlight Capital Partners equally. `is_exact`
@@ -50,8 +52,7 @@ fn second_name_points(label: Label, others: [KnownName], words: [Text]) -> Int {
 // Whether the words that `first` left over are surely a second name of the same contact's, and not
 // somebody else. That takes their employer's name, or the whole of a different one of their own.
 fn is_rest_theirs(label: Label, first: Name, rest: [Text], names: Names) -> Bool {
-  // "Sam & Co" is a business that Sam may have nothing to do with.
-  if rest.is_empty() { return not (first.is_personal and label.says("and co")) }
+  if rest.is_empty() { return not co.makes_a_business_of(label, first) }
 
   // "Sam Taylor" is likelier to be a stranger than Sam of Taylor & Co.
   if label.words.size == 2 { return false }
@@ -69,20 +70,6 @@ fn is_rest_theirs(label: Label, first: Name, rest: [Text], names: Names) -> Bool
     })
 }
 
-// A bare "Co" is a legal form after a word of one of their businesses, unless `first` takes that
-// word for a person's name. So it is in "Fernwood Co", but not in "Sam Co".
-fn without_legal_form(label: Label, first: Name, names: [KnownName]) -> Label {
-  at = label.words.find("co") else return label
-  businesses = names.filter(other => not other.name.is_personal and not other.name.words.has("co"))
-  is_legal_form = businesses.flat_map(other => other.name.words).any(word => {
-    taken = if first.is_personal { first.words.count(other => other == word) } else { 0 }
-    label.says("{word} co") and label.words.count(other => other == word) > taken
-  })
-
-  if not is_legal_form { return label }
-  Label { ..label, words: label.words[..at] + label.words[at + 1..] }
-}
-
 // Whether the label has a title, or a word such as "Private", that's no part of any of these names.
 pub fn is_for_a_person(label: Label, names: [KnownName]) -> Bool {
   if names.any(other => other.name.plain == label.plain) { return false }
@@ -91,7 +78,7 @@ pub fn is_for_a_person(label: Label, names: [KnownName]) -> Bool {
 
 // Takes `first` for the name that the label is addressed to, and lets a second explain the rest.
 fn fit_as(first: KnownName, names: Names, written: Label, can_be_exact: Bool) -> ContactFit? {
-  label = without_legal_form(written, first.name, names.all)
+  label = co.without_legal_form(written, first.name, names.all)
   fit = try first.name.fit(label, label.words)
 
   // Scraps of two of their own names don't add up to one.
