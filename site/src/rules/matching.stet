@@ -14,11 +14,12 @@ pub type Doubt =
   | tie(count: Int)
   | no_exact_match
   | close(rivals: List<ContactId>)
-  // The last two are for a remembered label, and go by the scores that it would otherwise have.
+  // The last two are for a remembered label, and go by the scores that it would otherwise have. If
+  // both apply, only the tie is given.
   | tie_by_name(leaders: List<ContactId>)
   | may_be_personal
 
-// What the Desk makes of a label. `doubts` has each reason that applies, in the order above.
+// What the Desk makes of a label. Its `doubts` are in the order above.
 pub data Finding { ranked: List<Candidate>, doubts: List<Doubt> }
 
 // `owner` is whom the label is remembered for.
@@ -54,6 +55,13 @@ fn is_rival(other: Candidate, best: Candidate) -> Bool {
 
 // This is the one place that decides whether the Desk asks, and why.
 pub fn assess(known: Directory, label: Label) -> Finding {
+  // Only a remembered label is doubted for its names, and it is whenever they leave a doubt.
+  claim if result.ranked.first() is some(first) {
+    (any doubt in result.doubts { doubt is :tie_by_name(_) | :may_be_personal })
+      == (first.is_remembered
+        and (is_tied(known, label) or may_be_a_persons(known, first.id, label)))
+  }
+
   ranked = rank(known, label)
   best = ranked.first() else return Finding { ranked, doubts: [:nobody_fits] }
   rivals = ranked.filter(other => is_rival(other, best))
@@ -157,6 +165,7 @@ pub proof fn other_labels_match_alike(
 
   claim every id in 0..known.contacts.size {
     candidate(known, id, label) == candidate(was, id, label)
+      and doubt_about(known, id, label) == doubt_about(was, id, label)
   }
 
   claim if automatic_match(known, label) returns now {
