@@ -1,8 +1,29 @@
-import test_tabs { css, open_tab }
+import test_tabs { css, open_tab, wait }
+import ./form_fields { label_field }
 import ./sample_pages { rosas_page, sams_page }
-import ./steps { log_item }
+import ./steps { call, log_item, picked_for }
 
 with test_tabs
+
+test "the example in README.md runs as it's shown, whatever the day" {
+  wait(each(0, 5, 365) * 24h)
+  tab = open_tab("/")
+  expect picked_for(tab, "Peggy Doyle") == "Margaret Doyle" and tab.is_visible("One clear match.")
+  tab.press("enter")
+  expect tab.is_visible("No. 22 is on shelf A2, for Margaret Doyle.")
+  call(tab, "Margaret Doyle")
+  expect tab.texts(css("legend"))
+    == ["Their own mail · Shelf A2", "As staff of Northlight Films · Shelf A2"]
+  expect tab.texts(css("fieldset small")).map(line => Text(line[..6]))
+    == ["No. 21", "No. 22", "No. 11"]
+  tab.click("Hand over 3 items")
+  expect tab.is_visible("Handed 3 items to Margaret Doyle.")
+
+  tab.type(label_field, "Alex Chen")
+  expect tab.is_visible("2 names fit equally, so the choice is yours.")
+  tab.press("enter")
+  expect tab.is_visible("No. 23 is in the unsorted tray.")
+}
 
 test "an unknown address leads back to the desk" {
   tab = open_tab("/attic")
